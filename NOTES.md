@@ -1,0 +1,29 @@
+# Notes
+
+## Open questions
+SPEC.md doesn't settle these. Each has the answer that the program gives today.
+
+- **What becomes of the difference when both sides accept a figure other than the one sent?** The
+  figure says how many pieces really traveled. If it's lower, the rest go back to the sender's
+  stock, where a manager can record them as lost. If it's higher, the extra comes out of the
+  sender's stock, and the delivery can't settle at that figure until that stock has them.
+- **Whose balance may a manager ask for?** Only their own hotel's or laundry's, since a laundry's
+  balance would tell one hotel about the others. They also see any owner's stock at their own sites.
+- **Who writes off linen that's at someone else's site, as rented linen is?** A manager of that
+  site. The owner's managers see the entry, but aren't asked to approve it.
+- **What if one side never answers?** The delivery stays provisional. Nothing times out, and nobody
+  can overrule a side.
+- **Can a loss be undone when the linen turns up?** No. The owner puts it into circulation again.
+- **Can one delivery hold several item types?** No. A mixed load is a delivery for each owner, item
+  type and condition, so that a dispute about towels doesn't hold up the sheets.
+
+## Rules that must always hold
+1. **My linen adds up.** For each owner and item type, the clean, soiled, lost, condemned and
+   provisional pieces come to all that the owner put into circulation, and none is below zero.
+2. **A delivery stays provisional until we both accept the same figure,** and then it's final.
+3. **Nobody confirms for my side** but one of my own clerks.
+4. **Sending something again never moves stock twice,** and never brings back a figure that I have
+   since corrected.
+5. **Only a manager writes linen off,** and only at one of their own sites.
+6. **Other hotels and laundries don't see my stock or my deliveries,** unless the linen or the site
+   is theirs, or they're the other side of the delivery.
