@@ -1,0 +1,24 @@
+// The tables, and the rules that the database keeps whichever route writes to them.
+import server/db
+import server/idempotency_sql
+
+pub type Migrations {}
+
+// At startup the server runs any of these that it hasn't run before. To change a table, add a step
+// at the end, and never edit one that has run.
+pub Migrations is db.Schema {
+  steps = [
+    // Another app has another id, so neither starts on the other's database.
+    db.app_id("1c98fd24ba1ec98a"),
+    idempotency_sql.create_table,
+    db.step(
+      "create_organization",
+      """
+        create table organization (
+          id bigserial primary key,
+          name text not null unique,
+          kind text not null check (kind in ('hotel', 'laundry')))
+        """,
+    ),
+  ]
+}
