@@ -1,13 +1,16 @@
 // Who is calling, and which rows they may reach. A statement takes each table from one of these
 // functions, so a handler can't forget whose rows it may see.
 
+import error
 import json { Json }
 import keys
 import sql { Row }
 import server/auth
-import server/http { Staff }
+import server/db { Tx }
+import server/http { SignedIn, Staff }
 import server/row_ids { Id }
 import server/tables
+import server/verbs
 
 // ## Callers
 
@@ -19,14 +22,64 @@ pub Role is Row
 // Whoever runs the service. They set up the directory, and belong to no hotel or laundry.
 pub type Admin = Staff<Text>
 
-// The admin's token is a setting.
+// A clerk or a manager. Only `admit` makes one, so a request can't choose whom it acts for.
+pub check Member { pub readonly account_id: Int, pub readonly organization_id: Int, role: Role }
+
+pub Member is verbs.Caller<Text> {
+  checks = ["member"]
+  fn admit(take by: SignedIn<Text>, _given: (), edit tx: Tx) -> Member { member_of(by, edit tx) }
+}
+
+fn member_of(caller: SignedIn<Text>, edit tx: Tx) -> Member {
+  if caller.role == Int(Role.admin) { fail error.forbidden("The admin acts for no organization.") }
+  account =
+    error.found(tx.find<Account>(Accounts.rows(), caller.id.to_int() else panic("not an id")))
+  Member {
+    account_id: account.id.value,
+    organization_id: account.organization_id,
+    role: account.role,
+  }
+}
+
+data TokenOwner is Row { id: Int, role: Role }
+
+// The admin's token is a setting. Every other is stored, as its hash.
 pub fn sign_in(request: http.SignInRequest, admin_token: keys.Key) -> auth.SignIn<Text> {
   proof = auth.verify_key("ADMIN_TOKEN", request.bearer(), admin_token) catch e {
     return auth.key_unavailable(e)
   }
 
-  auth.by_proof_lookup(proof, _ => :found("admin", Int(Role.admin)))
+  if proof is not none {
+    return auth.by_proof_lookup(proof, _ => :found("admin", Int(Role.admin)))
+  }
+
+  auth.by_hash(request.bearer(), hash => {
+    owner = Accounts.whole().find_by_token<TokenOwner>("token_hash", hash) else return :unknown
+    :found("{owner.id}", Int(owner.role))
+  })
 }
+
+// ## Accounts
+
+pub type Accounts {}
+pub data Account is Json, Row { id: Id<Accounts>, organization_id: Int, name: Text, role: Role }
+
+// An account never changes sides or roles. Someone who does gets a new one.
+Accounts is tables.Shared {
+  name = "account"
+  fixed = ["organization_id", "role"]
+}
+
+pub Accounts is row_ids.Table {
+  Key = Int
+  fn column() -> row_ids.Column { Accounts.whole().ids_in("id") }
+}
+
+pub fn own_account(member: Member) -> sql.Rows<Accounts> {
+  Accounts.rows().where("id = {member.account_id}").read_only()
+}
+
+pub fn accounts_for_admin(_: Admin) -> sql.Writable<Accounts, sql.Everyone> { Accounts.rows() }
 
 // ## The directory
 // Everyone who's signed in may read it, and only the admin adds to it.
@@ -48,6 +101,8 @@ pub Organizations is row_ids.Table {
   Key = Int
   fn column() -> row_ids.Column { Organizations.whole().ids_in("id") }
 }
+
+pub fn organizations() -> sql.Rows<Organization> { Organizations.readable() }
 
 pub fn organizations_for_admin(admin: Admin) -> sql.Writable<Organizations, sql.Everyone> {
   Organizations.whole().for_staff(admin)

@@ -20,5 +20,16 @@ pub Migrations is db.Schema {
           kind text not null check (kind in ('hotel', 'laundry')))
         """,
     ),
+    db.step(
+      "create_account",
+      """
+        create table account (
+          id bigserial primary key,
+          organization_id bigint not null references organization,
+          name text not null,
+          role text not null check (role in ('clerk', 'manager')),
+          token_hash bytea unique)
+        """,
+    ),
   ]
 }

@@ -1,0 +1,35 @@
+// What the scenes share. They run the real server beside an empty database, on a simulated network
+// and clock.
+import json
+import keys { FakeKeys }
+import server/db { Schema }
+import server/scenarios { TestClient, as_user }
+import server/test_db
+import ./database
+import ./main
+
+const admin_token: Str = "the admin's token for tests"
+
+// The test database accepts any client, so its password is empty.
+pub fn fake_keys() -> FakeKeys {
+  FakeKeys.with_keys([("DATABASE_URL", "".bytes), ("ADMIN_TOKEN", admin_token.bytes)])
+}
+
+pub fn with_server(scene: fn()) { test_db.run(main.main, database.Migrations.steps, scene) }
+
+pub fn with_token(name: Str, token: Str) -> TestClient {
+  as_user(name).with_header("authorization", "Bearer {token}")
+}
+
+pub fn admin() -> TestClient { with_token("admin", admin_token) }
+
+pub fn add_organization(name: Str, kind: Str) -> Int {
+  body = json.object().put("name", name).put("kind", kind).finish()
+  admin().post("/organizations", body).int_at("id")
+}
+
+pub fn add_member(organization_id: Int, name: Str, role: Str) -> TestClient {
+  body = json.object().put("organization_id", organization_id).put("name", name).put("role", role)
+  id = admin().post("/accounts", body.finish()).int_at("id")
+  with_token(name, admin().post("/accounts/{id}/token", "").text_at("token"))
+}
