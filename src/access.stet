@@ -107,3 +107,43 @@ pub fn organizations() -> sql.Rows<Organization> { Organizations.readable() }
 pub fn organizations_for_admin(admin: Admin) -> sql.Writable<Organizations, sql.Everyone> {
   Organizations.whole().for_staff(admin)
 }
+
+// A place where an organization keeps linen, whoever owns that linen.
+pub type Sites {}
+pub data Site is Json, Row { id: Id<Sites>, organization_id: Int, name: Text }
+
+Sites is tables.Unowned {
+  name = "site"
+  Public = Site
+  fixed = ["organization_id"]
+}
+
+pub Sites is row_ids.Table {
+  Key = Int
+  fn column() -> row_ids.Column { Sites.whole().ids_in("id") }
+}
+
+pub fn sites() -> sql.Rows<Site> { Sites.readable() }
+
+pub fn sites_for_admin(admin: Admin) -> sql.Writable<Sites, sql.Everyone> {
+  Sites.whole().for_staff(admin)
+}
+
+pub type ItemTypes {}
+pub data ItemType is Json, Row { id: Id<ItemTypes>, name: Text }
+
+ItemTypes is tables.Unowned {
+  name = "item_type"
+  Public = ItemType
+}
+
+pub ItemTypes is row_ids.Table {
+  Key = Int
+  fn column() -> row_ids.Column { ItemTypes.whole().ids_in("id") }
+}
+
+pub fn item_types() -> sql.Rows<ItemType> { ItemTypes.readable() }
+
+pub fn item_types_for_admin(admin: Admin) -> sql.Writable<ItemTypes, sql.Everyone> {
+  ItemTypes.whole().for_staff(admin)
+}

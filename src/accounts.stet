@@ -6,7 +6,7 @@ import server/db { Tx }
 import server/http { Created }
 import server/row
 import server/verbs { Verbs }
-import ./access { Account, Admin, Member, Organization, Role }
+import ./access { Account, Admin, Member, Role }
 import ./directory { Name }
 
 pub fn add_routes(edit router: http.Router<Text>) {
@@ -22,7 +22,7 @@ type MemberRole = Role where it != :admin, "must be clerk or manager"
 data NewAccount is Json { organization_id: Int, name: Name, role: MemberRole }
 
 fn add_account(admin: Admin, edit tx: Tx, new: NewAccount) -> Created<Account> {
-  organization = error.found(tx.find<Organization>(access.organizations(), new.organization_id))
+  organization = directory.find_organization(edit tx, new.organization_id)
   Created(row.required(tx.execute_one<Account>("""
     insert into {access.accounts_for_admin(admin)} (organization_id, name, role)
     values ({organization.id}, {new.name}, {new.role}) returning *

@@ -1,13 +1,13 @@
 import keys
 import server/scenarios { anonymous }
-import ./helpers { add_member, add_organization, admin, with_server, with_token }
+import ./helpers { new_member, new_organization, admin, with_server, with_token }
 
 with scenarios
 with Keys, keys.KeyChecks = helpers.fake_keys()
 
 test "a token signs in a member of one organization" {
   with_server(() => {
-    ann = add_member(add_organization("Grand", "hotel"), "ann", "clerk")
+    ann = new_member(new_organization("Grand", "hotel"), "ann", "clerk")
     expect ann.get("/me").body == `{"id":1,"organization_id":1,"name":"ann","role":"clerk"}`
     expect anonymous().get("/me").status() == 401
     expect admin().get("/me").status() == 403
@@ -16,7 +16,7 @@ test "a token signs in a member of one organization" {
 
 test "a token ends when it's replaced or revoked" {
   with_server(() => {
-    before = add_member(add_organization("Grand", "hotel"), "ann", "clerk")
+    before = new_member(new_organization("Grand", "hotel"), "ann", "clerk")
     after = with_token("ann", admin().post("/accounts/1/token", "").text_at("token"))
     expect before.get("/me").status() == 401 and after.get("/me").status() == 200
     expect admin().delete("/accounts/1/token").status() == 204
@@ -27,7 +27,7 @@ test "a token ends when it's replaced or revoked" {
 
 test "only the admin makes accounts and tokens, and can't make another admin" {
   with_server(() => {
-    manager = add_member(add_organization("Grand", "hotel"), "mo", "manager")
+    manager = new_member(new_organization("Grand", "hotel"), "mo", "manager")
     clerk = `{"organization_id":1,"name":"bo","role":"clerk"}`
     expect manager.post("/accounts", clerk).status() == 403
     expect manager.post("/accounts/1/token", "").status() == 403

@@ -31,5 +31,19 @@ pub Migrations is db.Schema {
           token_hash bytea unique)
         """,
     ),
+    db.step(
+      "create_site",
+      """
+        create table site (
+          id bigserial primary key,
+          organization_id bigint not null references organization,
+          name text not null,
+          unique (organization_id, name))
+        """,
+    ),
+    db.step(
+      "create_item_type",
+      "create table item_type (id bigserial primary key, name text not null unique)",
+    ),
   ]
 }

@@ -1,19 +1,30 @@
-// The hotels and laundries that use the service.
+// The hotels and laundries that use the service, their sites, and the types of linen.
 import error
 import json { Json }
-import server/db { Tx }
-import server/http { Created }
+import server/db { Page, Tx }
+import server/http { Created, SignedIn }
+import server/owned
 import server/verbs { Verbs }
-import ./access { Admin, Organization, Trade }
+import ./access { Admin, ItemType, Organization, Site, Trade }
 
 pub fn add_routes(edit router: http.Router<Text>) {
   router.change("POST /organizations", add_organization)
+  router.read("GET /organizations", list_organizations)
+  router.change("POST /sites", add_site)
+  router.read("GET /sites", list_sites)
+  router.change("POST /item-types", add_item_type)
+  router.read("GET /item-types", list_item_types)
 }
+
+// A list's `after` and `limit`, from the query string.
+pub type Paging = owned.Wanted<100>
 
 pub type Name = Text
   where it.char_count() <= 100 and not it.is_blank(), "must have 1 to 100 characters"
 
 fn name_taken() -> error.Error { error.conflict("That name is taken.", code: "name_taken") }
+
+// ## Organizations
 
 data NewOrganization is Json { name: Name, kind: Trade }
 
@@ -23,4 +34,47 @@ fn add_organization(admin: Admin, edit tx: Tx, new: NewOrganization) -> Created<
     on conflict (name) do nothing returning *
     """)
   Created(added else fail name_taken())
+}
+
+fn list_organizations(_: SignedIn<Text>, paging: Paging) -> Page<Organization> {
+  db.page<Organization>(access.organizations(), "id", paging.page())
+}
+
+pub fn find_organization(edit tx: Tx, id: Int) -> Organization {
+  tx.find<Organization>(access.organizations(), id)
+    else fail error.not_found("There's no such organization.")
+}
+
+// ## Sites
+
+data NewSite is Json { organization_id: Int, name: Name }
+
+fn add_site(admin: Admin, edit tx: Tx, new: NewSite) -> Created<Site> {
+  organization = find_organization(edit tx, new.organization_id)
+  added = tx.execute_one<Site>("""
+    insert into {access.sites_for_admin(admin)} (organization_id, name)
+    values ({organization.id}, {new.name})
+    on conflict (organization_id, name) do nothing returning *
+    """)
+  Created(added else fail name_taken())
+}
+
+fn list_sites(_: SignedIn<Text>, paging: Paging) -> Page<Site> {
+  db.page<Site>(access.sites(), "id", paging.page())
+}
+
+// ## Item types
+
+data NewItemType is Json { name: Name }
+
+fn add_item_type(admin: Admin, edit tx: Tx, new: NewItemType) -> Created<ItemType> {
+  added = tx.execute_one<ItemType>("""
+    insert into {access.item_types_for_admin(admin)} (name) values ({new.name})
+    on conflict (name) do nothing returning *
+    """)
+  Created(added else fail name_taken())
+}
+
+fn list_item_types(_: SignedIn<Text>, paging: Paging) -> Page<ItemType> {
+  db.page<ItemType>(access.item_types(), "id", paging.page())
 }

@@ -23,13 +23,22 @@ pub fn with_token(name: Str, token: Str) -> TestClient {
 
 pub fn admin() -> TestClient { with_token("admin", admin_token) }
 
-pub fn add_organization(name: Str, kind: Str) -> Int {
+pub fn new_organization(name: Str, kind: Str) -> Int {
   body = json.object().put("name", name).put("kind", kind).finish()
   admin().post("/organizations", body).int_at("id")
 }
 
-pub fn add_member(organization_id: Int, name: Str, role: Str) -> TestClient {
+pub fn new_member(organization_id: Int, name: Str, role: Str) -> TestClient {
   body = json.object().put("organization_id", organization_id).put("name", name).put("role", role)
   id = admin().post("/accounts", body.finish()).int_at("id")
   with_token(name, admin().post("/accounts/{id}/token", "").text_at("token"))
+}
+
+pub fn new_site(organization_id: Int, name: Str) -> Int {
+  body = json.object().put("organization_id", organization_id).put("name", name).finish()
+  admin().post("/sites", body).int_at("id")
+}
+
+pub fn new_item_type(name: Str) -> Int {
+  admin().post("/item-types", json.object().put("name", name).finish()).int_at("id")
 }
