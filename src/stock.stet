@@ -1,0 +1,80 @@
+// One owner's pieces of one item type at one site, and the ways that they move there.
+import json { Json }
+import sql { Row }
+
+pub const max_pieces = 1_000_000
+
+// How many pieces one entry moves.
+pub type Pieces = Int where 1 <= it <= max_pieces
+
+pub type Held = Int where it >= 0
+
+// The state of linen that's still in use.
+pub type Condition = clean | soiled
+pub Condition is Json
+pub Condition is Row
+
+// Lost and condemned pieces stay on the books of the site that wrote them off.
+pub data Stock is Row { clean: Held = 0, soiled: Held = 0, lost: Held = 0, condemned: Held = 0 }
+
+pub spec fn Stock.total(self) -> Int { @clean + @soiled + @lost + @condemned }
+
+pub fn Stock.held(self, condition: Condition) -> Held {
+  match condition {
+    :clean => @clean
+    :soiled => @soiled
+  }
+}
+
+pub data NotEnough {}
+
+// Adds to the clean or the soiled pieces, or takes from them if `change` is negative.
+pub fn Stock.adjusted(self, condition: Condition, change: Int) -> Stock {
+  claim fails == (@held(condition) + change < 0)
+  claim if succeeds {
+    result.clean == @clean + (if condition is :clean { change } else { 0 })
+      and result.soiled == @soiled + (if condition is :soiled { change } else { 0 })
+      and result.lost == @lost
+      and result.condemned == @condemned
+  }
+
+  left = Held.of(@held(condition) + change) else fail NotEnough {}
+  match condition {
+    :clean => Stock { ..self, clean: left }
+    :soiled => Stock { ..self, soiled: left }
+  }
+}
+
+// An issue puts new, clean pieces into circulation. Use soils pieces, and a wash cleans them.
+pub type Move = issue | use | wash | loss(Condition) | condemnation(Condition)
+
+pub fn Stock.after(self, move: Move, pieces: Pieces) -> Stock {
+  // Only an issue makes pieces, and nothing makes them vanish.
+  claim if succeeds {
+    result.total() == @total() + (if move is :issue { pieces } else { 0 })
+  }
+
+  // Pieces are written off only as asked, and never come back.
+  claim if succeeds {
+    result.lost == @lost + (if move is :loss(_) { pieces } else { 0 })
+      and result.condemned == @condemned + (if move is :condemnation(_) { pieces } else { 0 })
+  }
+
+  // A move is refused only if the pieces that it needs aren't there.
+  claim fails == match move {
+    :issue => false
+    :use | :loss(:clean) | :condemnation(:clean) => @clean < pieces
+    :wash | :loss(:soiled) | :condemnation(:soiled) => @soiled < pieces
+  }
+
+  match move {
+    :issue => @adjusted(:clean, pieces)
+    :use => @adjusted(:clean, -pieces).adjusted(:soiled, pieces)
+    :wash => @adjusted(:soiled, -pieces).adjusted(:clean, pieces)
+    :loss(condition) => Stock { ..@adjusted(condition, -pieces), lost: @lost + pieces }
+    :condemnation(condition) => Stock {
+      ..@adjusted(condition, -pieces),
+      condemned: @condemned + pieces,
+    }
+  }
+}
