@@ -30,6 +30,18 @@ pub Member is verbs.Caller<Text> {
   fn admit(take by: SignedIn<Text>, _given: (), edit tx: Tx) -> Member { member_of(by, edit tx) }
 }
 
+// Puts linen into circulation, writes it off, and asks for the balance.
+pub check Manager { pub readonly member: Member }
+
+pub Manager is verbs.Caller<Text> {
+  checks = ["member", "manager"]
+  fn admit(take by: SignedIn<Text>, _given: (), edit tx: Tx) -> Manager {
+    member = member_of(by, edit tx)
+    if member.role != :manager { fail error.forbidden("Only a manager can do that.") }
+    Manager { member }
+  }
+}
+
 fn member_of(caller: SignedIn<Text>, edit tx: Tx) -> Member {
   if caller.role == Int(Role.admin) { fail error.forbidden("The admin acts for no organization.") }
   account =
@@ -146,4 +158,44 @@ pub fn item_types() -> sql.Rows<ItemType> { ItemTypes.readable() }
 
 pub fn item_types_for_admin(admin: Admin) -> sql.Writable<ItemTypes, sql.Everyone> {
   ItemTypes.whole().for_staff(admin)
+}
+
+// ## Linen
+// A member changes what's at their organization's sites, whoever owns it. They also see what their
+// organization owns, wherever it is.
+
+// How many pieces of each item type an owner has put into circulation.
+pub type Circulations {}
+Circulations is tables.Shared { name = "circulation" }
+
+pub fn own_circulation(member: Member) -> sql.Writable<Circulations, sql.Everyone> {
+  Circulations.rows().restrict_to("owner_id = {member.organization_id}")
+}
+
+pub type Stocks {}
+
+Stocks is tables.Shared {
+  name = "stock"
+  fixed = ["owner_id", "item_type_id", "site_id", "holder_id"]
+}
+
+pub fn held_stock(member: Member) -> sql.Writable<Stocks, sql.Everyone> {
+  Stocks.rows().restrict_to("holder_id = {member.organization_id}")
+}
+
+pub fn visible_stock(member: Member) -> sql.Rows<Stocks> {
+  id = member.organization_id
+  Stocks.rows().where_any(["holder_id = {id}", "owner_id = {id}"]).read_only()
+}
+
+pub type Movements {}
+Movements is tables.Shared { name = "movement" }
+
+pub Movements is row_ids.Table {
+  Key = Int
+  fn column() -> row_ids.Column { Movements.whole().ids_in("id") }
+}
+
+pub fn own_movements(member: Member) -> sql.Writable<Movements, sql.Everyone> {
+  Movements.rows().restrict_to("holder_id = {member.organization_id}")
 }

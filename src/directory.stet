@@ -5,7 +5,7 @@ import server/db { Page, Tx }
 import server/http { Created, SignedIn }
 import server/owned
 import server/verbs { Verbs }
-import ./access { Admin, ItemType, Organization, Site, Trade }
+import ./access { Admin, ItemType, Member, Organization, Site, Trade }
 
 pub fn add_routes(edit router: http.Router<Text>) {
   router.change("POST /organizations", add_organization)
@@ -63,6 +63,19 @@ fn list_sites(_: SignedIn<Text>, paging: Paging) -> Page<Site> {
   db.page<Site>(access.sites(), "id", paging.page())
 }
 
+pub fn find_site(edit tx: Tx, id: Int) -> Site {
+  tx.find<Site>(access.sites(), id) else fail error.not_found("There's no such site.")
+}
+
+pub fn find_own_site(member: Member, edit tx: Tx, id: Int) -> Site {
+  site = find_site(edit tx, id)
+  if site.organization_id != member.organization_id {
+    fail error.forbidden("That isn't your site.")
+  }
+
+  site
+}
+
 // ## Item types
 
 data NewItemType is Json { name: Name }
@@ -77,4 +90,10 @@ fn add_item_type(admin: Admin, edit tx: Tx, new: NewItemType) -> Created<ItemTyp
 
 fn list_item_types(_: SignedIn<Text>, paging: Paging) -> Page<ItemType> {
   db.page<ItemType>(access.item_types(), "id", paging.page())
+}
+
+pub fn check_item_type(edit tx: Tx, id: Int) {
+  if tx.find<ItemType>(access.item_types(), id) is none {
+    fail error.not_found("There's no such item type.")
+  }
 }

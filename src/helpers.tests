@@ -3,7 +3,7 @@
 import json
 import keys { FakeKeys }
 import server/db { Schema }
-import server/scenarios { TestClient, as_user }
+import server/scenarios { Reply, TestClient, as_user }
 import server/test_db
 import ./database
 import ./main
@@ -41,4 +41,54 @@ pub fn new_site(organization_id: Int, name: Str) -> Int {
 
 pub fn new_item_type(name: Str) -> Int {
   admin().post("/item-types", json.object().put("name", name).finish()).int_at("id")
+}
+
+// A hotel or a laundry with one site, one clerk and one manager.
+pub data Party { id: Int, site: Int, clerk: TestClient, manager: TestClient }
+
+pub fn new_party(name: Str, kind: Str) -> Party {
+  id = new_organization(name, kind)
+  Party {
+    id,
+    site: new_site(id, "{name} main"),
+    clerk: new_member(id, "{name} clerk", "clerk"),
+    manager: new_member(id, "{name} manager", "manager"),
+  }
+}
+
+// The id of the item type that `hotel_and_laundry` adds.
+pub const sheet = 1
+
+pub fn hotel_and_laundry() -> (Party, Party) {
+  expect new_item_type("Sheet") == sheet
+  (new_party("Grand", "hotel"), new_party("Suds", "laundry"))
+}
+
+// The body of a movement of `owner`'s sheets at this party's site.
+pub fn Party.entry(
+  self,
+  reference: Str,
+  owner: Party,
+  pieces: Int,
+  condition: Str? = none,
+) -> Text {
+  var body = json.object()
+    .put("reference", reference)
+    .put("site_id", @site)
+    .put("owner_id", owner.id)
+    .put("item_type_id", sheet)
+    .put("pieces", pieces)
+  if condition is some(name) { body = body.put("condition", name) }
+  body.finish()
+}
+
+pub fn Party.issue(self, pieces: Int, reference: Str = "purchase") -> Reply {
+  @manager.post("/issues", @entry(reference, self, pieces))
+}
+
+// The clean, soiled, lost and condemned sheets of `owner`'s that are at this party's site.
+pub fn Party.stock_of(self, owner: Party) -> List<Int> {
+  reply = @clerk.get("/stock?site_id={@site}&owner_id={owner.id}&item_type_id={sheet}")
+  if reply.int_at("items.size") == 0 { return [0, 0, 0, 0] }
+  ["clean", "soiled", "lost", "condemned"].map(pile => reply.int_at("items.0.{pile}"))
 }

@@ -11,12 +11,16 @@ import server/db { Db, Tx }
 import server/http
 import ./access { Role }
 import ./database
+import ./movements
+import ./inventory
 import ./accounts
 import ./directory
 
 fn add_routes(edit router: http.Router<Text>) {
   directory.add_routes(edit router)
   accounts.add_routes(edit router)
+  inventory.add_routes(edit router)
+  movements.add_routes(edit router)
   router.health("/healthz", () => true)
 }
 
