@@ -30,6 +30,18 @@ pub Member is verbs.Caller<Text> {
   fn admit(take by: SignedIn<Text>, _given: (), edit tx: Tx) -> Member { member_of(by, edit tx) }
 }
 
+// Sends, counts, uses and washes linen.
+pub check Clerk { pub readonly member: Member }
+
+pub Clerk is verbs.Caller<Text> {
+  checks = ["member", "clerk"]
+  fn admit(take by: SignedIn<Text>, _given: (), edit tx: Tx) -> Clerk {
+    member = member_of(by, edit tx)
+    if member.role != :clerk { fail error.forbidden("Only a clerk can do that.") }
+    Clerk { member }
+  }
+}
+
 // Puts linen into circulation, writes it off, and asks for the balance.
 pub check Manager { pub readonly member: Member }
 
@@ -198,4 +210,9 @@ pub Movements is row_ids.Table {
 
 pub fn own_movements(member: Member) -> sql.Writable<Movements, sql.Everyone> {
   Movements.rows().restrict_to("holder_id = {member.organization_id}")
+}
+
+pub fn visible_movements(member: Member) -> sql.Rows<Movements> {
+  id = member.organization_id
+  Movements.rows().where_any(["holder_id = {id}", "owner_id = {id}"]).read_only()
 }

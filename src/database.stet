@@ -89,5 +89,12 @@ pub Migrations is db.Schema {
           foreign key (site_id, holder_id) references site (id, organization_id))
         """,
     ),
+    db.step(
+      "index_movement",
+      """
+        create index movement_by_holder on movement (holder_id, id);
+        create index movement_by_owner on movement (owner_id, id)
+        """,
+    ),
   ]
 }

@@ -1,19 +1,27 @@
 // The routes that move linen within one site. Each leaves an entry, under a reference that the
 // caller chooses, so that sending it again moves nothing.
 import error
+import format { Flat }
 import json { Json }
 import sql { Row }
-import server/db { Tx }
+import server/db { Page, Tx }
 import server/http { Created }
 import server/row
 import server/row_ids { Id }
 import server/verbs { Verbs }
-import ./access { Manager, Member, Movements }
-import ./directory { Name }
-import ./inventory { Shelf }
+import ./access { Clerk, Manager, Member, Movements }
+import ./directory { Name, Paging }
+import ./inventory { Filter, Shelf }
 import ./stock { Condition, Move, Pieces }
 
-pub fn add_routes(edit router: http.Router<Text>) { router.change("POST /issues", issue) }
+pub fn add_routes(edit router: http.Router<Text>) {
+  router.change("POST /issues", issue)
+  router.change("POST /uses", use)
+  router.change("POST /washes", wash)
+  router.change("POST /losses", lose)
+  router.change("POST /condemnations", condemn)
+  router.query("GET /movements", list_movements)
+}
 
 type Kind = issue | use | wash | loss | condemnation
 Kind is Json
@@ -64,6 +72,25 @@ fn issue(manager: Manager, edit tx: Tx, entry: Entry) -> Created<Movement> {
   record(manager.member, edit tx, entry, :issue)
 }
 
+fn use(clerk: Clerk, edit tx: Tx, entry: Entry) -> Created<Movement> {
+  record(clerk.member, edit tx, entry, :use)
+}
+
+fn wash(clerk: Clerk, edit tx: Tx, entry: Entry) -> Created<Movement> {
+  record(clerk.member, edit tx, entry, :wash)
+}
+
+// The condition says whether the pieces come out of the clean stock or the soiled.
+data WriteOff is Json { entry: Flat<Entry>, condition: Condition }
+
+fn lose(manager: Manager, edit tx: Tx, given: WriteOff) -> Created<Movement> {
+  record(manager.member, edit tx, given.entry.value, :loss(given.condition))
+}
+
+fn condemn(manager: Manager, edit tx: Tx, given: WriteOff) -> Created<Movement> {
+  record(manager.member, edit tx, given.entry.value, :condemnation(given.condition))
+}
+
 fn record(member: Member, edit tx: Tx, entry: Entry, move: Move) -> Created<Movement> {
   site = directory.find_own_site(member, edit tx, entry.site_id)
   movements = access.own_movements(member)
@@ -108,4 +135,12 @@ fn add_to_circulation(member: Member, edit tx: Tx, entry: Entry) {
     values ({entry.owner_id}, {entry.item_type_id}, {entry.pieces})
     on conflict (owner_id, item_type_id) do update set issued = circulation.issued + excluded.issued
     """)
+}
+
+fn list_movements(member: Member, edit tx: Tx, filter: Filter, paging: Paging) -> Page<Movement> {
+  var rows = access.visible_movements(member)
+  if filter.owner_id is some(id) { rows = rows.where("owner_id = {id}") }
+  if filter.item_type_id is some(id) { rows = rows.where("item_type_id = {id}") }
+  if filter.site_id is some(id) { rows = rows.where("site_id = {id}") }
+  tx.page<Movement>(rows, "id", paging.page())
 }

@@ -41,3 +41,74 @@ test "an entry that's sent again, even at the same time, moves stock once" {
     expect laundry.issue(7).status() == 201
   })
 }
+
+test "clerks use and wash linen, and managers write it off" {
+  with_server(() => {
+    (hotel, _) = hotel_and_laundry()
+    _ = hotel.issue(100)
+    expect hotel.clerk.post("/uses", hotel.entry("a", hotel, 60)).status() == 201
+    expect hotel.clerk.post("/washes", hotel.entry("b", hotel, 10)).status() == 201
+    expect hotel.manager.post("/losses", hotel.entry("c", hotel, 3, "clean")).status() == 201
+    expect hotel.manager.post("/condemnations", hotel.entry("d", hotel, 7, "soiled")).status()
+      == 201
+    expect hotel.stock_of(hotel) == [47, 43, 3, 7]
+
+    log = hotel.manager.get("/movements")
+    kinds = List.filled_by(log.int_at("items.size"), at => log.text_at("items.{at}.kind"))
+    expect kinds == ["issue", "use", "wash", "loss", "condemnation"]
+    expect log.int_at("items.4.account_id") == hotel.manager.get("/me").int_at("id")
+  })
+}
+
+test "only a site's own manager writes off what's there, and no more than that" {
+  with_server(() => {
+    (hotel, laundry) = hotel_and_laundry()
+    _ = hotel.issue(10)
+    for path in ["/losses", "/condemnations"] {
+      expect hotel.clerk.post(path, hotel.entry("a", hotel, 1, "clean")).status() == 403
+      expect laundry.manager.post(path, hotel.entry("a", hotel, 1, "clean")).status() == 403
+      expect hotel.manager.post(path, hotel.entry("a", hotel, 1)).status() == 400
+      for body in [
+        hotel.entry("a", hotel, 11, "clean"),
+        hotel.entry("a", hotel, 1, "soiled"),
+        hotel.entry("a", laundry, 1, "clean"),
+      ] {
+        expect hotel.manager.post(path, body).text_at("code") == "not_enough_stock"
+      }
+    }
+
+    expect hotel.stock_of(hotel) == [10, 0, 0, 0]
+    expect hotel.manager.get("/movements").int_at("items.size") == 1
+    expect laundry.manager.get("/movements").int_at("items.size") == 0
+  })
+}
+
+test "a repeated loss is answered even once the stock is gone, but no other entry can take its reference" {
+  with_server(() => {
+    (hotel, laundry) = hotel_and_laundry()
+    _ = (hotel.issue(10), helpers.new_item_type("Towel"))
+    loss = hotel.entry("a", hotel, 10, "clean")
+    expect hotel.manager.post("/losses", loss).body == hotel.manager.post("/losses", loss).body
+    for (path, body) in [
+      ("/condemnations", copy loss),
+      ("/losses", hotel.entry("a", hotel, 10, "soiled")),
+      ("/losses", hotel.entry("a", laundry, 10, "clean")),
+      ("/losses", loss.replace(`"item_type_id":1`, `"item_type_id":2`)),
+    ] {
+      expect hotel.manager.post(path, body).text_at("code") == "reference_reused"
+    }
+
+    expect hotel.stock_of(hotel) == [0, 0, 10, 0]
+  })
+}
+
+test "when several entries race for the same pieces, only those that fit are recorded" {
+  with_server(() => {
+    (hotel, _) = hotel_and_laundry()
+    _ = hotel.issue(10)
+    statuses =
+      tasks.map_index(4, i => hotel.clerk.post("/uses", hotel.entry("{i}", hotel, 4)).status())
+    expect statuses.sorted() == [201, 201, 409, 409]
+    expect hotel.stock_of(hotel) == [2, 8, 0, 0]
+  })
+}
