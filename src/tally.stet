@@ -1,0 +1,107 @@
+// What the two sides of a delivery say about it, and when that settles it.
+//
+// Each side numbers its counts. Revision 1 is its first count, and each later one is a correction.
+// A side accepts the other's figure by entering it as its own. The numbers let a count that arrives
+// twice, however late, be told from a change of mind.
+import json { Json }
+import sql { Row }
+import ./stock { Pieces, max_pieces }
+
+pub type Side = sender | receiver
+pub Side is Json
+pub Side is Row
+
+// Zero says that nothing traveled, which is how the two sides cancel a delivery.
+pub type Figure = Int where 0 <= it <= max_pieces
+pub type Revision = Int where it >= 1
+
+pub data Count { pieces: Figure, revision: Revision = 1 }
+pub Count is Json
+
+// `dispatched` is what left the sender's stock, and the others are each side's latest count.
+pub data Tally { dispatched: Pieces, sender: Count, receiver: Count? }
+
+pub type Status = awaiting_count | disputed | settled
+pub Status is Json
+pub Status is Row
+
+pub fn Tally.latest(self, side: Side) -> Count? {
+  match side {
+    :sender => @sender
+    :receiver => @receiver
+  }
+}
+
+pub fn Tally.status(self) -> Status {
+  claim (result is :settled) == (@receiver?.pieces == @sender.pieces)
+  claim (result is :awaiting_count) == (@receiver is none)
+
+  receiver = @receiver else return :awaiting_count
+  if receiver.pieces == @sender.pieces { :settled } else { :disputed }
+}
+
+// The pieces that are in neither site's stock.
+pub fn Tally.provisional(self) -> Int {
+  if @status() is :settled { 0 } else { @dispatched }
+}
+
+// A tally after a count, and what that count adds to each site's stock. `to_sender` is negative if
+// the sides agree that more traveled than was dispatched.
+pub data Outcome { tally: Tally, to_sender: Int = 0, to_receiver: Int = 0 }
+
+pub type Refusal = already_settled | skips_a_revision
+
+spec fn last_revision(tally: Tally, side: Side) -> Int {
+  if side is :sender { tally.sender.revision } else { tally.receiver?.revision else 0 }
+}
+
+pub fn Tally.counted(self, side: Side, count: Count) -> Outcome {
+  // No piece appears or vanishes.
+  claim if succeeds {
+    result.tally.provisional() + result.to_sender + result.to_receiver == @provisional()
+  }
+
+  // Neither side speaks for the other.
+  claim if succeeds and side is :sender { result.tally.receiver == @receiver }
+  claim if succeeds and side is :receiver { result.tally.sender == @sender }
+
+  // Nothing leaves provisional unless both sides' latest figures are what the receiver gets.
+  claim if succeeds
+      and (result.to_sender != 0
+        or result.to_receiver != 0
+        or result.tally.provisional() != @provisional()) {
+    result.tally.sender.pieces == result.to_receiver
+      and result.tally.receiver?.pieces == result.to_receiver
+  }
+
+  // A revision that the side has entered before changes nothing, and nor does any once it's
+  // settled.
+  claim if count.revision <= last_revision(self, side) {
+    succeeds and result == Outcome { tally: self }
+  }
+
+  claim if succeeds and @status() is :settled { result == Outcome { tally: self } }
+
+  // A count that's taken is from then on one that was entered before.
+  claim if succeeds {
+    last_revision(result.tally, side) >= max(count.revision, last_revision(self, side))
+  }
+
+  // Until it's settled, a side's next revision is always taken.
+  claim if @status() is not :settled and count.revision == last_revision(self, side) + 1 {
+    succeeds and result.tally.latest(side) == count
+  }
+
+  last = @latest(side)?.revision else 0
+  if count.revision <= last { return Outcome { tally: self } }
+  if @status() is :settled { fail Refusal.already_settled }
+  if count.revision - 1 != last { fail Refusal.skips_a_revision }
+
+  tally = match side {
+    :sender => Tally { ..self, sender: count }
+    :receiver => Tally { ..self, receiver: count }
+  }
+
+  if tally.status() is not :settled { return Outcome { tally } }
+  Outcome { tally, to_sender: @dispatched - count.pieces, to_receiver: count.pieces }
+}
