@@ -216,3 +216,26 @@ pub fn visible_movements(member: Member) -> sql.Rows<Movements> {
   id = member.organization_id
   Movements.rows().where_any(["holder_id = {id}", "owner_id = {id}"]).read_only()
 }
+
+// ## Deliveries
+// Only its two sides see a delivery. The linen's owner is always one of them.
+
+pub type Deliveries {}
+
+Deliveries is tables.Shared {
+  name = "delivery"
+  fixed = [
+    "owner_id", "item_type_id", "condition", "from_site_id", "to_site_id", "sender_id",
+    "receiver_id", "dispatched",
+  ]
+}
+
+pub Deliveries is row_ids.Table {
+  Key = Int
+  fn column() -> row_ids.Column { Deliveries.whole().ids_in("id") }
+}
+
+pub fn own_deliveries(member: Member) -> sql.Writable<Deliveries, sql.Everyone> {
+  id = member.organization_id
+  Deliveries.rows().where_any(["sender_id = {id}", "receiver_id = {id}"])
+}

@@ -96,5 +96,41 @@ pub Migrations is db.Schema {
         create index movement_by_owner on movement (owner_id, id)
         """,
     ),
+    // The status is worked out from the figures, so no write can settle a delivery without them.
+    db.step(
+      "create_delivery",
+      """
+        create table delivery (
+          id bigserial primary key,
+          reference text not null,
+          owner_id bigint not null,
+          item_type_id bigint not null,
+          condition text not null check (condition in ('clean', 'soiled')),
+          from_site_id bigint not null,
+          to_site_id bigint not null,
+          sender_id bigint not null,
+          receiver_id bigint not null check (receiver_id <> sender_id),
+          dispatched bigint not null check (dispatched > 0),
+          dispatched_at timestamptz not null default now(),
+          sender_pieces bigint not null check (sender_pieces >= 0),
+          sender_revision bigint not null,
+          receiver_pieces bigint check (receiver_pieces >= 0),
+          receiver_revision bigint,
+          status text not null generated always as (case
+            when receiver_pieces is null then 'awaiting_count'
+            when receiver_pieces = sender_pieces then 'settled'
+            else 'disputed' end) stored,
+          check (owner_id in (sender_id, receiver_id)),
+          check ((receiver_pieces is null) = (receiver_revision is null)),
+          unique (from_site_id, reference),
+          foreign key (owner_id, item_type_id) references circulation,
+          foreign key (from_site_id, sender_id) references site (id, organization_id),
+          foreign key (to_site_id, receiver_id) references site (id, organization_id));
+        create index delivery_by_sender on delivery (sender_id, id);
+        create index delivery_by_receiver on delivery (receiver_id, id);
+        create index provisional_delivery on delivery (owner_id, item_type_id)
+          where status <> 'settled'
+        """,
+    ),
   ]
 }

@@ -92,3 +92,28 @@ pub fn Party.stock_of(self, owner: Party) -> List<Int> {
   if reply.int_at("items.size") == 0 { return [0, 0, 0, 0] }
   ["clean", "soiled", "lost", "condemned"].map(pile => reply.int_at("items.0.{pile}"))
 }
+
+// The body of a delivery of `owner`'s sheets from this party's site.
+pub fn Party.docket(
+  self,
+  reference: Str,
+  to: Party,
+  owner: Party,
+  pieces: Int,
+  condition: Str = "clean",
+) -> Text {
+  json.object()
+    .put("reference", reference)
+    .put("owner_id", owner.id)
+    .put("item_type_id", sheet)
+    .put("condition", condition)
+    .put("from_site_id", @site)
+    .put("to_site_id", to.site)
+    .put("pieces", pieces)
+    .finish()
+}
+
+// Sends the party's own clean sheets, and returns the delivery's id.
+pub fn Party.send(self, to: Party, pieces: Int, reference: Str = "docket") -> Int {
+  @clerk.post("/deliveries", @docket(reference, to, self, pieces)).int_at("id")
+}
