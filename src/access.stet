@@ -239,3 +239,27 @@ pub fn own_deliveries(member: Member) -> sql.Writable<Deliveries, sql.Everyone> 
   id = member.organization_id
   Deliveries.rows().where_any(["sender_id = {id}", "receiver_id = {id}"])
 }
+
+// Whichever side's count settles a delivery, stock moves at both of its ends.
+pub fn stock_of_both_sides(
+  clerk: Clerk,
+  sender_id: Int,
+  receiver_id: Int,
+) -> sql.Writable<Stocks, sql.Everyone> {
+  require clerk.member.organization_id == sender_id or clerk.member.organization_id == receiver_id
+
+  Stocks.rows().restrict_to("holder_id in ({sender_id}, {receiver_id})")
+}
+
+// Every figure that either side has entered.
+pub type Counts {}
+
+Counts is tables.OfParent {
+  Parent = Deliveries
+  name = "delivery_count"
+  parent_column = "delivery_id"
+}
+
+pub fn own_counts(member: Member) -> sql.Writable<Counts, sql.Children> {
+  Counts.under(own_deliveries(member).as_parents()).writable()
+}

@@ -132,5 +132,19 @@ pub Migrations is db.Schema {
           where status <> 'settled'
         """,
     ),
+    db.step(
+      "create_delivery_count",
+      """
+        create table delivery_count (
+          id bigserial primary key,
+          delivery_id bigint not null references delivery,
+          side text not null check (side in ('sender', 'receiver')),
+          revision bigint not null check (revision > 0),
+          pieces bigint not null check (pieces >= 0),
+          account_id bigint not null references account,
+          entered_at timestamptz not null default now(),
+          unique (delivery_id, side, revision))
+        """,
+    ),
   ]
 }

@@ -1,6 +1,6 @@
 import keys
 import tasks
-import server/scenarios
+import server/scenarios { day, kill, start, wait }
 import ./helpers { hotel_and_laundry, new_party, with_server }
 
 with scenarios
@@ -66,5 +66,113 @@ test "a delivery that's sent again, even at the same time, leaves once" {
     }
 
     expect hotel.stock_of(hotel) == [70, 0, 0, 0]
+  })
+}
+
+test "rented linen goes round, and each matching count settles its delivery" {
+  with_server(() => {
+    (hotel, laundry) = hotel_and_laundry()
+    _ = laundry.issue(100)
+    out = laundry.send(hotel, 60)
+    expect hotel.clerk.post("/deliveries/{out}/counts", `{"pieces":60}`).text_at("status")
+      == "settled"
+    _ = hotel.clerk.post("/uses", hotel.entry("a", laundry, 50))
+    _ = hotel.manager.post("/losses", hotel.entry("b", laundry, 2, "soiled"))
+    back = hotel.clerk.post("/deliveries", hotel.docket("c", laundry, laundry, 48, "soiled"))
+    expect laundry.count(back.int_at("id"), 48).text_at("status") == "settled"
+    expect hotel.stock_of(laundry) == [10, 0, 2, 0] and laundry.stock_of(laundry) == [40, 48, 0, 0]
+
+    // The owner sees its linen at the hotel, and the hotel doesn't see the laundry's shelves.
+    expect laundry.manager.get("/stock").int_at("items.size") == 2
+    expect hotel.manager.get("/stock").int_at("items.size") == 1
+    expect laundry.manager.get("/movements?site_id={hotel.site}").text_at("items.1.kind") == "loss"
+  })
+}
+
+test "a dispute moves nothing until both sides accept one figure, and is then final" {
+  with_server(() => {
+    (hotel, laundry) = hotel_and_laundry()
+    _ = hotel.issue(100)
+    id = hotel.send(laundry, 100)
+    expect laundry.count(id, 95).text_at("status") == "disputed"
+    expect hotel.count(id, 97, 2).text_at("status") == "disputed"
+    expect hotel.stock_of(hotel) == [0, 0, 0, 0] and laundry.stock_of(hotel) == [0, 0, 0, 0]
+    expect laundry.count(id, 97, 3).text_at("code") == "revision_skipped"
+    expect laundry.count(id, 97).text_at("code") == "revision_used"
+    expect laundry.count(id, 97, 2).text_at("status") == "settled"
+    expect hotel.count(id, 90, 3).text_at("code") == "already_settled"
+    expect hotel.stock_of(hotel) == [3, 0, 0, 0] and laundry.stock_of(hotel) == [97, 0, 0, 0]
+
+    log = hotel.manager.get("/deliveries/{id}/counts")
+    said = List.filled_by(log.int_at("items.size"), at => {
+      "{log.text_at("items.{at}.side")} {log.int_at("items.{at}.pieces")}"
+    })
+
+    expect said == ["sender 100", "receiver 95", "sender 97", "receiver 97"]
+  })
+}
+
+test "nobody but the receiver's clerk confirms for the receiver" {
+  with_server(() => {
+    (hotel, laundry) = hotel_and_laundry()
+    rival = new_party("Bubbles", "laundry")
+    _ = hotel.issue(10)
+    path = "/deliveries/{hotel.send(laundry, 10)}/counts"
+    colleague = helpers.new_member(hotel.id, "bo", "clerk")
+    expect colleague.post(path, `{"pieces":10}`).text_at("status") == "awaiting_count"
+    expect colleague.post(path, `{"pieces":10,"revision":2}`).text_at("status") == "awaiting_count"
+    expect colleague.post(path, `{"pieces":10,"side":"receiver"}`).status() == 400
+    expect rival.clerk.post(path, `{"pieces":10}`).status() == 404
+    expect rival.clerk.get(path).status() == 404
+    for client in [hotel.manager, laundry.manager, helpers.admin()] {
+      expect client.post(path, `{"pieces":10}`).status() == 403
+    }
+
+    expect laundry.stock_of(hotel) == [0, 0, 0, 0]
+  })
+}
+
+test "a higher figure settles only once the sender's stock has the extra pieces" {
+  with_server(() => {
+    (hotel, laundry) = hotel_and_laundry()
+    _ = hotel.issue(102)
+    id = hotel.send(laundry, 100)
+    _ = hotel.count(id, 105, 2)
+    expect laundry.count(id, 105).text_at("code") == "not_enough_stock"
+    _ = hotel.issue(3, "found in a cupboard")
+    expect laundry.count(id, 105).text_at("status") == "settled"
+    expect hotel.stock_of(hotel) == [0, 0, 0, 0] and laundry.stock_of(hotel) == [105, 0, 0, 0]
+  })
+}
+
+test "a confirmation moves stock once, whether it's repeated at once or a year later" {
+  with_server(() => {
+    (hotel, laundry) = hotel_and_laundry()
+    _ = hotel.issue(100)
+    id = hotel.send(laundry, 40)
+    expect tasks
+      .map_index(4, _ => laundry.count(id, 40).text_at("status"))
+      .all(it => it == "settled")
+    kill()
+    wait(day * 365)
+    start([])
+    expect laundry.count(id, 40).status() == 200 and hotel.send(laundry, 40) == id
+    expect hotel.stock_of(hotel) == [60, 0, 0, 0] and laundry.stock_of(hotel) == [40, 0, 0, 0]
+  })
+}
+
+test "when both sides give way at once, the first settles it and the second is told so" {
+  with_server(() => {
+    (hotel, laundry) = hotel_and_laundry()
+    _ = hotel.issue(100)
+    id = hotel.send(laundry, 100)
+    _ = laundry.count(id, 95)
+    statuses = tasks.map_index(2, i => {
+      (if i == 0 { hotel.count(id, 95, 2) } else { laundry.count(id, 100, 2) }).status()
+    })
+
+    expect statuses.sorted() == [200, 409]
+    agreed = if statuses[0] == 200 { 95 } else { 100 }
+    expect hotel.stock_of(hotel)[0] == 100 - agreed and laundry.stock_of(hotel)[0] == agreed
   })
 }

@@ -117,3 +117,8 @@ pub fn Party.docket(
 pub fn Party.send(self, to: Party, pieces: Int, reference: Str = "docket") -> Int {
   @clerk.post("/deliveries", @docket(reference, to, self, pieces)).int_at("id")
 }
+
+pub fn Party.count(self, delivery: Int, pieces: Int, revision: Int = 1) -> Reply {
+  body = json.object().put("pieces", pieces).put("revision", revision).finish()
+  @clerk.post("/deliveries/{delivery}/counts", body)
+}
