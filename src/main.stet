@@ -11,6 +11,7 @@ import server/db { Db, Tx }
 import server/http
 import ./access { Role }
 import ./database
+import ./balance
 import ./deliveries
 import ./movements
 import ./inventory
@@ -23,6 +24,7 @@ fn add_routes(edit router: http.Router<Text>) {
   inventory.add_routes(edit router)
   movements.add_routes(edit router)
   deliveries.add_routes(edit router)
+  balance.add_routes(edit router)
   router.health("/healthz", () => true)
 }
 
