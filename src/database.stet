@@ -1,5 +1,6 @@
 // The tables, and the rules that the database keeps whichever route writes to them.
 import server/db
+import server/db_rules
 import server/idempotency_sql
 
 pub type Migrations {}
@@ -146,5 +147,51 @@ pub Migrations is db.Schema {
           unique (delivery_id, side, revision))
         """,
     ),
+
+    // No request should be able to break one of these. If one does, it's rolled back with a 500.
+    db_rules.always(
+      "linen_adds_up",
+      "circulation",
+      """
+        issued = (
+          select coalesce(sum(clean + soiled + lost + condemned), 0) from stock
+          where owner_id = circulation.owner_id and item_type_id = circulation.item_type_id
+        ) + (
+          select coalesce(sum(dispatched), 0) from delivery
+          where owner_id = circulation.owner_id and item_type_id = circulation.item_type_id
+            and status <> 'settled'
+        )
+        """,
+    ),
+    db_rules.always(
+      "figures_were_entered",
+      "delivery",
+      """
+        exists (
+          select 1 from delivery_count
+          where delivery_id = delivery.id and side = 'sender'
+            and revision = delivery.sender_revision and pieces = delivery.sender_pieces
+        ) and (receiver_pieces is null or exists (
+          select 1 from delivery_count
+          where delivery_id = delivery.id and side = 'receiver'
+            and revision = delivery.receiver_revision and pieces = delivery.receiver_pieces
+        ))
+        """,
+    ),
+    db_rules.on_insert(
+      "counted_by_own_clerk",
+      "delivery_count",
+      """
+        exists (
+          select 1 from delivery, account
+          where delivery.id = new.delivery_id and account.id = new.account_id
+            and account.role = 'clerk'
+            and account.organization_id =
+              case new.side when 'sender' then delivery.sender_id else delivery.receiver_id end
+        )
+        """,
+    ),
+    db_rules.on_update("count_is_final", "delivery_count", "false"),
+    db_rules.on_update("settled_is_final", "delivery", "old.status <> 'settled'"),
   ]
 }
