@@ -1,6 +1,7 @@
 // Runs generated days of work on the server and on a plain model, and compares them after each
 // step. The model keeps a record for each piece of linen, and shares no code with the server.
 import keys
+import tasks
 import server/scenarios { Reply, TestClient }
 import ./helpers { Party, hotel_and_laundry, new_party, with_server }
 
@@ -210,5 +211,38 @@ test "the server agrees with a model that follows each piece" (steps: Steps) {
     }
 
     for owner in Who.all { world.check_shelves(owner) }
+  })
+}
+
+// ## Failures
+// These run many times, each with another crash, lost reply or outage inside `simulate`.
+
+test "whatever fails, a delivery that's sent until it's answered leaves once" {
+  set_time_limit(5m)
+  with_server(() => {
+    (hotel, laundry) = hotel_and_laundry()
+    _ = hotel.issue(100)
+    docket = hotel.docket("docket", laundry, hotel, 40)
+    _ = simulate(() => hotel.clerk.post("/deliveries", docket))
+    expect hotel.clerk.post("/deliveries", docket).status() == 201
+    expect hotel.stock_of(hotel) == [60, 0, 0, 0]
+    expect laundry.clerk.get("/deliveries").int_at("items.size") == 1
+  })
+}
+
+test "whatever fails, two copies of a confirmation settle a dispute once" {
+  set_time_limit(5m)
+  with_server(() => {
+    (hotel, laundry) = hotel_and_laundry()
+    _ = hotel.issue(100)
+    id = hotel.send(laundry, 40)
+    _ = laundry.count(id, 38)
+    replies = simulate(() => tasks.map_index(2, _ => hotel.count(id, 38, 2)))
+    if replies.any(reply => reply.end is :status(200)) {
+      expect laundry.clerk.get("/deliveries/{id}").text_at("status") == "settled"
+    }
+
+    expect hotel.count(id, 38, 2).text_at("status") == "settled"
+    expect hotel.stock_of(hotel) == [62, 0, 0, 0] and laundry.stock_of(hotel) == [38, 0, 0, 0]
   })
 }
