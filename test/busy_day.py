@@ -1,0 +1,121 @@
+#!/usr/bin/env python3
+"""Runs two copies of the built server on one database, and has many hotels settle disputes over
+one laundry's sheets at the same time. Every request is sent to both copies at once."""
+import json
+import os
+import secrets
+import subprocess
+import time
+import urllib.error
+import urllib.request
+from concurrent.futures import ThreadPoolExecutor
+
+HOTELS, ROUNDS, MOST_PIECES = 8, 10, 1_000_000
+ADMIN = secrets.token_hex(16)
+PORTS = [int(os.environ["PORT"]), int(os.environ["PORT"]) + 1]
+opener = urllib.request.build_opener(urllib.request.ProxyHandler({}))
+
+
+def call(token, path, body=None, port=PORTS[0]):
+    request = urllib.request.Request(
+        f"http://127.0.0.1:{port}{path}",
+        data=None if body is None else json.dumps(body).encode(),
+        headers={"authorization": f"Bearer {token}", "content-type": "application/json"},
+    )
+    try:
+        with opener.open(request, timeout=60) as reply:
+            return json.load(reply)
+    except urllib.error.HTTPError as error:
+        raise AssertionError(f"{path} got {error.code}: {error.read()}")
+
+
+def call_both(token, path, body):
+    with ThreadPoolExecutor(2) as pool:
+        first, second = pool.map(lambda port: call(token, path, body, port), PORTS)
+    assert first == second, (first, second)
+    return first
+
+
+def wait_until_up(port):
+    for _ in range(600):
+        try:
+            return opener.open(f"http://127.0.0.1:{port}/healthz", timeout=5).close()
+        except OSError:
+            time.sleep(0.1)
+    raise AssertionError("the server didn't start")
+
+
+def new_party(name, kind):
+    party = {"id": call(ADMIN, "/organizations", {"name": name, "kind": kind})["id"]}
+    named = {"organization_id": party["id"], "name": name}
+    party["site"] = call(ADMIN, "/sites", named)["id"]
+    for role in ["clerk", "manager"]:
+        account = call(ADMIN, "/accounts", {**named, "role": role})
+        party[role] = call(ADMIN, f"/accounts/{account['id']}/token", {})["token"]
+    return party
+
+
+def check_balance(laundry):
+    total = call(laundry["manager"], f"/owners/{laundry['id']}/balance")["total"]
+    piles = ["clean", "soiled", "lost", "condemned", "provisional"]
+    assert sum(total[pile] for pile in piles) == total["issued"], total
+    return total
+
+
+def serve_hotel(laundry, hotel, linen):
+    """Sends 10 sheets each round. The hotel counts 9, and the laundry accepts all but the last."""
+    for turn in range(ROUNDS):
+        delivery = call_both(laundry["clerk"], "/deliveries", {
+            **linen, "reference": f"{hotel['id']}-{turn}", "condition": "clean", "pieces": 10,
+            "from_site_id": laundry["site"], "to_site_id": hotel["site"],
+        })
+        counts = f"/deliveries/{delivery['id']}/counts"
+        assert call_both(hotel["clerk"], counts, {"pieces": 9})["status"] == "disputed"
+        check_balance(laundry)
+        if turn == ROUNDS - 1:
+            return
+        accepted = call_both(laundry["clerk"], counts, {"pieces": 9, "revision": 2})
+        assert accepted["status"] == "settled"
+        call_both(hotel["manager"], "/losses", {
+            **linen, "reference": f"{turn}", "site_id": hotel["site"], "condition": "clean",
+            "pieces": 1,
+        })
+
+
+def busy_day():
+    laundry = new_party("Suds", "laundry")
+    hotels = [new_party(f"Hotel {number}", "hotel") for number in range(HOTELS)]
+    sheet = call(ADMIN, "/item-types", {"name": "Sheet"})["id"]
+    linen = {"owner_id": laundry["id"], "item_type_id": sheet}
+
+    # This is the largest entry that's allowed.
+    call_both(laundry["manager"], "/issues", {
+        **linen, "reference": "\N{BASKET}" * 100, "site_id": laundry["site"], "pieces": MOST_PIECES,
+    })
+    with ThreadPoolExecutor(HOTELS) as pool:
+        list(pool.map(lambda hotel: serve_hotel(laundry, hotel, linen), hotels))
+
+    lost, disputed = HOTELS * (ROUNDS - 1), HOTELS * 10
+    total = check_balance(laundry)
+    assert total == {
+        "issued": MOST_PIECES, "clean": MOST_PIECES - lost - disputed, "soiled": 0, "lost": lost,
+        "condemned": 0, "provisional": disputed, "disputed": disputed,
+        "disputed_deliveries": HOTELS, "disputed_difference": HOTELS,
+    }, total
+
+
+servers = [
+    subprocess.Popen(
+        [os.environ["PROGRAM"]], env={**os.environ, "PORT": str(port), "ADMIN_TOKEN": ADMIN}
+    )
+    for port in PORTS
+]
+try:
+    for port in PORTS:
+        wait_until_up(port)
+    busy_day()
+finally:
+    for server in servers:
+        server.terminate()
+    for server in servers:
+        server.wait()
