@@ -74,6 +74,11 @@ pub fn Tally.counted(self, side: Side, count: Count) -> Outcome {
       and result.tally.receiver?.pieces == result.to_receiver
   }
 
+  // The count that makes the figures match hands over that many, and the sender keeps the rest.
+  claim if succeeds and @status() is not :settled and result.tally.status() is :settled {
+    result.to_receiver == count.pieces and result.to_sender == @dispatched - count.pieces
+  }
+
   // A revision that the side has entered before changes nothing, and nor does any once it's
   // settled.
   claim if count.revision <= last_revision(self, side) {
