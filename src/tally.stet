@@ -42,6 +42,8 @@ pub fn Tally.status(self) -> Status {
 
 // The pieces that are in neither site's stock.
 pub fn Tally.provisional(self) -> Int {
+  claim result == if @receiver?.pieces == @sender.pieces { 0 } else { @dispatched }
+
   if @status() is :settled { 0 } else { @dispatched }
 }
 
