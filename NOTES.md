@@ -27,3 +27,16 @@ SPEC.md doesn't settle these. Each has the answer that the program gives today.
 5. **Only a manager writes linen off,** and only at one of their own sites.
 6. **Other hotels and laundries don't see my stock or my deliveries,** unless the linen or the site
    is theirs, or they're the other side of the delivery.
+
+## Other rules
+- The admin can't count or move linen, or see any. But they hand out every token, so both sides have
+  to trust them.
+- An account has one role, at all of its organization's sites. A manager can't enter counts.
+- A delivery is between a hotel and a laundry, one of which owns the linen. So an organization can't
+  move linen straight from one of its sites to another.
+- Any hotel may send to any laundry, and the other way round. Everyone sees the directory of
+  organizations, sites and item types, whose rows can't be renamed or removed.
+- What's provisional is the number that was dispatched, whatever either side has proposed since.
+- Linen arrives in the condition that it was sent in. Any site may record a use or a wash.
+- Names and references have up to 100 characters, and are compared exactly. A site's entries share
+  one set of references, and its deliveries have another. A refused request doesn't use one up.
