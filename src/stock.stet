@@ -20,6 +20,8 @@ pub data Stock is Row { clean: Held = 0, soiled: Held = 0, lost: Held = 0, conde
 pub spec fn Stock.total(self) -> Int { @clean + @soiled + @lost + @condemned }
 
 pub fn Stock.held(self, condition: Condition) -> Held {
+  claim result == if condition is :clean { @clean } else { @soiled }
+
   match condition {
     :clean => @clean
     :soiled => @soiled
@@ -52,6 +54,19 @@ pub fn Stock.after(self, move: Move, pieces: Pieces) -> Stock {
   // Only an issue makes pieces, and nothing makes them vanish.
   claim if succeeds {
     result.total() == @total() + (if move is :issue { pieces } else { 0 })
+  }
+
+  // Each move takes from the pile that it names and adds to the next, and leaves the other alone.
+  claim if succeeds {
+    match move {
+      :issue => result.clean == @clean + pieces and result.soiled == @soiled
+      :use => result.clean == @clean - pieces and result.soiled == @soiled + pieces
+      :wash => result.clean == @clean + pieces and result.soiled == @soiled - pieces
+      :loss(:clean) | :condemnation(:clean) =>
+        result.clean == @clean - pieces and result.soiled == @soiled
+      :loss(:soiled) | :condemnation(:soiled) =>
+        result.clean == @clean and result.soiled == @soiled - pieces
+    }
   }
 
   // Pieces are written off only as asked, and never come back.

@@ -26,6 +26,8 @@ pub Status is Json
 pub Status is Row
 
 pub fn Tally.latest(self, side: Side) -> Count? {
+  claim result == if side is :sender { some(@sender) } else { @receiver }
+
   match side {
     :sender => @sender
     :receiver => @receiver
@@ -97,6 +99,16 @@ pub fn Tally.counted(self, side: Side, count: Count) -> Outcome {
   // Until it's settled, a side's next revision is always taken.
   claim if @status() is not :settled and count.revision == last_revision(self, side) + 1 {
     succeeds and result.tally.latest(side) == count
+  }
+
+  // Any other new revision is refused, so a side's revisions have no gaps for a late one to fall
+  // in.
+  claim if @status() is not :settled and count.revision > last_revision(self, side) + 1 {
+    fails :skips_a_revision
+  }
+
+  claim if @status() is :settled and count.revision > last_revision(self, side) {
+    fails :already_settled
   }
 
   last = @latest(side)?.revision else 0
