@@ -193,5 +193,40 @@ pub Migrations is db.Schema {
     ),
     db_rules.on_update("count_is_final", "delivery_count", "false"),
     db_rules.on_update("settled_is_final", "delivery", "old.status <> 'settled'"),
+
+    // A request is known to be a repeat by the rows that it left, so those have to stay as they
+    // are.
+    db_rules.on_delete("count_is_kept", "delivery_count", "false"),
+    db_rules.on_update("entry_is_final", "movement", "false"),
+    db_rules.on_delete("entry_is_kept", "movement", "false"),
+    db_rules.on_update(
+      "docket_is_final",
+      "delivery",
+      """
+        (new.reference, new.owner_id, new.item_type_id, new.condition, new.from_site_id,
+          new.to_site_id, new.dispatched, new.dispatched_at)
+        = (old.reference, old.owner_id, old.item_type_id, old.condition, old.from_site_id,
+          old.to_site_id, old.dispatched, old.dispatched_at)
+        """,
+    ),
+    db_rules.on_update(
+      "corrections_stand",
+      "delivery",
+      """
+        new.sender_revision >= old.sender_revision
+          and coalesce(new.receiver_revision, 0) >= coalesce(old.receiver_revision, 0)
+        """,
+    ),
+    db_rules.on_insert(
+      "entered_by_own_staff",
+      "movement",
+      """
+        (new.kind <> 'issue' or new.owner_id = new.holder_id) and exists (
+          select 1 from account
+          where account.id = new.account_id and account.organization_id = new.holder_id
+            and account.role = case when new.kind in ('use', 'wash') then 'clerk' else 'manager' end
+        )
+        """,
+    ),
   ]
 }

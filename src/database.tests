@@ -69,3 +69,76 @@ test "the database keeps counts and settled deliveries as they are" {
     expect breaks("settled_is_final", ["update delivery set to_site_id = to_site_id where id = 1"])
   })
 }
+
+// The hotel sent delivery 2 as 20 and now says 19. The laundry counted 17 and now says 18.
+fn with_corrections(scene: fn()) {
+  with_server(() => {
+    (hotel, laundry) = hotel_and_laundry()
+    _ = hotel.issue(100)
+    _ = laundry.count(hotel.send(laundry, 10, "first"), 10)
+    id = hotel.send(laundry, 20, "second")
+    _ = (laundry.count(id, 17), laundry.count(id, 18, 2), hotel.count(id, 19, 2))
+    scene()
+  })
+}
+
+test "the database keeps the rows by which a repeat is known" {
+  with_corrections(() => {
+    expect breaks("count_is_kept", ["delete from delivery_count where pieces = 17"])
+    expect breaks("entry_is_final", ["update movement set reference = 'another'"])
+    expect breaks("entry_is_kept", ["delete from movement"])
+    expect breaks("docket_is_final", ["update delivery set reference = 'another' where id = 2"])
+    expect breaks("docket_is_final", ["update delivery set condition = 'soiled' where id = 2"])
+
+    // A settled delivery is in no sum, so it's only its counts that keep it.
+    delivery: Sql = "delete from delivery where id = 1"
+    expect breaks("delivery_count_delivery_id_fkey", [delivery])
+    expect breaks("count_is_kept", ["delete from delivery_count where delivery_id = 1", delivery])
+
+    // A table that has rules can't be truncated, though that failure names none of them.
+    expect refusal(["truncate movement"]) is not none
+    expect refusal(["truncate delivery_count"]) is not none
+  })
+}
+
+test "the database won't bring back a figure that a side has corrected" {
+  with_corrections(() => {
+    earlier: List<Sql> = [
+      "update delivery set sender_pieces = 20, sender_revision = 1 where id = 2",
+      "update delivery set receiver_pieces = 17, receiver_revision = 1 where id = 2",
+      "update delivery set receiver_pieces = null, receiver_revision = null where id = 2",
+    ]
+
+    for statement in earlier { expect breaks("corrections_stand", [statement]) }
+  })
+}
+
+fn entry(kind: Str, account: Int, site: Int = 1) -> Sql {
+  """
+    insert into movement
+      (reference, site_id, holder_id, owner_id, item_type_id, kind, condition, pieces, account_id)
+    values ({kind}, {site}, {site}, 1, 1, {kind}, 'clean', 1, {account})
+    """
+}
+
+test "the database takes an entry only from the site's own staff, in the right role" {
+  with_deliveries(() => {
+    for (kind, allowed) in [
+      ("issue", 2),
+      ("loss", 2),
+      ("condemnation", 2),
+      ("use", 1),
+      ("wash", 1),
+    ] {
+      for account in 1..=4 {
+        if account == allowed { continue }
+        expect breaks("entered_by_own_staff", [entry(kind, account)])
+      }
+
+      expect refusal([entry(kind, allowed)]) is none
+    }
+
+    // The laundry's manager can't issue the hotel's linen, even at the laundry.
+    expect breaks("entered_by_own_staff", [entry("issue", 4, site: 2)])
+  })
+}
