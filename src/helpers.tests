@@ -46,8 +46,15 @@ pub fn new_item_type(name: Str) -> Int {
   admin().post("/item-types", json.object().put("name", name).finish()).int_at("id")
 }
 
-// A hotel or a laundry with one site, one clerk and one manager.
-pub data Party { id: Int, site: Int, clerk: TestClient, manager: TestClient }
+// A hotel or a laundry with one site, one clerk and one manager. Its helpers are about sheets at
+// that site, unless a test sets other ids.
+pub data Party {
+  id: Int,
+  site: Int,
+  item_type: Int = sheet,
+  clerk: TestClient,
+  manager: TestClient,
+}
 
 pub fn new_party(name: Str, kind: Str) -> Party {
   id = new_organization(name, kind)
@@ -79,7 +86,7 @@ pub fn Party.entry(
     .put("reference", reference)
     .put("site_id", @site)
     .put("owner_id", owner.id)
-    .put("item_type_id", sheet)
+    .put("item_type_id", @item_type)
     .put("pieces", pieces)
   if condition is some(name) { body = body.put("condition", name) }
   body.finish()
@@ -91,7 +98,7 @@ pub fn Party.issue(self, pieces: Int, reference: Str = "purchase") -> Reply {
 
 // The clean, soiled, lost and condemned sheets of `owner`'s that are at this party's site.
 pub fn Party.stock_of(self, owner: Party) -> List<Int> {
-  reply = @clerk.get("/stock?site_id={@site}&owner_id={owner.id}&item_type_id={sheet}")
+  reply = @clerk.get("/stock?site_id={@site}&owner_id={owner.id}&item_type_id={@item_type}")
   if reply.int_at("items.size") == 0 { return [0, 0, 0, 0] }
   ["clean", "soiled", "lost", "condemned"].map(pile => reply.int_at("items.0.{pile}"))
 }
@@ -108,7 +115,7 @@ pub fn Party.docket(
   json.object()
     .put("reference", reference)
     .put("owner_id", owner.id)
-    .put("item_type_id", sheet)
+    .put("item_type_id", @item_type)
     .put("condition", condition)
     .put("from_site_id", @site)
     .put("to_site_id", to.site)

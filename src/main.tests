@@ -13,12 +13,24 @@ type Few = Int where 1 <= it <= 3
 type Figure = Int where 0 <= it <= 3
 type Pick = Int where 0 <= it <= 7
 type Who = grand | suds | plaza
+type Item = sheet | towel
 type Pile = clean | soiled
 type Chore = issue | use | wash | lose(Pile) | condemn(Pile)
 
+table Site    | holder: Who {
+  grand       | :grand
+  grand_annex | :grand
+  suds        | :suds
+  suds_annex  | :suds
+  plaza       | :plaza
+}
+
+type HotelSite = Site where it.holder != :suds
+type LaundrySite = Site where it.holder == :suds
+
 type Step =
-  | chore(at: Who, is_rented: Bool, Chore, Few)
-  | send(at_plaza: Bool, to_hotel: Bool, is_rented: Bool, Pile, Few)
+  | chore(Site, is_rented: Bool, Item, Chore, Few)
+  | send(HotelSite, LaundrySite, to_hotel: Bool, is_rented: Bool, Item, Pile, Few)
   | count(delivery: Pick, by_sender: Bool, Figure)
   | accept(delivery: Pick, by_sender: Bool)
   | resend(Pick)
@@ -27,39 +39,65 @@ type Steps = List<Step> where it.size <= 24
 
 // ## The model
 
-type Spot = at(Who, Text) | in_delivery(Int)
-data Piece { owner: Who, spot: Spot }
+data Linen { owner: Who, item: Item }
+type Spot = at(Site, Text) | in_delivery(Int)
+data Piece { linen: Linen, spot: Spot }
 
 data Trip {
   id: Int,
-  owner: Who,
-  from: Who,
-  to: Who,
+  linen: Linen,
+  from: Site,
+  to: Site,
   pile: Pile,
   sender: List<Int>,
   receiver: List<Int>,
 }
 
+data Entry { id: Int, owner: Who, site: Site }
 data Request { client: TestClient, path: Text, body: Text }
 
 data World {
   parties: List<Party>,
+  site_ids: List<Int>,
+  item_ids: List<Int>,
   pieces: List<Piece> = [],
   trips: List<Trip> = [],
+  entries: List<Entry> = [],
   taken: List<Request> = [],
 }
 
-fn Trip.is_agreed(self) -> Bool { @sender.last() == @receiver.last() }
+fn new_world() -> World {
+  (grand, suds) = hotel_and_laundry()
+  plaza = new_party("Plaza", "hotel")
+  annexes = [grand, suds].map(party => helpers.new_site(party.id, "Annex"))
+  World {
+    site_ids: [grand.site, annexes[0], suds.site, annexes[1], plaza.site],
+    item_ids: [helpers.sheet, helpers.new_item_type("Towel")],
+    parties: [grand, suds, plaza],
+  }
+}
 
-fn World.number_at(self, owner: Who, spot: Spot) -> Int {
-  @pieces.count(piece => piece == Piece { owner, spot })
+// The site's staff, as they handle that item there.
+fn World.staff(self, site: Site, item: Item) -> Party {
+  Party {
+    ..copy @parties[Int(site.holder)],
+    site: @site_ids[Int(site)],
+    item_type: @item_ids[Int(item)],
+  }
+}
+
+fn Trip.is_agreed(self) -> Bool { @sender.last() == @receiver.last() }
+fn Trip.is_disputed(self) -> Bool { not @receiver.is_empty() and not @is_agreed() }
+
+fn World.number_at(self, linen: Linen, spot: Spot) -> Int {
+  @pieces.count(piece => piece == Piece { linen, spot })
 }
 
 // Moves nothing, and returns false, unless there are that many.
-fn World.carry(edit self, owner: Who, from: Spot, to: Spot, number: Int) -> Bool {
-  if @number_at(owner, from) < number { return false }
+fn World.carry(edit self, linen: Linen, from: Spot, to: Spot, number: Int) -> Bool {
+  if @number_at(linen, from) < number { return false }
   for _ in 0..number {
-    at = @pieces.find(Piece { owner, spot: from }) else panic("it was just counted")
+    at = @pieces.find(Piece { linen, spot: from }) else panic("it was just counted")
     @pieces[at].spot = to
   }
 
@@ -75,8 +113,8 @@ fn World.post(edit self, client: TestClient, path: Str, body: Str, status: Int) 
   reply
 }
 
-fn World.do_chore(edit self, at: Who, owner: Who, chore: Chore, number: Int) {
-  party = copy @parties[Int(at)]
+fn World.do_chore(edit self, site: Site, linen: Linen, chore: Chore, number: Int) {
+  party = @staff(site, linen.item)
   (path, client, from, to, condition): (Str, TestClient, Str, Str, Str?) = match chore {
     :issue => ("/issues", party.manager, "shop", "clean", none)
     :use => ("/uses", party.clerk, "clean", "soiled", none)
@@ -85,27 +123,32 @@ fn World.do_chore(edit self, at: Who, owner: Who, chore: Chore, number: Int) {
     :condemn(pile) => ("/condemnations", party.manager, pile.name, "condemned", pile.name)
   }
 
-  body = party.entry("entry {@taken.size}", @parties[Int(owner)], number, condition)
-  if chore is :issue {
-    if owner == at { @pieces.grow_by(number, Piece { owner, spot: :at(at, to) }) }
-    _ = @post(client, path, body, if owner == at { 201 } else { 403 })
-    return
+  var status = 201
+  if chore is not :issue {
+    if not @carry(linen, :at(site, from), :at(site, to), number) { status = 409 }
+  } else if linen.owner == site.holder {
+    @pieces.grow_by(number, Piece { linen, spot: :at(site, to) })
+  } else {
+    status = 403
   }
 
-  fits = @carry(owner, :at(at, from), :at(at, to), number)
-  _ = @post(client, path, body, if fits { 201 } else { 409 })
+  body = party.entry("entry {@taken.size}", @parties[Int(linen.owner)], number, condition)
+  reply = @post(client, path, body, status)
+  if status == 201 {
+    @entries.push(Entry { id: reply.int_at("id"), owner: linen.owner, site })
+  }
 }
 
-fn World.send(edit self, from: Who, to: Who, owner: Who, pile: Pile, number: Int) {
-  party = copy @parties[Int(from)]
+fn World.send(edit self, from: Site, to: Site, linen: Linen, pile: Pile, number: Int) {
+  (sender, receiver) = (@staff(from, linen.item), @staff(to, linen.item))
   body =
-    party.docket("docket {@taken.size}", @parties[Int(to)], @parties[Int(owner)], number, pile.name)
-  fits = @carry(owner, :at(from, pile.name), :in_delivery(@trips.size), number)
-  reply = @post(party.clerk, "/deliveries", body, if fits { 201 } else { 409 })
+    sender.docket("docket {@taken.size}", receiver, @parties[Int(linen.owner)], number, pile.name)
+  fits = @carry(linen, :at(from, pile.name), :in_delivery(@trips.size), number)
+  reply = @post(sender.clerk, "/deliveries", body, if fits { 201 } else { 409 })
   if fits {
     @trips.push(Trip {
       id: reply.int_at("id"),
-      owner,
+      linen,
       from,
       to,
       pile,
@@ -126,30 +169,32 @@ fn World.count(edit self, at: Int, by_sender: Bool, figure: Int) {
   // over.
   if is_taken and trip.is_agreed() {
     (van, home) = (Spot.in_delivery(at), Spot.at(trip.from, trip.pile.name))
-    is_taken = trip.sender[0] + @number_at(trip.owner, home) >= figure
+    is_taken = trip.sender[0] + @number_at(trip.linen, home) >= figure
     if is_taken {
-      expect @carry(trip.owner, van, home, trip.sender[0])
-      expect @carry(trip.owner, home, :at(trip.to, trip.pile.name), figure)
+      expect @carry(trip.linen, van, home, trip.sender[0])
+      expect @carry(trip.linen, home, :at(trip.to, trip.pile.name), figure)
     }
   }
 
-  clerk = copy @parties[Int(if by_sender { trip.from } else { trip.to })].clerk
+  clerk = @staff(if by_sender { trip.from } else { trip.to }, trip.linen.item).clerk
   _ = @post(clerk, "/deliveries/{trip.id}/counts", body, if is_taken { 200 } else { 409 })
   if is_taken { @trips[at] = trip }
 }
 
 fn World.take_step(edit self, step: Step) {
   match step {
-    :chore(at, is_rented, chore, number) =>
-      @do_chore(at, if is_rented { :suds } else { at }, chore, number)
-    :send(at_plaza, to_hotel, is_rented, pile, number) => {
-      hotel: Who = if at_plaza { :plaza } else { :grand }
-      (from, to) = if to_hotel { (Who.suds, hotel) } else { (hotel, Who.suds) }
-      @send(from, to, if is_rented { :suds } else { hotel }, pile, number)
+    :chore(site, is_rented, item, chore, number) => {
+      linen = Linen { owner: if is_rented { :suds } else { site.holder }, item }
+      @do_chore(site, linen, chore, number)
     }
-    :count(pick, by_sender, figure) => @count(pick % @trips.size, by_sender, figure)
+    :send(hotel, laundry, to_hotel, is_rented, item, pile, number) => {
+      linen = Linen { owner: if is_rented { :suds } else { hotel.holder }, item }
+      (from, to): (Site, Site) = if to_hotel { (laundry, hotel) } else { (hotel, laundry) }
+      @send(from, to, linen, pile, number)
+    }
+    :count(pick, by_sender, figure) => @count(@recent_trip(pick), by_sender, figure)
     :accept(pick, by_sender) => {
-      at = pick % @trips.size
+      at = @recent_trip(pick)
       other = if by_sender { @trips[at].receiver.last() } else { @trips[at].sender.last() }
       if other is some(figure) { @count(at, by_sender, figure) }
     }
@@ -160,58 +205,137 @@ fn World.take_step(edit self, step: Step) {
   }
 }
 
+fn World.recent_trip(self, back: Pick) -> Int { @trips.size - 1 - back % @trips.size }
+
 // ## Comparing them
 
 const piles: List<Text> = ["clean", "soiled", "lost", "condemned"]
 
-fn World.check_balance(self, owner: Who) {
-  party = @parties[Int(owner)]
-  reply = party.manager.get("/owners/{party.id}/balance")
-  owned = @pieces.filter(piece => piece.owner == owner)
-  expect reply.int_at("total.issued") == owned.size
+// Compares the part of a balance that's at `path`, and is about these items.
+fn World.check_figures(self, reply: Reply, path: Str, owner: Who, items: [Item]) {
+  owned = @pieces.filter(piece => piece.linen.owner == owner and items.has(piece.linen.item))
+  expect reply.int_at("{path}.issued") == owned.size
   for pile in piles {
-    expect reply.int_at("total.{pile}")
+    expect reply.int_at("{path}.{pile}")
       == owned.count(piece => piece.spot is :at(_, name) and name == pile)
   }
 
-  expect reply.int_at("total.provisional") == owned.count(piece => piece.spot is :in_delivery(_))
-  expect reply.int_at("total.disputed") == owned.count(piece => {
-    piece.spot is :in_delivery(at) and not @trips[at].receiver.is_empty()
+  expect reply.int_at("{path}.provisional") == owned.count(piece => piece.spot is :in_delivery(_))
+  expect reply.int_at("{path}.disputed")
+    == owned.count(piece => piece.spot is :in_delivery(at) and @trips[at].is_disputed())
+
+  disputes = @trips.filter(trip => {
+    trip.linen.owner == owner and items.has(trip.linen.item) and trip.is_disputed()
+  })
+
+  expect reply.int_at("{path}.disputed_deliveries") == disputes.size
+  expect reply.int_at("{path}.disputed_difference") == disputes.sum(trip => {
+    (trip.sender[trip.sender.size - 1] - trip.receiver[trip.receiver.size - 1]).abs()
   })
 }
 
-fn World.check_shelves(self, owner: Who) {
-  for at in Who.all {
-    expected = piles.map(pile => @number_at(owner, :at(at, pile)))
-    expect @parties[Int(at)].stock_of(@parties[Int(owner)]) == expected
-  }
+fn World.check_balance(self, owner: Who) {
+  party = @parties[Int(owner)]
+  reply = party.manager.get("/owners/{party.id}/balance")
+  @check_figures(reply, "total", owner, Item.all)
+
+  issued = Item.all.filter(item => @pieces.any(piece => piece.linen == Linen { owner, item }))
+  expect column(reply, "item_type_id") == issued.map(item => @item_ids[Int(item)])
+  for at, item in issued { @check_figures(reply, "items.{at}", owner, [item]) }
 }
 
-// Every site starts with linen, and there's a dispute and an uncounted delivery to work on.
+fn column(reply: Reply, name: Str) -> List<Int> {
+  List.filled_by(reply.int_at("items.size"), at => reply.int_at("items.{at}.{name}"))
+}
+
+// Each organization's lists have all that's its own or at its sites, and nothing else.
+fn World.check_lists(self, who: Who) {
+  clerk = @parties[Int(who)].clerk
+  expect column(clerk.get("/movements"), "id")
+    == @entries.filter(entry => who == entry.owner or who == entry.site.holder).map(it => it.id)
+  expect column(clerk.get("/deliveries"), "id")
+    == @trips.filter(trip => who == trip.from.holder or who == trip.to.holder).map(it => it.id)
+
+  // A shelf that has been emptied keeps its line, which the model has no record of.
+  var shelves = Map<List<Int>, List<Int>>()
+  for site in Site.all {
+    for owner in Who.all.filter(owner => who == owner or who == site.holder) {
+      for item in Item.all {
+        key: List<Int> = [@parties[Int(owner)].id, @item_ids[Int(item)], @site_ids[Int(site)]]
+        shelves[key] = piles.map(pile => @number_at(Linen { owner, item }, :at(site, pile)))
+      }
+    }
+  }
+
+  stock = clerk.get("/stock")
+  for at in 0..stock.int_at("items.size") {
+    key = ["owner_id", "item_type_id", "site_id"].map(name => stock.int_at("items.{at}.{name}"))
+    expect shelves.swap_remove(key) == piles.map(pile => stock.int_at("items.{at}.{pile}"))
+  }
+
+  expect shelves.all((_, held) => held.sum() == 0)
+}
+
+// Every site starts with linen, and some of it is rented. There are uncounted deliveries to work
+// on, and disputes in which the receiver counts fewer and more.
 const opening: List<Step> = [
-  :chore(:grand, false, :issue, 3),
-  :chore(:plaza, false, :issue, 3),
-  :chore(:suds, true, :issue, 3),
-  :chore(:suds, true, :issue, 3),
-  :chore(:grand, false, :use, 2),
-  :send(false, false, false, :soiled, 2),
-  :send(true, true, true, :clean, 2),
+  :chore(:grand, false, :sheet, :issue, 3),
+  :chore(:grand, false, :towel, :issue, 3),
+  :chore(:grand_annex, false, :sheet, :issue, 3),
+  :chore(:grand_annex, false, :towel, :issue, 3),
+  :chore(:plaza, false, :sheet, :issue, 3),
+  :chore(:suds, true, :sheet, :issue, 3),
+  :chore(:suds, true, :sheet, :issue, 3),
+  :chore(:suds, true, :towel, :issue, 3),
+  :chore(:suds_annex, true, :sheet, :issue, 3),
+  :chore(:suds_annex, true, :towel, :issue, 3),
+  :send(:grand_annex, :suds, true, true, :sheet, :clean, 2),
+  :accept(0, false),
+  :chore(:grand, false, :sheet, :use, 2),
+  :send(:grand, :suds, false, false, :sheet, :soiled, 2),
   :count(0, false, 1),
+  :send(:grand_annex, :suds_annex, false, false, :sheet, :clean, 1),
+  :count(0, false, 3),
+  :send(:plaza, :suds_annex, true, true, :towel, :clean, 2),
+  :count(0, false, 0),
+  :send(:plaza, :suds, true, true, :sheet, :clean, 2),
 ]
 
-test "the server agrees with a model that follows each piece" (steps: Steps) {
-  set_time_limit(5m)
+fn play(steps: [Step]) {
   with_server(() => {
-    (grand, suds) = hotel_and_laundry()
-    var world = World { parties: [grand, suds, new_party("Plaza", "hotel")] }
+    var world = new_world()
     for step in opening { world.take_step(step) }
     for step in steps {
       world.take_step(step)
       for owner in Who.all { world.check_balance(owner) }
     }
 
-    for owner in Who.all { world.check_shelves(owner) }
+    for who in Who.all { world.check_lists(who) }
   })
+}
+
+test "the server agrees with a model that follows each piece" (steps: Steps) {
+  set_time_limit(5m)
+  play(steps)
+}
+
+// Generated steps seldom line up like this.
+test "the server agrees with the model as one owner's linen is written off all over" {
+  play([
+    :accept(0, false),
+    :accept(1, true),
+    :accept(2, true),
+    :accept(3, true),
+    :chore(:plaza, true, :sheet, :lose(:clean), 1),
+    :chore(:grand_annex, true, :sheet, :use, 2),
+    :chore(:grand_annex, true, :sheet, :lose(:soiled), 1),
+    :chore(:grand_annex, true, :sheet, :condemn(:soiled), 1),
+    :chore(:suds_annex, true, :sheet, :condemn(:clean), 2),
+    :chore(:suds_annex, true, :towel, :condemn(:clean), 1),
+    :chore(:suds, true, :towel, :lose(:clean), 3),
+    :chore(:suds, false, :sheet, :use, 1),
+    :resend(3),
+  ])
 }
 
 // ## Failures
