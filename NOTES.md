@@ -6,7 +6,8 @@ SPEC.md doesn't settle these. Each has the answer that the program gives today.
 - **What becomes of the difference when both sides accept a figure other than the one sent?** The
   figure says how many pieces really traveled. If it's lower, the rest go back to the sender's
   stock, where a manager can record them as lost. If it's higher, the extra comes out of the
-  sender's stock, and the delivery can't settle at that figure until that stock has them.
+  sender's stock when the sender enters that figure, and the sender can't enter it until that stock
+  has them. It used to come out on settlement, but then a refusal told the receiver about that stock.
 - **Whose balance may a manager ask for?** Only their own hotel's or laundry's, since a laundry's
   balance would tell one hotel about the others. They also see any owner's stock at their own sites.
 - **Who writes off linen that's at someone else's site, as rented linen is?** A manager of that
@@ -36,7 +37,10 @@ SPEC.md doesn't settle these. Each has the answer that the program gives today.
   move linen straight from one of its sites to another.
 - Any hotel may send to any laundry, and the other way round. Everyone sees the directory of
   organizations, sites and item types, whose rows can't be renamed or removed.
-- What's provisional is the number that was dispatched, whatever either side has proposed since.
+- What's provisional is the number that was dispatched, or the sender's latest figure if that's
+  higher. If the sender lowers it again, the extra goes back to its stock.
+- A sender's higher figure that was stored before extra pieces were set aside can't be accepted
+  until the sender enters it again, as its next revision. The receiver gets `not_set_aside`.
 - Linen arrives in the condition that it was sent in. Any site may record a use or a wash.
 - Names and references have up to 100 characters, and are compared exactly. A site's entries share
   one set of references, and its deliveries have another. A refused request doesn't use one up.

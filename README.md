@@ -73,19 +73,20 @@ laundry's books, where its manager may record them as lost:
 - **Counts and corrections.** Each side numbers its own counts, and sending a delivery is the
   sender's revision 1. To propose a correction, or to accept the other side's figure, enter that
   figure as your next revision. A delivery is `awaiting_count` or `disputed`, and so provisional,
-  until both latest figures match. Then it's `settled`. Agreeing on 0 cancels it.
+  until both latest figures match. Then it's `settled`. Agreeing on 0 cancels it. If the sender's
+  figure is above what it dispatched, the extra is `set_aside` from its stock, and is provisional too.
 - **A balance** has `issued`, `clean`, `soiled`, `lost`, `condemned` and `provisional`, for each item
   type and in total. `disputed` is the part of `provisional` whose counts differ, in
   `disputed_deliveries` deliveries, and `disputed_difference` is how far apart those counts are.
 - **A list** has up to 100 `items`. If it has a `next`, pass that as `after` for more.
 - **A refusal** has an `error`. A 409's `code` is `not_enough_stock`, `reference_reused`,
-  `revision_used`, `revision_skipped`, `already_settled` or `name_taken`.
+  `revision_used`, `revision_skipped`, `already_settled`, `not_set_aside` or `name_taken`.
 
 ## How it's checked
 **Proved,** of the functions that decide each change (src/stock.stet and src/tally.stet):
 - An entry makes no pieces unless it's an issue, and makes none vanish. It writes off only as many
   as it's asked to, and is short of stock only if the pieces aren't there.
-- A count never changes the other side's figure, and moves nothing until both latest figures match.
+- A count never changes the other side's figure, and hands nothing over until both figures match.
   Then the receiver gets that many, the sender keeps the rest, and no later count changes anything.
 - A revision that a side has already entered changes nothing, however late it arrives.
 

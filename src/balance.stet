@@ -50,8 +50,8 @@ fn show_balance(manager: Manager, edit tx: Tx, id: Int) -> Balance {
       from {access.visible_stock(member)} where owner_id = {id} group by item_type_id
     ) at_sites using (item_type_id)
     left join (
-      select item_type_id, sum(dispatched)::bigint as provisional,
-        sum(dispatched) filter (where status = 'disputed')::bigint as disputed,
+      select item_type_id, sum(dispatched + set_aside)::bigint as provisional,
+        sum(dispatched + set_aside) filter (where status = 'disputed')::bigint as disputed,
         count(*) filter (where status = 'disputed') as disputed_deliveries,
         sum(abs(sender_pieces - receiver_pieces))::bigint as disputed_difference
       from {access.own_deliveries(member)} where owner_id = {id} and status <> 'settled'

@@ -228,5 +228,26 @@ pub Migrations is db.Schema {
         )
         """,
     ),
+
+    // An older build would leave these pieces out of a balance, so it mustn't start.
+    db.step(
+      "add_set_aside",
+      "alter table delivery add column set_aside bigint not null default 0 check (set_aside >= 0)",
+    ).block_rollback(),
+    db_rules.always(
+      "all_linen_adds_up",
+      "circulation",
+      """
+        issued = (
+          select coalesce(sum(clean + soiled + lost + condemned), 0) from stock
+          where owner_id = circulation.owner_id and item_type_id = circulation.item_type_id
+        ) + (
+          select coalesce(sum(dispatched + set_aside), 0) from delivery
+          where owner_id = circulation.owner_id and item_type_id = circulation.item_type_id
+            and status <> 'settled'
+        )
+        """,
+    ),
+    db_rules.drop("linen_adds_up"),
   ]
 }

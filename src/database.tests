@@ -37,12 +37,26 @@ fn with_deliveries(scene: fn()) {
   })
 }
 
+const delivery_from_no_stock: List<Sql> = [
+  """
+    insert into delivery (reference, owner_id, item_type_id, condition, from_site_id, to_site_id,
+      sender_id, receiver_id, dispatched, sender_pieces, sender_revision)
+    values ('third', 1, 1, 'clean', 1, 2, 1, 2, 1, 1, 1)
+    """,
+  """
+    insert into delivery_count (delivery_id, side, revision, pieces, account_id)
+    select id, 'sender', 1, 1, 1 from delivery where reference = 'third'
+    """,
+]
+
 test "the database refuses stock that doesn't add up" {
   with_deliveries(() => {
-    expect breaks("linen_adds_up", ["update stock set lost = lost + 1"])
-    expect breaks("linen_adds_up", ["delete from stock where site_id = 2"])
-    expect breaks("linen_adds_up", ["update circulation set issued = 99"])
-    expect breaks("linen_adds_up", ["update delivery set dispatched = 21 where id = 2"])
+    expect breaks("all_linen_adds_up", ["update stock set lost = lost + 1"])
+    expect breaks("all_linen_adds_up", ["delete from stock where site_id = 2"])
+    expect breaks("all_linen_adds_up", ["update circulation set issued = 99"])
+    expect breaks("docket_is_final", ["update delivery set dispatched = 21 where id = 2"])
+    expect breaks("all_linen_adds_up", delivery_from_no_stock)
+    expect breaks("all_linen_adds_up", ["update delivery set set_aside = 1 where id = 2"])
     expect breaks("stock_soiled_check", ["update stock set clean = clean + 1, soiled = -1"])
     expect refusal(["update stock set clean = clean - 1, soiled = 1"]) is none
   })

@@ -33,6 +33,7 @@ data Delivery is Row {
   receiver_id: Int,
   dispatched: Pieces,
   dispatched_at: Moment,
+  set_aside: Figure,
   sender_pieces: Figure,
   sender_revision: Revision,
   receiver_pieces: Figure?,
@@ -45,6 +46,7 @@ Delivery is Json { writes_null = true }
 fn Delivery.tally(self) -> Tally {
   Tally {
     dispatched: @dispatched,
+    set_aside: @set_aside,
     sender: Count { pieces: @sender_pieces, revision: @sender_revision },
     receiver: @receiver_pieces.map(pieces => Count {
       pieces,
@@ -157,7 +159,8 @@ fn enter_count(clerk: Clerk, edit tx: Tx, id: Int, count: Count) -> Delivery {
   row.required(tx.execute_one<Delivery>("""
     update {access.own_deliveries(clerk.member)}
     set sender_pieces = {sender.pieces}, sender_revision = {sender.revision},
-      receiver_pieces = {receiver?.pieces}, receiver_revision = {receiver?.revision}
+      receiver_pieces = {receiver?.pieces}, receiver_revision = {receiver?.revision},
+      set_aside = {outcome.tally.set_aside}
     where id = {id} returning *
     """))
 }
@@ -168,6 +171,8 @@ fn conflict_for(refusal: tally.Refusal) -> error.Error {
       error.conflict("Both sides have accepted a figure.", code: "already_settled")
     :skips_a_revision =>
       error.conflict("That isn't your side's next revision.", code: "revision_skipped")
+    :not_set_aside =>
+      error.conflict("The sender has to enter that figure again first.", code: "not_set_aside")
   }
 }
 

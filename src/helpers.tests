@@ -58,9 +58,13 @@ pub data Party {
 
 pub fn new_party(name: Str, kind: Str) -> Party {
   id = new_organization(name, kind)
+  new_staff(id, new_site(id, "{name} main"), name)
+}
+
+pub fn new_staff(id: Int, site: Int, name: Str) -> Party {
   Party {
     id,
-    site: new_site(id, "{name} main"),
+    site,
     clerk: new_member(id, "{name} clerk", "clerk"),
     manager: new_member(id, "{name} manager", "manager"),
   }

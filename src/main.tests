@@ -165,15 +165,24 @@ fn World.count(edit self, at: Int, by_sender: Bool, figure: Int) {
   said.push(figure)
   body = "\{\"pieces\":{figure},\"revision\":{said.size}}"
 
-  // On agreement, it's as if the van were unloaded at the sender's, and the agreed number handed
-  // over.
-  if is_taken and trip.is_agreed() {
-    (van, home) = (Spot.in_delivery(at), Spot.at(trip.from, trip.pile.name))
-    is_taken = trip.sender[0] + @number_at(trip.linen, home) >= figure
-    if is_taken {
-      expect @carry(trip.linen, van, home, trip.sender[0])
-      expect @carry(trip.linen, home, :at(trip.to, trip.pile.name), figure)
-    }
+  // It's as if the van were unloaded at the sender's. On agreement that many are handed over, and
+  // otherwise it's loaded again with what was sent, or with what the sender now says if that's
+  // more.
+  (van, home) = (Spot.in_delivery(at), Spot.at(trip.from, trip.pile.name))
+  (to, number) = if trip.is_agreed() {
+    (Spot.at(trip.to, trip.pile.name), figure)
+  } else {
+    (copy van, max(trip.sender[0], trip.sender[trip.sender.size - 1]))
+  }
+
+  loaded = @number_at(trip.linen, van)
+  if loaded + @number_at(trip.linen, home) < number {
+    expect by_sender or not is_taken  // A receiver is never refused for want of the sender's stock.
+    is_taken = false
+  }
+
+  if is_taken {
+    expect @carry(trip.linen, van, home, loaded) and @carry(trip.linen, home, to, number)
   }
 
   clerk = @staff(if by_sender { trip.from } else { trip.to }, trip.linen.item).clerk
@@ -322,6 +331,8 @@ test "the server agrees with a model that follows each piece" (steps: Steps) {
 // Generated steps seldom line up like this.
 test "the server agrees with the model as one owner's linen is written off all over" {
   play([
+    :count(0, true, 3),
+    :count(0, false, 1),
     :accept(0, false),
     :accept(1, true),
     :accept(2, true),

@@ -18,8 +18,10 @@ pub type Revision = Int where it >= 1
 pub data Count { pieces: Figure, revision: Revision = 1 }
 pub Count is Json
 
-// `dispatched` is what left the sender's stock, and the others are each side's latest count.
-pub data Tally { dispatched: Pieces, sender: Count, receiver: Count? }
+// `dispatched` is what left the sender's stock, and `sender` and `receiver` are each side's latest
+// count. If the sender says that more traveled, the extra is `set_aside` from its stock there and
+// then. Were it taken when the receiver accepts, a refusal would tell them about that stock.
+pub data Tally { dispatched: Pieces, set_aside: Figure = 0, sender: Count, receiver: Count? }
 
 pub type Status = awaiting_count | disputed | settled
 pub Status is Json
@@ -44,16 +46,17 @@ pub fn Tally.status(self) -> Status {
 
 // The pieces that are in neither site's stock.
 pub fn Tally.provisional(self) -> Int {
-  claim result == if @receiver?.pieces == @sender.pieces { 0 } else { @dispatched }
+  claim result == if @receiver?.pieces == @sender.pieces { 0 } else { @dispatched + @set_aside }
 
-  if @status() is :settled { 0 } else { @dispatched }
+  if @status() is :settled { 0 } else { @dispatched + @set_aside }
 }
 
 // A tally after a count, and what that count adds to each site's stock. `to_sender` is negative if
-// the sides agree that more traveled than was dispatched.
+// the sender says that more traveled than has left its stock.
 pub data Outcome { tally: Tally, to_sender: Int = 0, to_receiver: Int = 0 }
 
-pub type Refusal = already_settled | skips_a_revision
+// `not_set_aside` is only for a figure that was stored before the service set extra pieces aside.
+pub type Refusal = already_settled | skips_a_revision | not_set_aside
 
 spec fn last_revision(tally: Tally, side: Side) -> Int {
   if side is :sender { tally.sender.revision } else { tally.receiver?.revision else 0 }
@@ -69,18 +72,28 @@ pub fn Tally.counted(self, side: Side, count: Count) -> Outcome {
   claim if succeeds and side is :sender { result.tally.receiver == @receiver }
   claim if succeeds and side is :receiver { result.tally.sender == @sender }
 
-  // Nothing leaves provisional unless both sides' latest figures are what the receiver gets.
-  claim if succeeds
-      and (result.to_sender != 0
-        or result.to_receiver != 0
-        or result.tally.provisional() != @provisional()) {
-    result.tally.sender.pieces == result.to_receiver
-      and result.tally.receiver?.pieces == result.to_receiver
+  // Until both sides' latest figures match, the receiver gets nothing, and all that was dispatched
+  // stays provisional.
+  claim if succeeds and result.tally.receiver?.pieces != result.tally.sender.pieces {
+    result.to_receiver == 0 and result.tally.provisional() >= @dispatched
   }
 
   // The count that makes the figures match hands over that many, and the sender keeps the rest.
   claim if succeeds and @status() is not :settled and result.tally.status() is :settled {
-    result.to_receiver == count.pieces and result.to_sender == @dispatched - count.pieces
+    result.to_receiver == count.pieces and result.to_sender == @provisional() - count.pieces
+  }
+
+  // A sender's new figure sets aside just what it needs beyond what was dispatched.
+  claim if succeeds { result.tally.dispatched == @dispatched }
+  claim if succeeds {
+    is_new_figure = side is :sender and count.revision > @sender.revision
+    result.tally.set_aside
+      == if is_new_figure { max(count.pieces - @dispatched, 0) } else { @set_aside }
+  }
+
+  // No count takes from the other side's stock, so none can be refused for what that holds.
+  claim if succeeds {
+    result.to_receiver >= 0 and (side is :sender or result.to_sender >= 0)
   }
 
   // A revision that the side has entered before changes nothing, and nor does any once it's
@@ -96,9 +109,14 @@ pub fn Tally.counted(self, side: Side, count: Count) -> Outcome {
     last_revision(result.tally, side) >= max(count.revision, last_revision(self, side))
   }
 
-  // Until it's settled, a side's next revision is always taken.
+  // Until it's settled, a side's next revision is taken, unless it accepts pieces that have never
+  // left the sender's stock.
   claim if @status() is not :settled and count.revision == last_revision(self, side) + 1 {
-    succeeds and result.tally.latest(side) == count
+    if side is :receiver and count.pieces == @sender.pieces and count.pieces > @provisional() {
+      fails :not_set_aside
+    } else {
+      succeeds and result.tally.latest(side) == count
+    }
   }
 
   // Any other new revision is refused, so a side's revisions have no gaps for a late one to fall
@@ -117,10 +135,12 @@ pub fn Tally.counted(self, side: Side, count: Count) -> Outcome {
   if count.revision - 1 != last { fail Refusal.skips_a_revision }
 
   tally = match side {
-    :sender => Tally { ..self, sender: count }
+    :sender => Tally { ..self, sender: count, set_aside: max(count.pieces - @dispatched, 0) }
     :receiver => Tally { ..self, receiver: count }
   }
 
-  if tally.status() is not :settled { return Outcome { tally } }
-  Outcome { tally, to_sender: @dispatched - count.pieces, to_receiver: count.pieces }
+  to_receiver = if tally.status() is :settled { count.pieces } else { 0 }
+  to_sender = @provisional() - tally.provisional() - to_receiver
+  if side is :receiver and to_sender < 0 { fail Refusal.not_set_aside }
+  Outcome { tally, to_sender, to_receiver }
 }

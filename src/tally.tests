@@ -24,6 +24,14 @@ expect moved(Tally { ..sent, receiver: Count { pieces: 0 } }, :sender, 0, 2) == 
 expect moved(Tally { ..sent, receiver: Count { pieces: 104 } }, :sender, 104, 2)
   == (:settled, -4, 104)
 
+// A sender's higher figure leaves its stock at once, and comes back if it's withdrawn.
+const raised = Tally { ..sent, set_aside: 4, sender: Count { pieces: 104, revision: 2 } }
+
+expect sent.counted(:sender, raised.sender) == Outcome { tally: raised, to_sender: -4 }
+expect moved(raised, :receiver, 104, 1) == (:settled, 0, 104)
+expect moved(raised, :sender, 90, 3) == (:awaiting_count, 4, 0)
+expect moved(Tally { ..raised, set_aside: 0 }, :receiver, 104, 1) fails :not_set_aside
+
 expect moved(sent, :receiver, 100, 2) fails :skips_a_revision
 
 expect moved(
