@@ -10,6 +10,9 @@ SPEC.md doesn't settle these. Each has the answer that the program gives today.
   has them. It used to come out on settlement, but then a refusal told the receiver about that stock.
 - **Whose balance may a manager ask for?** Only their own hotel's or laundry's, since a laundry's
   balance would tell one hotel about the others. They also see any owner's stock at their own sites.
+- **May customers know how busy the whole service is?** They can tell today. Entries, deliveries and
+  counts are numbered across all organizations, so the gaps in one's own ids say how many the others
+  have made in all, though not whose they are or what's in them.
 - **Who writes off linen that's at someone else's site, as rented linen is?** A manager of that
   site. The owner's managers see the entry, but aren't asked to approve it.
 - **What if one side never answers?** The delivery stays provisional. Nothing times out, and nobody
