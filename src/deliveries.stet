@@ -8,10 +8,11 @@ import server/row
 import server/row_ids { Id }
 import server/verbs { Verbs }
 import ./access { Clerk, Deliveries, Member, Site }
+import ./books { Shelf }
 import ./directory { Name, Paging }
-import ./inventory { Shelf }
+import ./inventory
 import ./stock { Condition, Pieces }
-import ./tally { Count, Figure, Outcome, Revision, Side, Status, Tally }
+import ./tally { Count, Figure, Revision, Side, Status, Tally }
 
 pub fn add_routes(edit router: http.Router<Text>) {
   router.change("POST /deliveries", dispatch)
@@ -21,7 +22,7 @@ pub fn add_routes(edit router: http.Router<Text>) {
   router.query("GET /deliveries/:id/counts", list_counts)
 }
 
-data Delivery is Row {
+pub data Delivery is Row {
   id: Id<Deliveries>,
   reference: Text,
   owner_id: Int,
@@ -43,7 +44,7 @@ data Delivery is Row {
 
 Delivery is Json { writes_null = true }
 
-fn Delivery.tally(self) -> Tally {
+pub fn Delivery.tally(self) -> Tally {
   Tally {
     dispatched: @dispatched,
     set_aside: @set_aside,
@@ -55,18 +56,21 @@ fn Delivery.tally(self) -> Tally {
   }
 }
 
-fn Delivery.shelf(self, side: Side) -> Shelf {
-  (site_id, holder_id) = match side {
-    :sender => (@from_site_id, @sender_id)
-    :receiver => (@to_site_id, @receiver_id)
-  }
+// What the delivery's row counts for in its owner's sum.
+pub spec fn Delivery.provisional(self) -> Int {
+  if @receiver_pieces == @sender_pieces { 0 } else { @dispatched + @set_aside }
+}
 
-  Shelf { owner_id: @owner_id, item_type_id: @item_type_id, site_id, holder_id }
+fn Delivery.shelf(self, side: Side) -> Shelf {
+  match side {
+    :sender => Shelf { site_id: @from_site_id, holder_id: @sender_id }
+    :receiver => Shelf { site_id: @to_site_id, holder_id: @receiver_id }
+  }
 }
 
 // ## Sending
 
-data NewDelivery is Json {
+pub data NewDelivery is Json {
   reference: Name,
   owner_id: Int,
   item_type_id: Int,
@@ -102,27 +106,11 @@ fn dispatch(clerk: Clerk, edit tx: Tx, new: NewDelivery) -> Created<Delivery> {
   check_sides(edit tx, from, to, new.owner_id)
   directory.check_item_type(edit tx, new.item_type_id)
 
-  shelf = Shelf {
-    owner_id: new.owner_id,
-    item_type_id: new.item_type_id,
-    site_id: new.from_site_id,
-    holder_id: from.organization_id,
-  }
-
-  inventory.change(
-    edit tx,
-    access.held_stock(clerk.member),
-    shelf,
-    held => held.adjusted(new.condition, -new.pieces),
-  )
-
-  delivery = row.required(tx.execute_one<Delivery>("""
-    insert into {deliveries} (reference, owner_id, item_type_id, condition, from_site_id,
-      to_site_id, sender_id, receiver_id, dispatched, sender_pieces, sender_revision)
-    values ({new.reference}, {new.owner_id}, {new.item_type_id}, {new.condition}, {from.id},
-      {to.id}, {from.organization_id}, {to.organization_id}, {new.pieces}, {new.pieces}, 1)
-    returning *
-    """))
+  shelf = Shelf { site_id: new.from_site_id, holder_id: from.organization_id }
+  delivery = books.update(edit tx, new.owner_id, new.item_type_id, (same, linen) => {
+    linen.adjust(edit same, access.held_stock(clerk.member), shelf, new.condition, -new.pieces)
+    linen.add_delivery(edit same, clerk, new, to.organization_id)
+  })
 
   log_count(clerk, edit tx, delivery.id.value, :sender, delivery.tally().sender)
   Created(delivery)
@@ -153,16 +141,19 @@ fn enter_count(clerk: Clerk, edit tx: Tx, id: Int, count: Count) -> Delivery {
     return delivery
   }
 
-  move_stock(clerk, edit tx, delivery, outcome)
   log_count(clerk, edit tx, id, side, count)
-  (sender, receiver) = (outcome.tally.sender, outcome.tally.receiver)
-  row.required(tx.execute_one<Delivery>("""
-    update {access.own_deliveries(clerk.member)}
-    set sender_pieces = {sender.pieces}, sender_revision = {sender.revision},
-      receiver_pieces = {receiver?.pieces}, receiver_revision = {receiver?.revision},
-      set_aside = {outcome.tally.set_aside}
-    where id = {id} returning *
-    """))
+  rows = access.stock_of_both_sides(clerk, delivery.sender_id, delivery.receiver_id)
+  books.update(edit tx, delivery.owner_id, delivery.item_type_id, (same, linen) => {
+    linen.adjust(edit same, rows, delivery.shelf(:sender), delivery.condition, outcome.to_sender)
+    linen.adjust(
+      edit same,
+      rows,
+      delivery.shelf(:receiver),
+      delivery.condition,
+      outcome.to_receiver,
+    )
+    linen.save_tally(edit same, clerk, delivery, outcome.tally)
+  })
 }
 
 fn conflict_for(refusal: tally.Refusal) -> error.Error {
@@ -188,19 +179,6 @@ fn check_repeat(clerk: Clerk, edit tx: Tx, id: Int, side: Side, count: Count) {
     fail error.conflict(
       "Your side entered another figure as that revision. A correction takes the next one.",
       code: "revision_used",
-    )
-  }
-}
-
-fn move_stock(clerk: Clerk, edit tx: Tx, delivery: Delivery, outcome: Outcome) {
-  rows = access.stock_of_both_sides(clerk, delivery.sender_id, delivery.receiver_id)
-  for (side, change) in [(Side.sender, outcome.to_sender), (Side.receiver, outcome.to_receiver)] {
-    if change == 0 { continue }
-    inventory.change(
-      edit tx,
-      rows,
-      delivery.shelf(side),
-      held => held.adjusted(delivery.condition, change),
     )
   }
 }

@@ -12,11 +12,49 @@ import server/http
 import ./access { Role }
 import ./database
 import ./balance
+import ./books { Books }
 import ./deliveries
 import ./movements
 import ./inventory
 import ./accounts
 import ./directory
+
+// ## What every route has to prove
+// A proof knows which functions are called, and with what. It doesn't know what their SQL does.
+
+// Only these write to the database. Those that change how many pieces are anywhere need the Books,
+// and so can only be called in `books.update`, which proves that linen adds up.
+claim never uses Db.write except [
+  Books.add_issued,
+  Books.save_stock,
+  Books.add_delivery,
+  Books.save_tally,
+  movements.log_entry,
+  deliveries.log_count,
+  directory.add_organization,
+  directory.add_site,
+  directory.add_item_type,
+  accounts.add_account,
+  accounts.replace_token,
+  accounts.revoke_token,
+]
+
+// The Books account for a write by the row that it replaces, so that has to be the one just read.
+claim before Books.save_stock(_, _, _, shelf, before, _) inside Books.move, Books.adjust {
+  not Books.save_stock called
+    and any Books.load_stock(_, _, _, read_from) returned found {
+      read_from == shelf and found == before
+    }
+}
+
+claim before Books.save_tally(_, _, _, delivery, _) inside deliveries.enter_count {
+  not Books.save_tally called and last deliveries.find_delivery returned found and found == delivery
+}
+
+// A savepoint could undo a write that the Books have accounted for.
+claim never uses db.Tx.savepoint
+
+// ## The server
 
 fn add_routes(edit router: http.Router<Text>) {
   directory.add_routes(edit router)

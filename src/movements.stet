@@ -10,8 +10,9 @@ import server/row
 import server/row_ids { Id }
 import server/verbs { Verbs }
 import ./access { Clerk, Manager, Member, Movements }
+import ./books { Shelf }
 import ./directory { Name, Paging }
-import ./inventory { Filter, Shelf }
+import ./inventory { Filter }
 import ./stock { Condition, Move, Pieces }
 
 pub fn add_routes(edit router: http.Router<Text>) {
@@ -104,37 +105,24 @@ fn record(member: Member, edit tx: Tx, entry: Entry, move: Move) -> Created<Move
   }
 
   directory.check_item_type(edit tx, entry.item_type_id)
-  shelf = Shelf {
-    owner_id: entry.owner_id,
-    item_type_id: entry.item_type_id,
-    site_id: entry.site_id,
-    holder_id: site.organization_id,
-  }
+  shelf = Shelf { site_id: entry.site_id, holder_id: site.organization_id }
+  books.update(edit tx, entry.owner_id, entry.item_type_id, (same, linen) => {
+    if move is :issue { linen.add_issued(edit same, member, entry.pieces) }
+    linen.move(edit same, member, shelf, move, entry.pieces)
+  })
 
-  if move is :issue { add_to_circulation(member, edit tx, entry) }
-  inventory.change(
-    edit tx,
-    access.held_stock(member),
-    shelf,
-    held => held.after(move, entry.pieces),
-  )
-
-  (kind, condition) = columns_of(move)
-  Created(row.required(tx.execute_one<Movement>("""
-    insert into {movements}
-      (reference, site_id, holder_id, owner_id, item_type_id, kind, condition, pieces, account_id)
-    values ({entry.reference}, {site.id}, {site.organization_id}, {entry.owner_id},
-      {entry.item_type_id}, {kind}, {condition}, {entry.pieces}, {member.account_id})
-    returning *
-    """)))
+  Created(log_entry(member, edit tx, entry, move))
 }
 
-fn add_to_circulation(member: Member, edit tx: Tx, entry: Entry) {
-  tx.must_change("""
-    insert into {access.own_circulation(member)} (owner_id, item_type_id, issued)
-    values ({entry.owner_id}, {entry.item_type_id}, {entry.pieces})
-    on conflict (owner_id, item_type_id) do update set issued = circulation.issued + excluded.issued
-    """)
+fn log_entry(member: Member, edit tx: Tx, entry: Entry, move: Move) -> Movement {
+  (kind, condition) = columns_of(move)
+  row.required(tx.execute_one<Movement>("""
+    insert into {access.own_movements(member)}
+      (reference, site_id, holder_id, owner_id, item_type_id, kind, condition, pieces, account_id)
+    values ({entry.reference}, {entry.site_id}, {member.organization_id}, {entry.owner_id},
+      {entry.item_type_id}, {kind}, {condition}, {entry.pieces}, {member.account_id})
+    returning *
+    """))
 }
 
 fn list_movements(member: Member, edit tx: Tx, filter: Filter, paging: Paging) -> Page<Movement> {
