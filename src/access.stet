@@ -23,7 +23,11 @@ pub Role is Row
 pub type Admin = Staff<Text>
 
 // A clerk or a manager. Only `admit` makes one, so a request can't choose whom it acts for.
-pub check Member { pub readonly account_id: Int, pub readonly organization_id: Int, role: Role }
+pub check Member {
+  pub readonly account_id: Int,
+  pub readonly organization_id: Int,
+  pub readonly role: Role,
+}
 
 pub Member is verbs.Caller<Text> {
   checks = ["member"]
@@ -31,7 +35,7 @@ pub Member is verbs.Caller<Text> {
 }
 
 // Sends, counts, uses and washes linen.
-pub check Clerk { pub readonly member: Member }
+pub check Clerk { pub readonly member: Member } where member.role == :clerk
 
 pub Clerk is verbs.Caller<Text> {
   checks = ["member", "clerk"]
@@ -43,7 +47,7 @@ pub Clerk is verbs.Caller<Text> {
 }
 
 // Puts linen into circulation, writes it off, and asks for the balance.
-pub check Manager { pub readonly member: Member }
+pub check Manager { pub readonly member: Member } where member.role == :manager
 
 pub Manager is verbs.Caller<Text> {
   checks = ["member", "manager"]

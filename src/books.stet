@@ -40,6 +40,9 @@ fn Books.close(self) {
 // ## Circulation
 
 pub fn Books.add_issued(edit self, edit tx: Tx, member: Member, pieces: Pieces) {
+  // Only its owner's manager puts linen into circulation.
+  proved require member.role == :manager and member.organization_id == @owner_id
+
   tx.must_change("""
     insert into {access.own_circulation(member)} (owner_id, item_type_id, issued)
     values ({@owner_id}, {@item_type_id}, {pieces})
@@ -56,6 +59,10 @@ pub data Shelf { site_id: Int, holder_id: Int }
 
 type StockRows = sql.Writable<Stocks, sql.Everyone>
 
+spec fn is_written_off(before: Stock, after: Stock) -> Bool {
+  after.lost != before.lost or after.condemned != before.condemned
+}
+
 pub fn Books.move(
   edit self,
   edit tx: Tx,
@@ -64,6 +71,19 @@ pub fn Books.move(
   move: Move,
   pieces: Pieces,
 ) {
+  proved require shelf.holder_id == member.organization_id
+  proved require member.role == :manager or move is :use | :wash
+
+  claim if succeeds {
+    @in_hand.pieces == old @in_hand.pieces - (if move is :issue { pieces } else { 0 })
+  }
+
+  // Only a manager of the site writes linen off.
+  claim before Books.save_stock(_, _, _, saved, before, after) {
+    (member.role == :manager or not is_written_off(before, after))
+      and saved.holder_id == member.organization_id
+  }
+
   rows = access.held_stock(member)
   before = @load_stock(edit tx, rows, shelf)
   after = before.after(move, pieces) catch _ { fail not_enough_stock() }
@@ -79,6 +99,9 @@ pub fn Books.adjust(
   condition: Condition,
   change: Int,
 ) {
+  claim if succeeds { @in_hand.pieces == old @in_hand.pieces - change }
+  claim before Books.save_stock(_, _, _, _, before, after) { not is_written_off(before, after) }
+
   if change == 0 { return }
   before = @load_stock(edit tx, rows, shelf)
   after = before.adjusted(condition, change) catch _ { fail not_enough_stock() }
@@ -148,6 +171,24 @@ pub fn Books.save_tally(
 ) -> Delivery {
   proved require delivery.owner_id == @owner_id and delivery.item_type_id == @item_type_id
   proved require tally.dispatched == delivery.dispatched
+
+  // A settled delivery is final.
+  proved require delivery.receiver_pieces != delivery.sender_pieces
+
+  // A side's figure is only changed by one of its own clerks, and only for its next revision.
+  proved require if clerk.member.organization_id == delivery.sender_id {
+    tally.sender.revision == delivery.sender_revision + 1
+      and tally.receiver?.pieces == delivery.receiver_pieces
+      and (tally.receiver is none or tally.receiver?.revision == delivery.receiver_revision)
+  } else {
+    clerk.member.organization_id == delivery.receiver_id
+      and tally.receiver is some(count)
+      and count.revision
+        == (if delivery.receiver_pieces is none { 0 } else { delivery.receiver_revision else 0 })
+          + 1
+      and tally.sender.pieces == delivery.sender_pieces
+      and tally.sender.revision == delivery.sender_revision
+  }
 
   saved = row.required(tx.execute_one<Delivery>("""
     update {access.own_deliveries(clerk.member)}

@@ -8,7 +8,7 @@ import server/row
 import server/row_ids { Id }
 import server/verbs { Verbs }
 import ./access { Clerk, Deliveries, Member, Site }
-import ./books { Shelf }
+import ./books { Books, Shelf }
 import ./directory { Name, Paging }
 import ./inventory
 import ./stock { Condition, Pieces }
@@ -59,6 +59,11 @@ pub fn Delivery.tally(self) -> Tally {
 // What the delivery's row counts for in its owner's sum.
 pub spec fn Delivery.provisional(self) -> Int {
   if @receiver_pieces == @sender_pieces { 0 } else { @dispatched + @set_aside }
+}
+
+fn Delivery.side_of(self, member: Member) -> Side? {
+  if member.organization_id == @sender_id { return :sender }
+  if member.organization_id == @receiver_id { :receiver } else { none }
 }
 
 fn Delivery.shelf(self, side: Side) -> Shelf {
@@ -133,8 +138,35 @@ fn check_sides(edit tx: Tx, from: Site, to: Site, owner_id: Int) {
 
 // The side comes from who is signed in, so a request has no way to name the other one.
 fn enter_count(clerk: Clerk, edit tx: Tx, id: Int, count: Count) -> Delivery {
+  // The figure that's saved for the clerk's side is the one that they sent.
+  claim before Books.save_tally(_, _, _, delivery, tally) {
+    if clerk.member.organization_id == delivery.sender_id {
+      tally.sender == count
+    } else {
+      tally.receiver == count
+    }
+  }
+
+  // Pieces reach the receiver only when this figure is the other side's too, and then that many do.
+  claim before Books.adjust(_, _, _, shelf, condition, change) {
+    any find_delivery returned delivery {
+      other = if clerk.member.organization_id == delivery.sender_id {
+        delivery.receiver_pieces
+      } else {
+        some(delivery.sender_pieces)
+      }
+
+      condition == delivery.condition
+        and (change == 0
+          or shelf.site_id == delivery.from_site_id
+          or (shelf.site_id == delivery.to_site_id
+            and other == count.pieces
+            and change == count.pieces))
+    }
+  }
+
   delivery = find_delivery(clerk.member, edit tx, id)
-  side: Side = if delivery.sender_id == clerk.member.organization_id { :sender } else { :receiver }
+  side = delivery.side_of(clerk.member) else panic("only its two sides can find a delivery")
   outcome = delivery.tally().counted(side, count) catch refusal { fail conflict_for(refusal) }
   if outcome.tally == delivery.tally() {
     check_repeat(clerk, edit tx, id, side, count)

@@ -54,6 +54,20 @@ claim before Books.save_tally(_, _, _, delivery, _) inside deliveries.enter_coun
 // A savepoint could undo a write that the Books have accounted for.
 claim never uses db.Tx.savepoint
 
+// A count is only recorded for the clerk's own side.
+claim before deliveries.log_count(clerk, _, id, side, _) inside deliveries.dispatch,
+    deliveries.enter_count {
+  caller = clerk.member.organization_id
+  (side is :sender
+      and any Books.add_delivery(_, _, by, _, _) returned added {
+        added.id.value == id and by.member.organization_id == caller
+      })
+    or any deliveries.find_delivery(_, _, asked) returned delivery {
+      asked == id
+        and caller == if side is :sender { delivery.sender_id } else { delivery.receiver_id }
+    }
+}
+
 // ## The server
 
 fn add_routes(edit router: http.Router<Text>) {

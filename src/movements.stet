@@ -93,6 +93,9 @@ fn condemn(manager: Manager, edit tx: Tx, given: WriteOff) -> Created<Movement> 
 }
 
 fn record(member: Member, edit tx: Tx, entry: Entry, move: Move) -> Created<Movement> {
+  proved require member.role == :manager or move is :use | :wash
+  proved require move is not :issue or member.organization_id == entry.owner_id
+
   site = directory.find_own_site(member, edit tx, entry.site_id)
   movements = access.own_movements(member)
   earlier = tx.one<Movement>(
