@@ -96,12 +96,26 @@ fn Delivery.is_for(self, new: NewDelivery) -> Bool {
 // This is the sender's first count. It takes the pieces out of the sender's stock, and they're
 // provisional from then on.
 fn dispatch(clerk: Clerk, edit tx: Tx, new: NewDelivery) -> Created<Delivery> {
-  from = directory.find_own_site(clerk.member, edit tx, new.from_site_id)
-  deliveries = access.own_deliveries(clerk.member)
-  earlier = tx.one<Delivery>(
-    "select * from {deliveries} where from_site_id = {from.id} and reference = {new.reference}"
-  )
+  // Linen moves only if the site has no delivery under this reference, and then it has one.
+  claim before books.update {
+    not books.update called
+      and last find_docket(_, _, site_id, reference) returned none
+      and site_id == new.from_site_id
+      and reference == new.reference
+  }
 
+  claim if succeeds {
+    not books.update called or Books.add_delivery(_, _, _, new, _) returned _
+  }
+
+  // A repeat writes nothing, and is answered with the first delivery.
+  claim before log_count { last find_docket returned none }
+  claim every find_docket returned found {
+    if found is some(first) and first.is_for(new) { succeeds and result.value == first }
+  }
+
+  from = directory.find_own_site(clerk.member, edit tx, new.from_site_id)
+  earlier = find_docket(clerk.member, edit tx, new.from_site_id, new.reference)
   if earlier is some(delivery) {
     if not delivery.is_for(new) { fail inventory.reference_reused() }
     return Created(delivery)
@@ -121,6 +135,13 @@ fn dispatch(clerk: Clerk, edit tx: Tx, new: NewDelivery) -> Created<Delivery> {
   Created(delivery)
 }
 
+fn find_docket(member: Member, edit tx: Tx, site_id: Int, reference: Str) -> Delivery? {
+  tx.one<Delivery>("""
+    select * from {access.own_deliveries(member)}
+    where from_site_id = {site_id} and reference = {reference}
+    """)
+}
+
 fn check_sides(edit tx: Tx, from: Site, to: Site, owner_id: Int) {
   sender = directory.find_organization(edit tx, from.organization_id)
   receiver = directory.find_organization(edit tx, to.organization_id)
@@ -135,6 +156,17 @@ fn check_sides(edit tx: Tx, from: Site, to: Site, owner_id: Int) {
 }
 
 // ## Counting
+
+spec fn is_new_revision(clerk: Clerk, id: Int, count: Count) -> Bool {
+  any find_delivery(_, _, asked) returned delivery {
+    asked == id
+      and if clerk.member.organization_id == delivery.sender_id {
+        count.revision > delivery.sender_revision
+      } else {
+        delivery.receiver_pieces is none or count.revision > (delivery.receiver_revision else 0)
+      }
+  }
+}
 
 // The side comes from who is signed in, so a request has no way to name the other one.
 fn enter_count(clerk: Clerk, edit tx: Tx, id: Int, count: Count) -> Delivery {
@@ -163,6 +195,17 @@ fn enter_count(clerk: Clerk, edit tx: Tx, id: Int, count: Count) -> Delivery {
             and other == count.pieces
             and change == count.pieces))
     }
+  }
+
+  // Nothing is written for a revision that the side has used, and one that moves linen is used up.
+  claim before books.update {
+    not books.update called and is_new_revision(clerk, id, count)
+  }
+
+  claim before log_count { is_new_revision(clerk, id, count) }
+  claim if succeeds {
+    not books.update called
+      or (Books.save_tally returned _ and log_count(_, _, id, _, count) returned _)
   }
 
   delivery = find_delivery(clerk.member, edit tx, id)

@@ -54,6 +54,9 @@ claim before Books.save_tally(_, _, _, delivery, _) inside deliveries.enter_coun
 // A savepoint could undo a write that the Books have accounted for.
 claim never uses db.Tx.savepoint
 
+// Each of these proves that a repeated request moves nothing. One that's added here has to as well.
+claim never uses books.update except [movements.record, deliveries.dispatch, deliveries.enter_count]
+
 // A count is only recorded for the clerk's own side.
 claim before deliveries.log_count(clerk, _, id, side, _) inside deliveries.dispatch,
     deliveries.enter_count {

@@ -96,12 +96,26 @@ fn record(member: Member, edit tx: Tx, entry: Entry, move: Move) -> Created<Move
   proved require member.role == :manager or move is :use | :wash
   proved require move is not :issue or member.organization_id == entry.owner_id
 
-  site = directory.find_own_site(member, edit tx, entry.site_id)
-  movements = access.own_movements(member)
-  earlier = tx.one<Movement>(
-    "select * from {movements} where site_id = {site.id} and reference = {entry.reference}"
-  )
+  // Linen moves only if the site has no entry under this reference, and then it has one.
+  claim before books.update {
+    not books.update called
+      and last find_entry(_, _, site_id, reference) returned none
+      and site_id == entry.site_id
+      and reference == entry.reference
+  }
 
+  claim if succeeds {
+    not books.update called or log_entry(_, _, entry, move) returned _
+  }
+
+  // A repeat writes nothing, and is answered with the first entry.
+  claim before log_entry { last find_entry returned none }
+  claim every find_entry returned found {
+    if found is some(first) and first.is_for(entry, move) { succeeds and result.value == first }
+  }
+
+  site = directory.find_own_site(member, edit tx, entry.site_id)
+  earlier = find_entry(member, edit tx, entry.site_id, entry.reference)
   if earlier is some(movement) {
     if not movement.is_for(entry, move) { fail inventory.reference_reused() }
     return Created(movement)
@@ -115,6 +129,12 @@ fn record(member: Member, edit tx: Tx, entry: Entry, move: Move) -> Created<Move
   })
 
   Created(log_entry(member, edit tx, entry, move))
+}
+
+fn find_entry(member: Member, edit tx: Tx, site_id: Int, reference: Str) -> Movement? {
+  tx.one<Movement>("""
+    select * from {access.own_movements(member)} where site_id = {site_id} and reference = {reference}
+    """)
 }
 
 fn log_entry(member: Member, edit tx: Tx, entry: Entry, move: Move) -> Movement {
