@@ -94,11 +94,18 @@ pub fn Books.move(
 pub fn Books.adjust(
   edit self,
   edit tx: Tx,
+  member: Member,
   rows: StockRows,
   shelf: Shelf,
   condition: Condition,
   change: Int,
 ) {
+  proved require change >= 0 or shelf.holder_id == member.organization_id
+
+  // What another organization holds can't reach the caller. This returns nothing, and on such a
+  // shelf it fails only if the database does.
+  claim if shelf.holder_id != member.organization_id and fails { Books.load_stock failed _ }
+
   claim if succeeds { @in_hand.pieces == old @in_hand.pieces - change }
   claim before Books.save_stock(_, _, _, _, before, after) { not is_written_off(before, after) }
 

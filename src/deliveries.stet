@@ -126,8 +126,9 @@ fn dispatch(clerk: Clerk, edit tx: Tx, new: NewDelivery) -> Created<Delivery> {
   directory.check_item_type(edit tx, new.item_type_id)
 
   shelf = Shelf { site_id: new.from_site_id, holder_id: from.organization_id }
+  rows = access.held_stock(clerk.member)
   delivery = books.update(edit tx, new.owner_id, new.item_type_id, (same, linen) => {
-    linen.adjust(edit same, access.held_stock(clerk.member), shelf, new.condition, -new.pieces)
+    linen.adjust(edit same, clerk.member, rows, shelf, new.condition, -new.pieces)
     linen.add_delivery(edit same, clerk, new, to.organization_id)
   })
 
@@ -180,7 +181,7 @@ fn enter_count(clerk: Clerk, edit tx: Tx, id: Int, count: Count) -> Delivery {
   }
 
   // Pieces reach the receiver only when this figure is the other side's too, and then that many do.
-  claim before Books.adjust(_, _, _, shelf, condition, change) {
+  claim before Books.adjust(_, _, _, _, shelf, condition, change) {
     any find_delivery returned delivery {
       other = if clerk.member.organization_id == delivery.sender_id {
         delivery.receiver_pieces
@@ -218,15 +219,10 @@ fn enter_count(clerk: Clerk, edit tx: Tx, id: Int, count: Count) -> Delivery {
 
   log_count(clerk, edit tx, id, side, count)
   rows = access.stock_of_both_sides(clerk, delivery.sender_id, delivery.receiver_id)
+  (member, condition) = (clerk.member, delivery.condition)
   books.update(edit tx, delivery.owner_id, delivery.item_type_id, (same, linen) => {
-    linen.adjust(edit same, rows, delivery.shelf(:sender), delivery.condition, outcome.to_sender)
-    linen.adjust(
-      edit same,
-      rows,
-      delivery.shelf(:receiver),
-      delivery.condition,
-      outcome.to_receiver,
-    )
+    linen.adjust(edit same, member, rows, delivery.shelf(:sender), condition, outcome.to_sender)
+    linen.adjust(edit same, member, rows, delivery.shelf(:receiver), condition, outcome.to_receiver)
     linen.save_tally(edit same, clerk, delivery, outcome.tally)
   })
 }

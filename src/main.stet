@@ -71,6 +71,11 @@ claim before deliveries.log_count(clerk, _, id, side, _) inside deliveries.dispa
     }
 }
 
+// Only a count reaches stock that the caller may not see, and only the Books load what's on a
+// shelf.
+claim never uses access.stock_of_both_sides except [deliveries.enter_count]
+claim never uses Books.load_stock except [Books.move, Books.adjust]
+
 // ## The server
 
 fn add_routes(edit router: http.Router<Text>) {
