@@ -198,6 +198,14 @@ fn enter_count(clerk: Clerk, edit tx: Tx, id: Int, count: Count) -> Delivery {
     }
   }
 
+  // It isn't saved as settled until they have.
+  claim before Books.save_tally(_, _, _, delivery, tally) {
+    tally.receiver?.pieces != tally.sender.pieces
+      or any Books.adjust(_, _, _, _, shelf, _, change) returned _ {
+        shelf.site_id == delivery.to_site_id and change == count.pieces
+      }
+  }
+
   // Nothing is written for a revision that the side has used, and one that moves linen is used up.
   claim before books.update {
     not books.update called and is_new_revision(clerk, id, count)
