@@ -232,3 +232,20 @@ test "when both sides give way at once, the first settles it and the second is t
     expect hotel.stock_of(hotel)[0] == 100 - agreed and laundry.stock_of(hotel)[0] == agreed
   })
 }
+
+test "when a higher figure and a use race for the last pieces, only one gets them" {
+  with_server(() => {
+    (hotel, laundry) = hotel_and_laundry()
+    _ = hotel.issue(105)
+    id = hotel.send(laundry, 100)
+    (raised, used, accepted) = tasks.all(
+      () => hotel.count(id, 105, 2).status(),
+      () => hotel.clerk.post("/uses", hotel.entry("the rest", hotel, 5)).status(),
+      () => laundry.count(id, 105).status(),
+    )
+
+    expect accepted == 200 and (raised, used) is (200, 409) | (409, 201)
+    expect hotel.stock_of(hotel) == [0, if used == 201 { 5 } else { 0 }, 0, 0]
+    expect laundry.stock_of(hotel) == [if raised == 200 { 105 } else { 0 }, 0, 0, 0]
+  })
+}

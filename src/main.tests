@@ -352,6 +352,18 @@ test "the server agrees with the model as one owner's linen is written off all o
 // ## Failures
 // These run many times, each with another crash, lost reply or outage inside `simulate`.
 
+test "whatever fails, an issue that's sent until it's answered is made once" {
+  set_time_limit(5m)
+  with_server(() => {
+    (hotel, _) = hotel_and_laundry()
+    _ = simulate(() => hotel.issue(100))
+    expect hotel.issue(100).status() == 201
+    expect hotel.stock_of(hotel) == [100, 0, 0, 0]
+    expect hotel.manager.get("/owners/{hotel.id}/balance").int_at("total.issued") == 100
+    expect hotel.manager.get("/movements").int_at("items.size") == 1
+  })
+}
+
 test "whatever fails, a delivery that's sent until it's answered leaves once" {
   set_time_limit(5m)
   with_server(() => {
