@@ -7,7 +7,7 @@ SPEC.md doesn't settle these. Each has the answer that the program gives today.
   figure says how many pieces really traveled. If it's lower, the rest go back to the sender's
   stock, where a manager can record them as lost. If it's higher, the extra comes out of the
   sender's stock when the sender enters that figure, and the sender can't enter it until that stock
-  has them. It used to come out on settlement, but then a refusal told the receiver about that stock.
+  has them. If it came out on settlement, a refusal would tell the receiver about that stock.
 - **Whose balance may a manager ask for?** Only their own hotel's or laundry's, since a laundry's
   balance would tell one hotel about the others. They also see any owner's stock at their own sites.
 - **May customers know how busy the whole service is?** They can tell today. Entries, deliveries and

@@ -83,22 +83,53 @@ laundry's books, where its manager may record them as lost:
   `revision_used`, `revision_skipped`, `already_settled`, `not_set_aside` or `name_taken`.
 
 ## How it's checked
-**Proved,** of the functions that decide each change (src/stock.stet and src/tally.stet):
-- An entry makes no pieces unless it's an issue, and makes none vanish. It writes off only as many
-  as it's asked to, and is short of stock only if the pieces aren't there.
+The numbers are those of the rules in NOTES.md.
+
+**Proved of the functions that decide each change** (src/stock.stet and src/tally.stet):
+- An entry takes just the pieces that it names from one pile and adds them to the next, or for an
+  issue adds them to the clean. It's short of stock exactly when the pieces aren't there.
 - A count never changes the other side's figure, and hands nothing over until both figures match.
   Then the receiver gets that many, the sender keeps the rest, and no later count changes anything.
-- A revision that a side has already entered changes nothing, however late it arrives.
+- A revision that a side has already entered changes nothing, and one that skips a number is
+  refused. Until the delivery settles, the next one is taken, apart from the `not_set_aside` case
+  in NOTES.md. The route may still refuse a sender that's short of stock.
 
-Loading and saving those values, and choosing the side from the token, are only tested, apart from
-what follows.
+**Proved of the routes** (src/main.stet, src/books.stet and the handlers). Only the functions that
+main.stet lists can write to the database, so these cover a route that's added later too:
+1. What a request adds to an owner's stock and provisional pieces of an item type equals what it
+   takes from them, plus what it issues. So linen that added up still does.
+2. A delivery is saved as settled only once the receiver's site has been given the agreed number,
+   a count gives it none before the figures match, and a settled delivery is never saved again.
+3. A side's figure is changed, or a count recorded for it, only for a clerk of that side.
+4. Stock moves only if the lookup found no entry or delivery under that site's reference, or the
+   count's revision is its side's next. The same request then stores what uses that up.
+5. Linen is written off only for a manager of the organization that holds it, and is issued only
+   for a manager of its owner.
+6. A request never takes from another organization's shelf, and adding to one is never refused for
+   what's on it. The rest of this rule is only tested.
 
-**Checked by the database** before every commit (src/database.stet):
+**Where the proofs stop.** They know which functions a request calls and with what values, but not
+what the SQL in those does. So they trust that each statement reads or writes the row and the
+figures that it's given, that a listed writer touches nothing else, and that Postgres runs
+transactions as if one at a time. They trust sign-in to find the right account, and say nothing of
+migrations, other programs or a reply's JSON. A server that refused everything would meet the
+routes' claims, so it's the tests that show that valid requests are accepted and move the right pile.
+
+**Checked at run time** by the database, before every commit (src/database.stet):
 - Each owner's pieces of each item type add up to what it issued, and no stock is below zero.
 - A delivery is settled only if its two figures match, and each was entered by a clerk of that side.
-- A settled delivery or a count is never edited, and a site can't record two entries, or two
-  deliveries, under one reference.
+  A side's revision never goes back.
+- An entry names one of the site's own staff, in the role that may make it.
+- No entry, count or delivery is deleted. No entry, count or settled delivery is edited, and nor is
+  what a delivery says was sent. A site can't use a reference for two entries, or two deliveries.
 
-**Only tested:** sign-in, roles, who sees what, the balance's figures, and repeats of entries and
-deliveries. The tests compare the server with a model that follows each piece, try each route as
-each kind of caller, inject crashes and lost replies, and race two copies of the built program.
+A caller's role is checked as each request is admitted (src/access.stet).
+
+**Only tested:** sign-in, every SQL statement, the balance's figures, telling a true repeat from a
+reused reference or revision, and who sees what. The tests:
+- compare replies, lists and whole balances with a model that follows each piece, over two hotels
+  and their laundry, five sites and two item types
+- play scenes with a secret and without it, and expect the same replies for a hotel's laundry, a
+  laundry's hotels and another hotel. That leaves out timing, and the gaps in ids (NOTES.md)
+- try each route as each kind of caller, inject crashes and lost replies, and race two copies of the
+  built program
