@@ -74,7 +74,7 @@ laundry's books, where its manager may record them as lost:
   sender's revision 1. To propose a correction, or to accept the other side's figure, enter that
   figure as your next revision. A delivery is `awaiting_count` or `disputed`, and so provisional,
   until both latest figures match. Then it's `settled`. Agreeing on 0 cancels it. If the sender's
-  figure is above what it dispatched, the extra is `set_aside` from its stock, and is provisional too.
+  figure is above what it sent, the extra is `set_aside` from its stock, and is provisional too.
 - **A balance** has `issued`, `clean`, `soiled`, `lost`, `condemned` and `provisional`, for each item
   type and in total. `disputed` is the part of `provisional` whose counts differ, in
   `disputed_deliveries` deliveries, and `disputed_difference` is how far apart those counts are.
@@ -95,7 +95,8 @@ The numbers are those of the rules in NOTES.md.
   in NOTES.md. The route may still refuse a sender that's short of stock.
 
 **Proved of the routes** (src/main.stet, src/books.stet and the handlers). Only the functions that
-main.stet lists can write to the database, so these cover a route that's added later too:
+main.stet lists can write to the database or move linen. A route that's added to the second list
+has to prove these too, except for 2 and 4, where it needs claims of its own:
 1. What a request adds to an owner's stock and provisional pieces of an item type equals what it
    takes from them, plus what it issues. So linen that added up still does.
 2. A delivery is saved as settled only once the receiver's site has been given the agreed number,
@@ -113,7 +114,7 @@ what the SQL in those does. So they trust that each statement reads or writes th
 figures that it's given, that a listed writer touches nothing else, and that Postgres runs
 transactions as if one at a time. They trust sign-in to find the right account, and say nothing of
 migrations, other programs or a reply's JSON. A server that refused everything would meet the
-routes' claims, so it's the tests that show that valid requests are accepted and move the right pile.
+routes' claims, so the tests show that valid requests are accepted and move the right pile.
 
 **Checked at run time** by the database, before every commit (src/database.stet):
 - Each owner's pieces of each item type add up to what it issued, and no stock is below zero.
