@@ -1,6 +1,7 @@
 import keys
-import server/scenarios { anonymous }
-import ./helpers { new_member, new_organization, admin, with_server, with_token }
+import tasks
+import server/scenarios { anonymous, wait }
+import ./helpers { hotel_and_laundry, new_member, new_organization, admin, with_server, with_token }
 
 with scenarios
 with Keys, keys.KeyChecks = helpers.fake_keys()
@@ -22,6 +23,25 @@ test "a token ends when it's replaced or revoked" {
     expect admin().delete("/accounts/1/token").status() == 204
     expect after.get("/me").status() == 401
     expect admin().post("/accounts/2/token", "").status() == 404
+  })
+}
+
+test "a dismissed clerk can't settle a delivery by finishing a request that they had begun" {
+  with_server(() => {
+    (hotel, laundry) = hotel_and_laundry()
+    _ = laundry.issue(100)
+    id = laundry.send(hotel, 100)
+    token_path = "/accounts/{hotel.clerk.get("/me").int_at("id")}/token"
+    (counted, _) = tasks.all(
+      () => hotel.clerk.with_slow_body(2s).post("/deliveries/{id}/counts", `{"pieces":100}`),
+      () => {
+        wait(1s)
+        expect admin().delete(token_path).status() == 204
+      },
+    )
+
+    expect hotel.manager.get("/deliveries/{id}").text_at("status") == "awaiting_count"
+    expect counted.status() == 401
   })
 }
 
