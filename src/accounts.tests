@@ -1,6 +1,9 @@
 import keys
+import sql
 import tasks
-import server/scenarios { anonymous, wait }
+import server/db
+import server/scenarios { TestClient, anonymous, served_routes, wait }
+import server/test_db
 import ./helpers { hotel_and_laundry, new_member, new_organization, admin, with_server, with_token }
 
 with scenarios
@@ -26,22 +29,99 @@ test "a token ends when it's replaced or revoked" {
   })
 }
 
+fn token_path(member: TestClient) -> Text { "/accounts/{member.get("/me").int_at("id")}/token" }
+
 test "a dismissed clerk can't settle a delivery by finishing a request that they had begun" {
   with_server(() => {
     (hotel, laundry) = hotel_and_laundry()
     _ = laundry.issue(100)
     id = laundry.send(hotel, 100)
-    token_path = "/accounts/{hotel.clerk.get("/me").int_at("id")}/token"
+    token = token_path(hotel.clerk)
     (counted, _) = tasks.all(
       () => hotel.clerk.with_slow_body(2s).post("/deliveries/{id}/counts", `{"pieces":100}`),
       () => {
         wait(1s)
-        expect admin().delete(token_path).status() == 204
+        expect admin().delete(token).status() == 204
       },
     )
 
     expect hotel.manager.get("/deliveries/{id}").text_at("status") == "awaiting_count"
     expect counted.status() == 401
+  })
+}
+
+// This finds each route by itself, including any that's added later.
+test "no route serves a request whose token ended while it was arriving" {
+  (is_clerk, ending) = (each(true, false), each("DELETE", "POST"))
+  with_server(() => {
+    (hotel, _) = hotel_and_laundry()
+    member = if is_clerk { hotel.clerk } else { hotel.manager }
+    token = token_path(member)
+
+    // A route that isn't for their role refuses them before it waits for the body.
+    routes = served_routes()
+      .map(((method, pattern)) => (copy method, pattern.replace(":id", "{hotel.id}")))
+      .filter(((method, path)) => {
+        path != "/healthz" and member.call(method, path, "\{}").status() != 403
+      })
+
+    (replies, _) = tasks.all(
+      () => tasks.map(routes, ((method, path)) => {
+        (copy method, copy path, member.with_slow_body(2s).call(method, path, "\{}").status())
+      }),
+      () => {
+        wait(1s)
+        expect admin().call(ending, token, "").status() is 201 | 204
+      },
+    )
+
+    expect replies.size >= 13 and replies.filter(reply => reply.2 != 401) == []
+  })
+}
+
+// Holds up every write to stock for that long.
+fn lock_stock(time: Duration) {
+  lock: Sql = "select 1 from stock for update"
+  with db.Pool = db.new_pool(), db.Db = test_db.of_scene() {
+    db.transaction_no_retry(tx => {
+      _ = tx.raw_rows(db.unchecked(lock))
+      wait(time)
+    })
+  }
+}
+
+test "no linen moves once a revocation is answered, even for a request that was held up" {
+  route = each("issues", "uses", "washes", "losses", "condemnations", "deliveries", "counts")
+  with_server(() => {
+    (hotel, laundry) = hotel_and_laundry()
+    _ = (hotel.issue(100), hotel.clerk.post("/uses", hotel.entry("used", hotel, 10)))
+    id = hotel.send(laundry, 10)
+    (member, path, body): (TestClient, Text, Text) = match route {
+      "issues" => (hotel.manager, "/issues", hotel.entry("late", hotel, 1))
+      "uses" | "washes" => (hotel.clerk, "/{route}", hotel.entry("late", hotel, 1))
+      "deliveries" => (hotel.clerk, "/deliveries", hotel.docket("late", laundry, hotel, 1))
+      "counts" => (hotel.clerk, "/deliveries/{id}/counts", `{"pieces":11,"revision":2}`)
+      else => (hotel.manager, "/{route}", hotel.entry("late", hotel, 1, "clean"))
+    }
+
+    token = token_path(member)
+    before = test_db.rows("select * from stock")
+    (_, status, when_revoked) = tasks.all(
+      () => lock_stock(2500ms),
+      () => {
+        wait(1s)
+        member.post(path, body).status()
+      },
+      () => {
+        wait(2s)
+        expect admin().delete(token).status() == 204
+        test_db.rows("select * from stock")
+      },
+    )
+
+    // Either the request was refused, or the revocation waited until it was saved.
+    expect test_db.rows("select * from stock") == when_revoked
+    expect if when_revoked == before { status == 401 } else { status is 200 | 201 }
   })
 }
 
