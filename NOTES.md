@@ -31,6 +31,8 @@ SPEC.md doesn't settle these. Each has the answer that the program gives today.
 5. **Only a manager writes linen off,** and only at one of their own sites.
 6. **Other hotels and laundries don't see my stock or my deliveries,** unless the linen or the site
    is theirs, or they're the other side of the delivery.
+7. **A token ends when the admin is told that it has.** Once it's revoked or replaced, nothing more
+   is saved with it, and no read begins with it, even for a request that had already been sent.
 
 ## Other rules
 - The admin can't count or move linen, or see any. But they hand out every token, so both sides have

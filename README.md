@@ -124,7 +124,7 @@ routes' claims, so the tests show that valid requests are accepted and move the 
 - No entry, count or delivery is deleted. No entry, count or settled delivery is edited, and nor is
   what a delivery says was sent. A site can't use a reference for two entries, or two deliveries.
 
-A caller's role is checked as each request is admitted (src/access.stet).
+A member's token and role are checked again as each request's transaction begins (src/access.stet).
 
 **Only tested:** sign-in, every SQL statement, the balance's figures, telling a true repeat from a
 reused reference or revision, and who sees what. The tests:
@@ -132,5 +132,6 @@ reused reference or revision, and who sees what. The tests:
   and their laundry, five sites and two item types
 - play scenes with a secret and without it, and expect the same replies for a hotel's laundry, a
   laundry's hotels and another hotel. That leaves out timing, and the gaps in ids (NOTES.md)
+- end a token while each route's request is arriving, and while each move of linen waits for a lock
 - try each route as each kind of caller, inject crashes and lost replies, and race two copies of the
   built program

@@ -19,8 +19,23 @@ pub type Role = clerk | manager | admin
 pub Role is Json
 pub Role is Row
 
+// Whose token a request had when its headers arrived. A member's may be revoked before the handler
+// runs, so a route takes one of the callers below and never a plain SignedIn.
+pub type Bearer = admin | member(token_hash: [u8; 32], account_id: Int)
+
 // Whoever runs the service. They set up the directory, and belong to no hotel or laundry.
-pub type Admin = Staff<Text>
+pub type Admin = Staff<Bearer>
+
+// The admin, a clerk or a manager.
+pub check User {}
+
+pub User is verbs.Caller<Bearer> {
+  checks = ["user"]
+  fn admit(take by: SignedIn<Bearer>, _given: (), edit tx: Tx) -> User {
+    if by.id is not :admin { _ = member_of(by, edit tx) }
+    User {}
+  }
+}
 
 // A clerk or a manager. Only `admit` makes one, so a request can't choose whom it acts for.
 pub check Member {
@@ -29,17 +44,17 @@ pub check Member {
   pub readonly role: Role,
 }
 
-pub Member is verbs.Caller<Text> {
+pub Member is verbs.Caller<Bearer> {
   checks = ["member"]
-  fn admit(take by: SignedIn<Text>, _given: (), edit tx: Tx) -> Member { member_of(by, edit tx) }
+  fn admit(take by: SignedIn<Bearer>, _given: (), edit tx: Tx) -> Member { member_of(by, edit tx) }
 }
 
 // Sends, counts, uses and washes linen.
 pub check Clerk { pub readonly member: Member } where member.role == :clerk
 
-pub Clerk is verbs.Caller<Text> {
+pub Clerk is verbs.Caller<Bearer> {
   checks = ["member", "clerk"]
-  fn admit(take by: SignedIn<Text>, _given: (), edit tx: Tx) -> Clerk {
+  fn admit(take by: SignedIn<Bearer>, _given: (), edit tx: Tx) -> Clerk {
     member = member_of(by, edit tx)
     if member.role != :clerk { fail error.forbidden("Only a clerk can do that.") }
     Clerk { member }
@@ -49,19 +64,23 @@ pub Clerk is verbs.Caller<Text> {
 // Puts linen into circulation, writes it off, and asks for the balance.
 pub check Manager { pub readonly member: Member } where member.role == :manager
 
-pub Manager is verbs.Caller<Text> {
+pub Manager is verbs.Caller<Bearer> {
   checks = ["member", "manager"]
-  fn admit(take by: SignedIn<Text>, _given: (), edit tx: Tx) -> Manager {
+  fn admit(take by: SignedIn<Bearer>, _given: (), edit tx: Tx) -> Manager {
     member = member_of(by, edit tx)
     if member.role != :manager { fail error.forbidden("Only a manager can do that.") }
     Manager { member }
   }
 }
 
-fn member_of(caller: SignedIn<Text>, edit tx: Tx) -> Member {
-  if caller.role == Int(Role.admin) { fail error.forbidden("The admin acts for no organization.") }
-  account =
-    error.found(tx.find<Account>(Accounts.rows(), caller.id.to_int() else panic("not an id")))
+// This checks the token again, in the request's own transaction. A member's write also has to store
+// a row that refers to their account, as entries and counts do. A revocation then either waits for
+// that write, or makes it start again and be refused here.
+fn member_of(caller: SignedIn<Bearer>, edit tx: Tx) -> Member {
+  :member(token_hash, account_id) =
+    caller.id else fail error.forbidden("The admin acts for no organization.")
+  account = tx.find<Account>(Accounts.rows().where("token_hash = {token_hash}"), account_id)
+    else fail error.new(401, "That token has been revoked or replaced.")
   Member {
     account_id: account.id.value,
     organization_id: account.organization_id,
@@ -72,19 +91,27 @@ fn member_of(caller: SignedIn<Text>, edit tx: Tx) -> Member {
 data TokenOwner is Row { id: Int, role: Role }
 
 // The admin's token is a setting. Every other is stored, as its hash.
-pub fn sign_in(request: http.SignInRequest, admin_token: keys.Key) -> auth.SignIn<Text> {
+pub fn sign_in(request: http.SignInRequest, admin_token: keys.Key) -> auth.SignIn<Bearer> {
   proof = auth.verify_key("ADMIN_TOKEN", request.bearer(), admin_token) catch e {
     return auth.key_unavailable(e)
   }
 
   if proof is not none {
-    return auth.by_proof_lookup(proof, _ => :found("admin", Int(Role.admin)))
+    return auth.by_proof_lookup_with_id(proof, _ => :found(Bearer.admin, Int(Role.admin)), id_of)
   }
 
-  auth.by_hash(request.bearer(), hash => {
+  auth.by_hash_with_id(request.bearer(), hash => {
     owner = Accounts.whole().find_by_token<TokenOwner>("token_hash", hash) else return :unknown
-    :found("{owner.id}", Int(owner.role))
-  })
+    :found(Bearer.member(hash, owner.id), Int(owner.role))
+  }, id_of)
+}
+
+// The library keeps idempotency keys under this, so they outlast a change of token.
+fn id_of(bearer: Bearer) -> Text {
+  match bearer {
+    :admin => "admin"
+    :member(_, account_id) => "{account_id}"
+  }
 }
 
 // ## Accounts

@@ -9,7 +9,7 @@ import server/verbs { Verbs }
 import ./access { Account, Admin, Member, Role }
 import ./directory { Name }
 
-pub fn add_routes(edit router: http.Router<Text>) {
+pub fn add_routes(edit router: http.Router<access.Bearer>) {
   router.change("POST /accounts", add_account)
   router.query("GET /me", show_own_account)
 

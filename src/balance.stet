@@ -8,7 +8,7 @@ import server/http
 import server/verbs { Verbs }
 import ./access { Manager }
 
-pub fn add_routes(edit router: http.Router<Text>) {
+pub fn add_routes(edit router: http.Router<access.Bearer>) {
   router.query("GET /owners/:id/balance", show_balance)
 }
 

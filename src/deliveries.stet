@@ -14,7 +14,7 @@ import ./inventory
 import ./stock { Condition, Pieces }
 import ./tally { Count, Figure, Revision, Side, Status, Tally }
 
-pub fn add_routes(edit router: http.Router<Text>) {
+pub fn add_routes(edit router: http.Router<access.Bearer>) {
   router.change("POST /deliveries", dispatch)
   router.query("GET /deliveries", list_deliveries)
   router.query("GET /deliveries/:id", find_delivery)

@@ -2,12 +2,12 @@
 import error
 import json { Json }
 import server/db { Page, Tx }
-import server/http { Created, SignedIn }
+import server/http { Created }
 import server/owned
 import server/verbs { Verbs }
-import ./access { Admin, ItemType, Member, Organization, Site, Trade }
+import ./access { Admin, ItemType, Member, Organization, Site, Trade, User }
 
-pub fn add_routes(edit router: http.Router<Text>) {
+pub fn add_routes(edit router: http.Router<access.Bearer>) {
   router.change("POST /organizations", add_organization)
   router.read("GET /organizations", list_organizations)
   router.change("POST /sites", add_site)
@@ -36,7 +36,7 @@ fn add_organization(admin: Admin, edit tx: Tx, new: NewOrganization) -> Created<
   Created(added else fail name_taken())
 }
 
-fn list_organizations(_: SignedIn<Text>, paging: Paging) -> Page<Organization> {
+fn list_organizations(_: User, paging: Paging) -> Page<Organization> {
   db.page<Organization>(access.organizations(), "id", paging.page())
 }
 
@@ -59,7 +59,7 @@ fn add_site(admin: Admin, edit tx: Tx, new: NewSite) -> Created<Site> {
   Created(added else fail name_taken())
 }
 
-fn list_sites(_: SignedIn<Text>, paging: Paging) -> Page<Site> {
+fn list_sites(_: User, paging: Paging) -> Page<Site> {
   db.page<Site>(access.sites(), "id", paging.page())
 }
 
@@ -88,7 +88,7 @@ fn add_item_type(admin: Admin, edit tx: Tx, new: NewItemType) -> Created<ItemTyp
   Created(added else fail name_taken())
 }
 
-fn list_item_types(_: SignedIn<Text>, paging: Paging) -> Page<ItemType> {
+fn list_item_types(_: User, paging: Paging) -> Page<ItemType> {
   db.page<ItemType>(access.item_types(), "id", paging.page())
 }
 

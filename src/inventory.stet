@@ -8,7 +8,9 @@ import server/verbs { Verbs }
 import ./access { Member }
 import ./directory { Paging }
 
-pub fn add_routes(edit router: http.Router<Text>) { router.query("GET /stock", list_stock) }
+pub fn add_routes(edit router: http.Router<access.Bearer>) {
+  router.query("GET /stock", list_stock)
+}
 
 pub fn reference_reused() -> error.Error {
   error.conflict("The site has used that reference for something else.", code: "reference_reused")

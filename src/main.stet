@@ -78,7 +78,7 @@ claim never uses Books.load_stock except [Books.move, Books.adjust]
 
 // ## The server
 
-fn add_routes(edit router: http.Router<Text>) {
+fn add_routes(edit router: http.Router<access.Bearer>) {
   directory.add_routes(edit router)
   accounts.add_routes(edit router)
   inventory.add_routes(edit router)

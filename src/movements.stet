@@ -15,7 +15,7 @@ import ./directory { Name, Paging }
 import ./inventory { Filter }
 import ./stock { Condition, Move, Pieces }
 
-pub fn add_routes(edit router: http.Router<Text>) {
+pub fn add_routes(edit router: http.Router<access.Bearer>) {
   router.change("POST /issues", issue)
   router.change("POST /uses", use)
   router.change("POST /washes", wash)
