@@ -104,17 +104,18 @@ has to prove these too, except for 2 and 4, where it needs claims of its own:
 3. A side's figure is changed, or a count recorded for it, only for a clerk of that side.
 4. Stock moves only if the lookup found no entry or delivery under that site's reference, or the
    count's revision is its side's next. The same request then stores what uses that up.
-5. Linen is written off only for a manager of the organization that holds it, and is issued only
-   for a manager of its owner.
-6. A request never takes from another organization's shelf, and adding to one is never refused for
-   what's on it. The rest of this rule is only tested.
+5. Linen is written off only for a manager, and is issued only for a manager of its owner. That the
+   site is their own is only tested.
+6. A receiver's count never takes from the sender's stock, and adding to the other side's stock is
+   never refused for what's in it. The rest of this rule is only tested.
 
 **Where the proofs stop.** They know which functions a request calls and with what values, but not
 what the SQL in those does. So they trust that each statement reads or writes the row and the
 figures that it's given, that a listed writer touches nothing else, and that Postgres runs
 transactions as if one at a time. They trust sign-in to find the right account, and say nothing of
 migrations, other programs or a reply's JSON. A server that refused everything would meet the
-routes' claims, so the tests show that valid requests are accepted and move the right pile.
+routes' claims. So would one whose entries and new deliveries used another site or pile than the
+request named, or whose entries moved another number of pieces. The tests cover those.
 
 **Checked at run time** by the database, before every commit (src/database.stet):
 - Each owner's pieces of each item type add up to what it issued, and no stock is below zero.
