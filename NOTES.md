@@ -8,16 +8,23 @@ SPEC.md doesn't settle these. Each has the answer that the program gives today.
   stock, where a manager can record them as lost. If it's higher, the extra comes out of the
   sender's stock when the sender enters that figure, and the sender can't enter it until that stock
   has them. If it came out on settlement, a refusal would tell the receiver about that stock.
+  Until a manager records them, pieces that went missing on the way count as the sender's stock.
+- **What if a hotel returns more rented pieces than its books have?** It can't accept that figure,
+  and neither side can issue the extra at the hotel. They have to settle on a figure that the books
+  allow, and the laundry then issues the rest at its own site.
 - **Whose balance may a manager ask for?** Only their own hotel's or laundry's, since a laundry's
   balance would tell one hotel about the others. They also see any owner's stock at their own sites.
 - **May customers know how busy the whole service is?** They can tell today. Entries, deliveries and
   counts are numbered across all organizations, so the gaps in one's own ids say how many the others
-  have made in all, though not whose they are or what's in them.
+  have made in all, though not what's in them. Where a laundry and its two hotels are the only
+  customers, one hotel can so count the other's deliveries. Random ids would hide that.
 - **Who writes off linen that's at someone else's site, as rented linen is?** A manager of that
   site. The owner's managers see the entry, but aren't asked to approve it.
 - **What if one side never answers?** The delivery stays provisional. Nothing times out, and nobody
-  can overrule a side.
+  can overrule a side. So linen that's booked to the wrong hotel stays out of the sender's stock
+  until that hotel agrees on 0.
 - **Can a loss be undone when the linen turns up?** No. The owner puts it into circulation again.
+  Nor can a mistyped issue or condemnation be corrected, so those totals keep the mistake.
 - **Can one delivery hold several item types?** No. A mixed load is a delivery for each owner, item
   type and condition, so that a dispute about towels doesn't hold up the sheets.
 
@@ -35,6 +42,7 @@ SPEC.md doesn't settle these. Each has the answer that the program gives today.
    is saved with it, and no read begins with it, even for a request that had already been sent.
 
 ## Other rules
+- `/healthz` says that the server is up, and doesn't ask the database.
 - The admin can't count or move linen, or see any. But they hand out every token, so both sides have
   to trust them.
 - An account has one role, at all of its organization's sites. A manager can't enter counts.
