@@ -1,32 +1,12 @@
 # Notes
 
 ## Open questions
-SPEC.md doesn't settle these. Each has the answer that the program gives today.
-
-- **What becomes of the difference when both sides accept a figure other than the one sent?** The
-  figure says how many pieces really traveled. If it's lower, the rest go back to the sender's
-  stock, where a manager can record them as lost. If it's higher, the extra comes out of the
-  sender's stock when the sender enters that figure, and the sender can't enter it until that stock
-  has them. If it came out on settlement, a refusal would tell the receiver about that stock.
-  Until a manager records them, pieces that went missing on the way count as the sender's stock.
-- **What if a hotel returns more rented pieces than its books have?** It can't accept that figure,
-  and neither side can issue the extra at the hotel. They have to settle on a figure that the books
-  allow, and the laundry then issues the rest at its own site.
-- **Whose balance may a manager ask for?** Only their own hotel's or laundry's, since a laundry's
-  balance would tell one hotel about the others. They also see any owner's stock at their own sites.
-- **May customers know how busy the whole service is?** They can tell today. Entries, deliveries and
-  counts are numbered across all organizations, so the gaps in one's own ids say how many the others
-  have made in all, though not what's in them. Where a laundry and its two hotels are the only
-  customers, one hotel can so count the other's deliveries. Random ids would hide that.
-- **Who writes off linen that's at someone else's site, as rented linen is?** A manager of that
-  site. The owner's managers see the entry, but aren't asked to approve it.
-- **What if one side never answers?** The delivery stays provisional. Nothing times out, and nobody
-  can overrule a side. So linen that's booked to the wrong hotel stays out of the sender's stock
-  until that hotel agrees on 0.
-- **Can a loss be undone when the linen turns up?** No. The owner puts it into circulation again.
-  Nor can a mistyped issue or condemnation be corrected, so those totals keep the mistake.
-- **Can one delivery hold several item types?** No. A mixed load is a delivery for each owner, item
-  type and condition, so that a dispute about towels doesn't hold up the sheets.
+- **Should a corrected delivery figure put a stocktake out of date?** It doesn't today, since what a
+  line expects is fixed at the count. Say that a hotel counts a delivery of 100 as 95, and a
+  stocktake then comes up 2 short. If the delivery settles at 93, the sender gets 7 back to write
+  off, and the approval still loses 2 at the hotel. Those 2 are then lost on both sites' books,
+  until the hotel records a find or approves its next stocktake. The service can't tell that they're
+  the same pieces, so rule 8 doesn't reach them.
 
 ## Rules that must always hold
 1. **My linen adds up.** For each owner and item type, the clean, soiled, lost, condemned and
@@ -35,25 +15,49 @@ SPEC.md doesn't settle these. Each has the answer that the program gives today.
 3. **Nobody confirms for my side** but one of my own clerks.
 4. **Sending something again never moves stock twice,** and never brings back a figure that I have
    since corrected.
-5. **Only a manager writes linen off,** and only at one of their own sites.
+5. **Only a manager writes linen off, or finds it again,** and only at one of their own sites.
 6. **Other hotels and laundries don't see my stock or my deliveries,** unless the linen or the site
    is theirs, or they're the other side of the delivery.
 7. **A token ends when the admin is told that it has.** Once it's revoked or replaced, nothing more
    is saved with it, and no read begins with it, even for a request that had already been sent.
+8. **An approval takes effect whole and once, or not at all,** and no missing piece is written off
+   twice. So a stocktake can't be approved if, since its count, the site has recorded a loss or a
+   find, or approved another stocktake, for any of its linen.
+9. **No stocktake or find changes what's issued or what's provisional.**
+10. **A stocktake shows me no other owner's linen,** unless the site is mine.
 
 ## Other rules
 - `/healthz` says that the server is up, and doesn't ask the database.
 - The admin can't count or move linen, or see any. But they hand out every token, so both sides have
   to trust them.
 - An account has one role, at all of its organization's sites. A manager can't enter counts.
+- A manager sees only their own organization's balance, and any owner's stock at their own sites.
+- Ids run in sequence across all organizations, so the gaps in one's own say how many entries,
+  deliveries, counts and stocktakes the others have made in all.
+- A site's manager writes off rented linen without its owner, whose staff see the entry.
+- A find undoes a loss. Nothing undoes an issue or a condemnation.
+- Nothing times out or is withdrawn, and nobody can overrule a side. Linen that's booked to the wrong
+  hotel stays provisional until that hotel agrees on 0.
+- A delivery holds one owner's pieces of one item type, in one condition.
 - A delivery is between a hotel and a laundry, one of which owns the linen. So an organization can't
   move linen straight from one of its sites to another.
 - Any hotel may send to any laundry, and the other way round. Everyone sees the directory of
   organizations, sites and item types, whose rows can't be renamed or removed.
+- If a delivery settles below what was sent, the rest go back to the sender's stock, where a manager
+  can record them as lost. A higher figure comes out of the sender's stock when the sender enters
+  it, and is refused until that stock has the pieces. So a hotel can't return more rented pieces
+  than its books have.
 - What's provisional is the number that was dispatched, or the sender's latest figure if that's
   higher. If the sender lowers it again, the extra goes back to its stock.
 - A sender's higher figure that was stored before extra pieces were set aside can't be accepted
   until the sender enters it again, as its next revision. The receiver gets `not_set_aside`.
 - Linen arrives in the condition that it was sent in. Any site may record a use or a wash.
 - Names and references have up to 100 characters, and are compared exactly. A site's entries share
-  one set of references, and its deliveries have another. A refused request doesn't use one up.
+  one set of references, its deliveries have another and its stocktakes a third. A refused request
+  doesn't use one up.
+- A stocktake may name any owner's item, even one that was never issued or never at the site. That
+  owner then sees the line.
+- An approval puts another stocktake of the same linen out of date even if it moved nothing.
+- An approval takes only from the site's stock. If what's short or soiled came in a delivery that's
+  still disputed, it may be `not_enough_stock` until that settles.
+- A loss that an approval makes is one entry, even if it's of more than 1,000,000 pieces.
