@@ -58,6 +58,7 @@ laundry's books, where its manager may record them as lost:
 | `POST /issues` | the owner's manager | An entry. Puts clean pieces into circulation |
 | `POST /uses`, `/washes` | clerk | An entry. Makes clean pieces soiled, or soiled ones clean |
 | `POST /losses`, `/condemnations` | manager | An entry, and `condition` (`clean` or `soiled`) |
+| `POST /finds` | manager | The same. Moves pieces from the site's lost to its clean or soiled |
 | `GET /stock`, `/movements` | clerk, manager | Optional `owner_id`, `item_type_id`, `site_id` |
 | `POST /deliveries` | the sender's clerk | `reference`, `from_site_id`, `to_site_id`, `owner_id`, `item_type_id`, `condition`, `pieces` |
 | `POST /deliveries/:id/counts` | either side's clerk | `pieces`, `revision` (1 if it's left out) |

@@ -61,7 +61,7 @@ pub Clerk is verbs.Caller<Bearer> {
   }
 }
 
-// Puts linen into circulation, writes it off, and asks for the balance.
+// Puts linen into circulation, writes it off or finds it, and asks for the balance.
 pub check Manager { pub readonly member: Member } where member.role == :manager
 
 pub Manager is verbs.Caller<Bearer> {

@@ -34,7 +34,8 @@ fn set_up_pair(name: Str) -> Customer {
   _ = hotel.clerk.post("/uses", hotel.entry("{name} use", hotel, 25))
   _ = hotel.clerk.post("/washes", hotel.entry("{name} wash", hotel, 1))
   for pile in ["clean", "soiled"] {
-    _ = hotel.manager.post("/losses", hotel.entry("{name} lost {pile}", hotel, 1, pile))
+    _ = hotel.manager.post("/losses", hotel.entry("{name} lost {pile}", hotel, 3, pile))
+    _ = hotel.manager.post("/finds", hotel.entry("{name} found {pile}", hotel, 1, pile))
     _ = hotel.manager.post("/condemnations", hotel.entry("{name} worn {pile}", hotel, 1, pile))
     _ = hotel.clerk.post("/deliveries", hotel.docket("{name} {pile}", laundry, hotel, 2, pile))
   }

@@ -91,10 +91,12 @@ fn lock_stock(time: Duration) {
 }
 
 test "no linen moves once a revocation is answered, even for a request that was held up" {
-  route = each("issues", "uses", "washes", "losses", "condemnations", "deliveries", "counts")
+  route =
+    each("issues", "uses", "washes", "losses", "condemnations", "finds", "deliveries", "counts")
   with_server(() => {
     (hotel, laundry) = hotel_and_laundry()
     _ = (hotel.issue(100), hotel.clerk.post("/uses", hotel.entry("used", hotel, 10)))
+    _ = hotel.manager.post("/losses", hotel.entry("lost", hotel, 1, "clean"))
     id = hotel.send(laundry, 10)
     (member, path, body): (TestClient, Text, Text) = match route {
       "issues" => (hotel.manager, "/issues", hotel.entry("late", hotel, 1))

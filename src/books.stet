@@ -78,7 +78,7 @@ pub fn Books.move(
     @in_hand.pieces == old @in_hand.pieces - (if move is :issue { pieces } else { 0 })
   }
 
-  // Only a manager of the site writes linen off.
+  // Only a manager of the site writes linen off, or finds it again.
   claim before Books.save_stock(_, _, _, saved, before, after) {
     (member.role == :manager or not is_written_off(before, after))
       and saved.holder_id == member.organization_id

@@ -249,5 +249,16 @@ pub Migrations is db.Schema {
         """,
     ),
     db_rules.drop("linen_adds_up"),
+
+    // An older build can't list an entry of this kind, so it mustn't start.
+    db.step(
+      "allow_finds",
+      """
+        alter table movement drop constraint movement_kind_check,
+          add constraint movement_kind_check
+            check (kind in ('issue', 'use', 'wash', 'loss', 'condemnation', 'find')) not valid
+        """,
+    ).block_rollback(),
+    db.step("validate_kinds", "alter table movement validate constraint movement_kind_check"),
   ]
 }

@@ -141,6 +141,7 @@ test "the database takes an entry only from the site's own staff, in the right r
       ("issue", 2),
       ("loss", 2),
       ("condemnation", 2),
+      ("find", 2),
       ("use", 1),
       ("wash", 1),
     ] {

@@ -132,6 +132,23 @@ pub fn Party.send(self, to: Party, pieces: Int, reference: Str = "docket") -> In
   @clerk.post("/deliveries", @docket(reference, to, self, pieces)).int_at("id")
 }
 
+// The ticket's cases for finds and stocktakes start here. The laundry has issued 500 sheets, and
+// 100 of them are at the hotel, clean.
+pub fn with_rented_sheets(scene: fn(Party, Party)) {
+  with_server(() => {
+    (hotel, laundry) = hotel_and_laundry()
+    _ = laundry.issue(500)
+    expect hotel.count(laundry.send(hotel, 100), 100).text_at("status") == "settled"
+    scene(hotel, laundry)
+  })
+}
+
+// The party's issued, clean, soiled, lost and provisional pieces, wherever they are.
+pub fn Party.balance(self) -> List<Int> {
+  reply = @manager.get("/owners/{@id}/balance")
+  ["issued", "clean", "soiled", "lost", "provisional"].map(name => reply.int_at("total.{name}"))
+}
+
 pub fn Party.count(self, delivery: Int, pieces: Int, revision: Int = 1) -> Reply {
   body = json.object().put("pieces", pieces).put("revision", revision).finish()
   @clerk.post("/deliveries/{delivery}/counts", body)

@@ -15,7 +15,7 @@ type Pick = Int where 0 <= it <= 7
 type Who = grand | suds | plaza
 type Item = sheet | towel
 type Pile = clean | soiled
-type Chore = issue | use | wash | lose(Pile) | condemn(Pile)
+type Chore = issue | use | wash | lose(Pile) | condemn(Pile) | find(Pile)
 
 table Site    | holder: Who {
   grand       | :grand
@@ -121,6 +121,7 @@ fn World.do_chore(edit self, site: Site, linen: Linen, chore: Chore, number: Int
     :wash => ("/washes", party.clerk, "soiled", "clean", none)
     :lose(pile) => ("/losses", party.manager, pile.name, "lost", pile.name)
     :condemn(pile) => ("/condemnations", party.manager, pile.name, "condemned", pile.name)
+    :find(pile) => ("/finds", party.manager, "lost", pile.name, pile.name)
   }
 
   var status = 201
@@ -346,6 +347,9 @@ test "the server agrees with the model as one owner's linen is written off all o
     :chore(:suds, true, :towel, :lose(:clean), 3),
     :chore(:suds, false, :sheet, :use, 1),
     :resend(3),
+    :chore(:suds, true, :towel, :find(:soiled), 1),
+    :chore(:grand_annex, true, :sheet, :find(:clean), 2),
+    :chore(:grand_annex, true, :sheet, :find(:clean), 1),
   ])
 }
 

@@ -21,10 +21,11 @@ pub fn add_routes(edit router: http.Router<access.Bearer>) {
   router.change("POST /washes", wash)
   router.change("POST /losses", lose)
   router.change("POST /condemnations", condemn)
+  router.change("POST /finds", find)
   router.query("GET /movements", list_movements)
 }
 
-type Kind = issue | use | wash | loss | condemnation
+type Kind = issue | use | wash | loss | condemnation | find
 Kind is Json
 Kind is Row
 
@@ -35,6 +36,7 @@ table columns_of(move: Move) -> (Kind, Condition) {
   :wash                    => (:wash, :soiled)
   :loss(condition)         => (:loss, condition)
   :condemnation(condition) => (:condemnation, condition)
+  :find(condition)         => (:find, condition)
 }
 
 data Movement is Json, Row {
@@ -81,7 +83,8 @@ fn wash(clerk: Clerk, edit tx: Tx, entry: Entry) -> Created<Movement> {
   record(clerk.member, edit tx, entry, :wash)
 }
 
-// The condition says whether the pieces come out of the clean stock or the soiled.
+// The condition says whether the pieces come out of the clean stock or the soiled, or for a find,
+// which they go back to.
 data WriteOff is Json { entry: Flat<Entry>, condition: Condition }
 
 fn lose(manager: Manager, edit tx: Tx, given: WriteOff) -> Created<Movement> {
@@ -90,6 +93,10 @@ fn lose(manager: Manager, edit tx: Tx, given: WriteOff) -> Created<Movement> {
 
 fn condemn(manager: Manager, edit tx: Tx, given: WriteOff) -> Created<Movement> {
   record(manager.member, edit tx, given.entry.value, :condemnation(given.condition))
+}
+
+fn find(manager: Manager, edit tx: Tx, given: WriteOff) -> Created<Movement> {
+  record(manager.member, edit tx, given.entry.value, :find(given.condition))
 }
 
 fn record(member: Member, edit tx: Tx, entry: Entry, move: Move) -> Created<Movement> {

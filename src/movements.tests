@@ -1,7 +1,7 @@
 import keys
 import tasks
 import server/scenarios
-import ./helpers { hotel_and_laundry, with_server }
+import ./helpers { hotel_and_laundry, with_rented_sheets, with_server }
 
 with scenarios
 with Keys, keys.KeyChecks = helpers.fake_keys()
@@ -110,5 +110,29 @@ test "when several entries race for the same pieces, only those that fit are rec
       tasks.map_index(4, i => hotel.clerk.post("/uses", hotel.entry("{i}", hotel, 4)).status())
     expect statuses.sorted() == [201, 201, 409, 409]
     expect hotel.stock_of(hotel) == [2, 8, 0, 0]
+  })
+}
+
+test "a site's manager finds rented linen again, once, and no more than the site has lost" {
+  with_rented_sheets((grand, suds) => {
+    _ = grand.manager.post("/losses", grand.entry("gone", suds, 10, "clean"))
+    find = grand.entry("back", suds, 4, "soiled")
+    first = grand.manager.post("/finds", find)
+    expect first.status() == 201
+    expect first.text_at("kind") == "find" and first.text_at("condition") == "soiled"
+    expect grand.manager.post("/finds", find).body == first.body
+    expect grand.manager.post("/losses", find).text_at("code") == "reference_reused"
+
+    too_many = grand.entry("more", suds, 7, "clean")
+    expect grand.manager.post("/finds", too_many).text_at("code") == "not_enough_stock"
+    for caller in [grand.clerk, suds.manager] {
+      expect caller.post("/finds", grand.entry("more", suds, 1, "clean")).status() == 403
+    }
+
+    // What was lost at the hotel can't be found at the laundry.
+    elsewhere = suds.entry("more", suds, 1, "clean")
+    expect suds.manager.post("/finds", elsewhere).text_at("code") == "not_enough_stock"
+    expect grand.stock_of(suds) == [90, 4, 6, 0]
+    expect suds.balance() == [500, 490, 4, 6, 0]
   })
 }

@@ -57,7 +57,10 @@ fn skip_ids() {
 fn pry(prier: Party, other: Party, owner: Party) {
   for (from, to) in [(prier, other), (other, prier)] {
     for path in ["/uses", "/washes"] { _ = prier.clerk.post(path, from.entry("secret", owner, 1)) }
-    _ = prier.manager.post("/losses", from.entry("secret", owner, 1, "clean"))
+    for path in ["/losses", "/finds"] {
+      _ = prier.manager.post(path, from.entry("secret", owner, 1, "clean"))
+    }
+
     _ = prier.clerk.post("/deliveries", from.docket("secret", to, owner, 1))
   }
 }

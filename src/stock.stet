@@ -47,8 +47,9 @@ pub fn Stock.adjusted(self, condition: Condition, change: Int) -> Stock {
   }
 }
 
-// An issue puts new, clean pieces into circulation. Use soils pieces, and a wash cleans them.
-pub type Move = issue | use | wash | loss(Condition) | condemnation(Condition)
+// An issue puts new, clean pieces into circulation. Use soils pieces, and a wash cleans them. A
+// find brings lost pieces back, in the condition that they turned up in.
+pub type Move = issue | use | wash | loss(Condition) | condemnation(Condition) | find(Condition)
 
 pub fn Stock.after(self, move: Move, pieces: Pieces) -> Stock {
   // Only an issue makes pieces, and nothing makes them vanish.
@@ -59,7 +60,8 @@ pub fn Stock.after(self, move: Move, pieces: Pieces) -> Stock {
   // Each move takes from the pile that it names and adds to the next, and leaves the other alone.
   claim if succeeds {
     match move {
-      :issue => result.clean == @clean + pieces and result.soiled == @soiled
+      :issue | :find(:clean) => result.clean == @clean + pieces and result.soiled == @soiled
+      :find(:soiled) => result.clean == @clean and result.soiled == @soiled + pieces
       :use => result.clean == @clean - pieces and result.soiled == @soiled + pieces
       :wash => result.clean == @clean + pieces and result.soiled == @soiled - pieces
       :loss(:clean) | :condemnation(:clean) =>
@@ -69,9 +71,12 @@ pub fn Stock.after(self, move: Move, pieces: Pieces) -> Stock {
     }
   }
 
-  // Pieces are written off only as asked, and never come back.
+  // Pieces are written off only as asked. Only a find brings any back, and never condemned ones.
   claim if succeeds {
-    result.lost == @lost + (if move is :loss(_) { pieces } else { 0 })
+    result.lost
+        == @lost
+          + (if move is :loss(_) { pieces } else { 0 })
+          - (if move is :find(_) { pieces } else { 0 })
       and result.condemned == @condemned + (if move is :condemnation(_) { pieces } else { 0 })
   }
 
@@ -80,6 +85,7 @@ pub fn Stock.after(self, move: Move, pieces: Pieces) -> Stock {
     :issue => false
     :use | :loss(:clean) | :condemnation(:clean) => @clean < pieces
     :wash | :loss(:soiled) | :condemnation(:soiled) => @soiled < pieces
+    :find(_) => @lost < pieces
   }
 
   match move {
@@ -90,6 +96,10 @@ pub fn Stock.after(self, move: Move, pieces: Pieces) -> Stock {
     :condemnation(condition) => Stock {
       ..@adjusted(condition, -pieces),
       condemned: @condemned + pieces,
+    }
+    :find(condition) => {
+      lost = Held.of(@lost - pieces) else fail NotEnough {}
+      Stock { ..@adjusted(condition, pieces), lost }
     }
   }
 }

@@ -13,3 +13,9 @@ expect shelf.after(:wash, 6) fails NotEnough {}
 
 // Pieces that were written off can't be written off again.
 expect Stock { lost: 9, condemned: 9 }.after(:loss(:clean), 1) fails NotEnough {}
+
+const depleted = Stock { clean: 1, lost: 5, condemned: 9 }
+
+expect depleted.after(:find(:clean), 5) == Stock { clean: 6, condemned: 9 }
+expect depleted.after(:find(:soiled), 2) == Stock { clean: 1, soiled: 2, lost: 3, condemned: 9 }
+expect depleted.after(:find(:clean), 6) fails NotEnough {}
