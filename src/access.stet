@@ -49,7 +49,7 @@ pub Member is verbs.Caller<Bearer> {
   fn admit(take by: SignedIn<Bearer>, _given: (), edit tx: Tx) -> Member { member_of(by, edit tx) }
 }
 
-// Sends, counts, uses and washes linen.
+// Sends, counts, uses and washes linen, and takes stock.
 pub check Clerk { pub readonly member: Member } where member.role == :clerk
 
 pub Clerk is verbs.Caller<Bearer> {
@@ -293,4 +293,33 @@ Counts is tables.OfParent {
 
 pub fn own_counts(member: Member) -> sql.Writable<Counts, sql.Children> {
   Counts.under(own_deliveries(member).as_parents()).writable()
+}
+
+// ## Stocktakes
+
+pub type Stocktakes {}
+
+Stocktakes is tables.Shared {
+  name = "stocktake"
+  fixed = ["site_id", "holder_id"]
+}
+
+pub Stocktakes is row_ids.Table {
+  Key = Int
+  fn column() -> row_ids.Column { Stocktakes.whole().ids_in("id") }
+}
+
+pub fn own_stocktakes(member: Member) -> sql.Writable<Stocktakes, sql.Everyone> {
+  Stocktakes.rows().restrict_to("holder_id = {member.organization_id}")
+}
+
+pub type Lines {}
+
+Lines is tables.Shared {
+  name = "stocktake_line"
+  fixed = ["stocktake_id", "owner_id", "item_type_id", "site_id", "holder_id"]
+}
+
+pub fn own_lines(member: Member) -> sql.Writable<Lines, sql.Everyone> {
+  Lines.rows().restrict_to("holder_id = {member.organization_id}")
 }

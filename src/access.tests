@@ -4,7 +4,7 @@ import server/access_test { Customer }
 import server/request_search
 import server/scenarios
 import server/test_db
-import ./helpers { admin, new_party }
+import ./helpers { admin, line, new_party }
 
 with scenarios
 with Keys, keys.KeyChecks = helpers.fake_keys()
@@ -18,6 +18,7 @@ const distinct_ids: List<Sql> = [
   "alter sequence movement_id_seq restart with 4001",
   "alter sequence delivery_id_seq restart with 5001",
   "alter sequence delivery_count_id_seq restart with 6001",
+  "alter sequence stocktake_id_seq restart with 7001",
 ]
 
 fn with_sheets(scene: fn()) {
@@ -42,6 +43,7 @@ fn set_up_pair(name: Str) -> Customer {
 
   _ = laundry.count(hotel.send(laundry, 2, "{name} settled"), 2)
   _ = laundry.count(hotel.send(laundry, 2, "{name} disputed"), 1)
+  _ = hotel.take_stock("{name} open", [line(hotel, 20, 20)])
   _ = hotel.manager.get("/owners/{hotel.id}/balance")
 
   (managers, clerks) = ([hotel.manager, laundry.manager], [hotel.clerk, laundry.clerk])
@@ -73,6 +75,8 @@ test "each route keeps customers apart, and each role to its own work" {
       :shared_reply("GET /sites"),
       :shared_reply("GET /item-types"),
       :shared_input("POST /deliveries", "to_site_id"),
+      // A line may name any owner in it. privacy.tests checks that this tells the site nothing.
+      :shared_input("POST /stocktakes", "owner_id"),
     ],
     read_rows: test_db.rows,
   )

@@ -260,5 +260,38 @@ pub Migrations is db.Schema {
         """,
     ).block_rollback(),
     db.step("validate_kinds", "alter table movement validate constraint movement_kind_check"),
+
+    // A line may name linen that was never issued, so it doesn't refer to the circulation.
+    db.step(
+      "create_stocktake",
+      """
+        create table stocktake (
+          id bigserial primary key,
+          reference text not null,
+          site_id bigint not null,
+          holder_id bigint not null,
+          counted_by bigint not null references account,
+          counted_at timestamptz not null default now(),
+          status text not null default 'open' check (status in ('open', 'approved', 'rejected')),
+          unique (site_id, reference),
+          unique (id, site_id, holder_id),
+          foreign key (site_id, holder_id) references site (id, organization_id));
+        create table stocktake_line (
+          stocktake_id bigint not null,
+          site_id bigint not null,
+          holder_id bigint not null,
+          owner_id bigint not null references organization,
+          item_type_id bigint not null references item_type,
+          clean bigint not null check (clean >= 0),
+          soiled bigint not null check (soiled >= 0),
+          expected_clean bigint not null check (expected_clean >= 0),
+          expected_soiled bigint not null check (expected_soiled >= 0),
+          lost bigint check (lost >= 0),
+          found bigint check (found >= 0),
+          unexplained bigint check (unexplained >= 0),
+          primary key (stocktake_id, owner_id, item_type_id),
+          foreign key (stocktake_id, site_id, holder_id) references stocktake (id, site_id, holder_id))
+        """,
+    ),
   ]
 }

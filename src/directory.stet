@@ -45,6 +45,11 @@ pub fn find_organization(edit tx: Tx, id: Int) -> Organization {
     else fail error.not_found("There's no such organization.")
 }
 
+pub fn check_organizations(edit tx: Tx, ids: [Int]) {
+  known = tx.all<Int>("select id from {access.organizations()} where id = any({ids})")
+  if known.size != Set.of(ids).size { fail error.not_found("There's no such organization.") }
+}
+
 // ## Sites
 
 data NewSite is Json { organization_id: Int, name: Name }
@@ -96,4 +101,9 @@ pub fn check_item_type(edit tx: Tx, id: Int) {
   if tx.find<ItemType>(access.item_types(), id) is none {
     fail error.not_found("There's no such item type.")
   }
+}
+
+pub fn check_item_types(edit tx: Tx, ids: [Int]) {
+  known = tx.all<Int>("select id from {access.item_types()} where id = any({ids})")
+  if known.size != Set.of(ids).size { fail error.not_found("There's no such item type.") }
 }

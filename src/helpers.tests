@@ -153,3 +153,29 @@ pub fn Party.count(self, delivery: Int, pieces: Int, revision: Int = 1) -> Reply
   body = json.object().put("pieces", pieces).put("revision", revision).finish()
   @clerk.post("/deliveries/{delivery}/counts", body)
 }
+
+// A stocktake's line about `owner`'s linen.
+pub fn line(owner: Party, clean: Int, soiled: Int = 0, item_type: Int = sheet) -> Text {
+  json.object()
+    .put("owner_id", owner.id)
+    .put("item_type_id", item_type)
+    .put("clean", clean)
+    .put("soiled", soiled)
+    .finish()
+}
+
+// The body of a stocktake of this party's site.
+pub fn Party.count_sheet(self, reference: Str, lines: [Text]) -> Text {
+  "\{\"reference\":{json.quote(reference)},\"site_id\":{@site},\"lines\":[{lines.join(",")}]}"
+}
+
+pub fn Party.take_stock(self, reference: Str, lines: [Text]) -> Reply {
+  @clerk.post("/stocktakes", @count_sheet(reference, lines))
+}
+
+// Those fields of each of a stocktake's lines.
+pub fn figures(stocktake: Reply, names: [Text]) -> List<List<Int>> {
+  List.filled_by(stocktake.int_at("lines.size"), at => {
+    names.map(name => stocktake.int_at("lines.{at}.{name}"))
+  })
+}

@@ -15,6 +15,7 @@ import ./balance
 import ./books { Books }
 import ./deliveries
 import ./movements
+import ./stocktakes
 import ./inventory
 import ./accounts
 import ./directory
@@ -31,6 +32,7 @@ claim never uses Db.write except [
   Books.save_tally,
   movements.log_entry,
   deliveries.log_count,
+  stocktakes.add_stocktake,
   directory.add_organization,
   directory.add_site,
   directory.add_item_type,
@@ -84,6 +86,7 @@ fn add_routes(edit router: http.Router<access.Bearer>) {
   inventory.add_routes(edit router)
   movements.add_routes(edit router)
   deliveries.add_routes(edit router)
+  stocktakes.add_routes(edit router)
   balance.add_routes(edit router)
   router.health("/healthz", () => true)
 }

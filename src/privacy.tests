@@ -7,7 +7,7 @@ import server/db
 import server/scenarios { Reply, TestClient }
 import server/test_db
 import server/two_worlds { Worlds }
-import ./helpers { Party, admin, hotel_and_laundry, new_party, with_server }
+import ./helpers { Party, admin, hotel_and_laundry, line, new_party, with_server }
 
 with scenarios
 with Keys, keys.KeyChecks = helpers.fake_keys()
@@ -44,7 +44,7 @@ fn people_of(parties: [Party]) -> List<TestClient> {
 fn skip_ids() {
   skip: Sql = """
     select setval('movement_id_seq', 100), setval('delivery_id_seq', 100),
-      setval('delivery_count_id_seq', 100)
+      setval('delivery_count_id_seq', 100), setval('stocktake_id_seq', 100)
     """
 
   with db.Pool = db.new_pool(), db.Db = test_db.of_scene() {
@@ -62,6 +62,7 @@ fn pry(prier: Party, other: Party, owner: Party) {
     }
 
     _ = prier.clerk.post("/deliveries", from.docket("secret", to, owner, 1))
+    _ = prier.clerk.post("/stocktakes", from.count_sheet("secret", [line(owner, 1)]))
   }
 }
 

@@ -1,0 +1,149 @@
+// A stocktake compares what's on a site's shelves with what its books expect.
+import error
+import format { Flat }
+import json { Json }
+import sql { Row }
+import server/db { Tx }
+import server/http { Created }
+import server/row
+import server/row_ids { Id }
+import server/verbs { Verbs }
+import ./access { Clerk, Member, Stocktakes }
+import ./directory { Name }
+import ./inventory
+import ./stock { Held }
+import ./tally { Figure }
+
+pub fn add_routes(edit router: http.Router<access.Bearer>) {
+  // 500 lines can be over the usual limit if they're indented.
+  router.with(http.Options { max_body: 262_144 }, group => group.change("POST /stocktakes", count))
+  router.query("GET /stocktakes/:id", show_stocktake)
+}
+
+type Status = open | approved | rejected
+Status is Json
+Status is Row
+
+data Stocktake is Json, Row {
+  id: Id<Stocktakes>,
+  reference: Text,
+  site_id: Int,
+  counted_at: Moment,
+  status: Status,
+}
+
+// What a clerk saw of one owner's item.
+data Counted is Json { owner_id: Int, item_type_id: Int, clean: Figure, soiled: Figure }
+
+data Line is Row {
+  owner_id: Int,
+  item_type_id: Int,
+  clean: Figure,
+  soiled: Figure,
+  expected_clean: Held,
+  expected_soiled: Held,
+  lost: Int? = none,
+  found: Int? = none,
+  unexplained: Int? = none,
+}
+
+Line is Json { writes_null = true }
+
+fn Line.counted(self) -> Counted {
+  Counted { owner_id: @owner_id, item_type_id: @item_type_id, clean: @clean, soiled: @soiled }
+}
+
+data WithLines is Json { stocktake: Flat<Stocktake>, lines: List<Line> }
+
+// ## Counting
+
+type CountedLines = List<Counted> where 1 <= it.size <= 500, "must have 1 to 500 lines"
+
+data NewStocktake is Json { reference: Name, site_id: Int, lines: CountedLines }
+
+fn count(clerk: Clerk, edit tx: Tx, new: NewStocktake) -> Created<WithLines> {
+  counted = new.lines.sorted_by(line => (line.owner_id, line.item_type_id))
+  if Set.of(counted.map(line => (line.owner_id, line.item_type_id))).size != counted.size {
+    fail error.bad_request("Two lines name the same owner's item.")
+  }
+
+  member = clerk.member
+  _ = directory.find_own_site(member, edit tx, new.site_id)
+  if find_by_reference(member, edit tx, new.site_id, new.reference) is some(earlier) {
+    shown = with_lines(member, edit tx, earlier)
+    if shown.lines.map(line => line.counted()) != counted { fail inventory.reference_reused() }
+    return Created(shown)
+  }
+
+  directory.check_organizations(edit tx, counted.map(line => line.owner_id))
+  directory.check_item_types(edit tx, counted.map(line => line.item_type_id))
+  lines = with_expected(member, edit tx, new.site_id, counted)
+  Created(WithLines { stocktake: Flat(add_stocktake(clerk, edit tx, new, lines)), lines })
+}
+
+fn find_by_reference(member: Member, edit tx: Tx, site_id: Int, reference: Str) -> Stocktake? {
+  tx.one<Stocktake>("""
+    select * from {access.own_stocktakes(member)}
+    where site_id = {site_id} and reference = {reference}
+    """)
+}
+
+// A disputed delivery is in nobody's stock, but what the site counted of it is on its shelves.
+fn with_expected(member: Member, edit tx: Tx, site_id: Int, counted: [Counted]) -> List<Line> {
+  tx.all<Line>("""
+    select counted.*,
+      coalesce(stock.clean, 0) + coalesce(disputed.clean, 0) as expected_clean,
+      coalesce(stock.soiled, 0) + coalesce(disputed.soiled, 0) as expected_soiled,
+      null::bigint as lost, null::bigint as found, null::bigint as unexplained
+    from unnest(
+      {counted.map(line => line.owner_id)}::bigint[], {counted.map(line => line.item_type_id)}::bigint[],
+      {counted.map(line => line.clean)}::bigint[], {counted.map(line => line.soiled)}::bigint[]
+    ) counted (owner_id, item_type_id, clean, soiled)
+    left join {access.held_stock(member)} on stock.site_id = {site_id}
+      and stock.owner_id = counted.owner_id and stock.item_type_id = counted.item_type_id
+    cross join lateral (
+      select sum(receiver_pieces) filter (where condition = 'clean')::bigint as clean,
+        sum(receiver_pieces) filter (where condition = 'soiled')::bigint as soiled
+      from {access.own_deliveries(member)}
+      where to_site_id = {site_id} and status = 'disputed'
+        and delivery.owner_id = counted.owner_id and delivery.item_type_id = counted.item_type_id
+    ) disputed
+    order by counted.owner_id, counted.item_type_id
+    """)
+}
+
+data StoredLine is Row { stocktake_id: Int, site_id: Int, holder_id: Int, line: Line }
+
+fn add_stocktake(clerk: Clerk, edit tx: Tx, new: NewStocktake, lines: [Line]) -> Stocktake {
+  member = clerk.member
+  (site_id, holder_id) = (new.site_id, member.organization_id)
+  stocktake = row.required(tx.execute_one<Stocktake>("""
+    insert into {access.own_stocktakes(member)} (reference, site_id, holder_id, counted_by)
+    values ({new.reference}, {site_id}, {holder_id}, {member.account_id})
+    returning *
+    """))
+
+  stored =
+    lines.map(line => StoredLine { stocktake_id: stocktake.id.value, site_id, holder_id, line })
+  _ = tx.insert_all(access.own_lines(member), stored)
+  stocktake
+}
+
+// ## Looking
+
+fn show_stocktake(member: Member, edit tx: Tx, id: Int) -> WithLines {
+  with_lines(member, edit tx, find_stocktake(member, edit tx, id))
+}
+
+fn find_stocktake(member: Member, edit tx: Tx, id: Int) -> Stocktake {
+  error.found(tx.find<Stocktake>(access.own_stocktakes(member), id))
+}
+
+fn with_lines(member: Member, edit tx: Tx, stocktake: Stocktake) -> WithLines {
+  lines = tx.all<Line>("""
+    select * from {access.own_lines(member)} where stocktake_id = {stocktake.id}
+    order by owner_id, item_type_id
+    """)
+
+  WithLines { stocktake: Flat(stocktake), lines }
+}
