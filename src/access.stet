@@ -296,6 +296,8 @@ pub fn own_counts(member: Member) -> sql.Writable<Counts, sql.Children> {
 }
 
 // ## Stocktakes
+// The site's staff see all of one. Another owner's staff see it only if it names their linen, and
+// then only those lines.
 
 pub type Stocktakes {}
 
@@ -313,6 +315,14 @@ pub fn own_stocktakes(member: Member) -> sql.Writable<Stocktakes, sql.Everyone> 
   Stocktakes.rows().restrict_to("holder_id = {member.organization_id}")
 }
 
+pub fn visible_stocktakes(member: Member) -> sql.Rows<Stocktakes> {
+  id = member.organization_id
+  owned = Lines.rows().where("owner_id = {id}").read_only()
+  Stocktakes.rows()
+    .where_any(["holder_id = {id}", "id in (select stocktake_id from {owned})"])
+    .read_only()
+}
+
 pub type Lines {}
 
 Lines is tables.Shared {
@@ -322,4 +332,9 @@ Lines is tables.Shared {
 
 pub fn own_lines(member: Member) -> sql.Writable<Lines, sql.Everyone> {
   Lines.rows().restrict_to("holder_id = {member.organization_id}")
+}
+
+pub fn visible_lines(member: Member) -> sql.Rows<Lines> {
+  id = member.organization_id
+  Lines.rows().where_any(["holder_id = {id}", "owner_id = {id}"]).read_only()
 }

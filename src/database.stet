@@ -293,5 +293,12 @@ pub Migrations is db.Schema {
           foreign key (stocktake_id, site_id, holder_id) references stocktake (id, site_id, holder_id))
         """,
     ),
+    db.step(
+      "index_stocktake",
+      """
+        create index stocktake_by_holder on stocktake (holder_id, id);
+        create index line_by_owner on stocktake_line (owner_id, stocktake_id)
+        """,
+    ),
   ]
 }

@@ -3,13 +3,13 @@ import error
 import format { Flat }
 import json { Json }
 import sql { Row }
-import server/db { Tx }
+import server/db { Page, Tx }
 import server/http { Created }
 import server/row
 import server/row_ids { Id }
 import server/verbs { Verbs }
 import ./access { Clerk, Member, Stocktakes }
-import ./directory { Name }
+import ./directory { Name, Paging }
 import ./inventory
 import ./stock { Held }
 import ./tally { Figure }
@@ -17,6 +17,7 @@ import ./tally { Figure }
 pub fn add_routes(edit router: http.Router<access.Bearer>) {
   // 500 lines can be over the usual limit if they're indented.
   router.with(http.Options { max_body: 262_144 }, group => group.change("POST /stocktakes", count))
+  router.query("GET /stocktakes", list_stocktakes)
   router.query("GET /stocktakes/:id", show_stocktake)
 }
 
@@ -136,14 +137,23 @@ fn show_stocktake(member: Member, edit tx: Tx, id: Int) -> WithLines {
 }
 
 fn find_stocktake(member: Member, edit tx: Tx, id: Int) -> Stocktake {
-  error.found(tx.find<Stocktake>(access.own_stocktakes(member), id))
+  error.found(tx.find<Stocktake>(access.visible_stocktakes(member), id))
 }
 
 fn with_lines(member: Member, edit tx: Tx, stocktake: Stocktake) -> WithLines {
   lines = tx.all<Line>("""
-    select * from {access.own_lines(member)} where stocktake_id = {stocktake.id}
+    select * from {access.visible_lines(member)} where stocktake_id = {stocktake.id}
     order by owner_id, item_type_id
     """)
 
   WithLines { stocktake: Flat(stocktake), lines }
+}
+
+data Filter is http.Query { site_id: Int? = none, status: Status? = none }
+
+fn list_stocktakes(member: Member, edit tx: Tx, filter: Filter, paging: Paging) -> Page<Stocktake> {
+  var rows = access.visible_stocktakes(member)
+  if filter.site_id is some(id) { rows = rows.where("site_id = {id}") }
+  if filter.status is some(status) { rows = rows.where("status = {status}") }
+  tx.page<Stocktake>(rows, "id", paging.page())
 }
