@@ -61,7 +61,8 @@ pub Clerk is verbs.Caller<Bearer> {
   }
 }
 
-// Puts linen into circulation, writes it off or finds it, and asks for the balance.
+// Puts linen into circulation, writes it off or finds it, decides stocktakes, and asks for the
+// balance.
 pub check Manager { pub readonly member: Member } where member.role == :manager
 
 pub Manager is verbs.Caller<Bearer> {
@@ -74,8 +75,8 @@ pub Manager is verbs.Caller<Bearer> {
 }
 
 // This checks the token again, in the request's own transaction. A member's write also has to store
-// a row that refers to their account, as entries and counts do. A revocation then either waits for
-// that write, or makes it start again and be refused here.
+// a row that refers to their account, as entries, counts and decisions do. A revocation then either
+// waits for that write, or makes it start again and be refused here.
 fn member_of(caller: SignedIn<Bearer>, edit tx: Tx) -> Member {
   :member(token_hash, account_id) =
     caller.id else fail error.forbidden("The admin acts for no organization.")

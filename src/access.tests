@@ -43,6 +43,7 @@ fn set_up_pair(name: Str) -> Customer {
 
   _ = laundry.count(hotel.send(laundry, 2, "{name} settled"), 2)
   _ = laundry.count(hotel.send(laundry, 2, "{name} disputed"), 1)
+  _ = hotel.reject(hotel.take_stock("{name} rejected", [line(hotel, 2)]).int_at("id"))
   _ = hotel.take_stock("{name} open", [line(hotel, 20, 20)])
   _ = hotel.manager.get("/owners/{hotel.id}/balance")
 
@@ -59,6 +60,7 @@ fn set_up_pair(name: Str) -> Customer {
       ([laundry.clerk], "select id, sender_pieces from delivery where sender_id = {hotel.id}"),
       (managers, "select * from delivery_count"),
       (clerks, "select * from circulation"),
+      (clerks, "select * from stocktake where status <> 'open'"),
       (clerks, "select site_id, lost, condemned from stock where lost + condemned > 0"),
     ],
   }

@@ -300,5 +300,38 @@ pub Migrations is db.Schema {
         create index line_by_owner on stocktake_line (owner_id, stocktake_id)
         """,
     ),
+    db.step(
+      "add_decided_by",
+      """
+        alter table stocktake add column decided_by bigint references account,
+          add check ((status = 'open') = (decided_by is null))
+        """,
+    ),
+    db_rules.on_insert(
+      "stock_taken_by_own_clerk",
+      "stocktake",
+      """
+        new.status = 'open' and exists (
+          select 1 from account
+          where account.id = new.counted_by and account.organization_id = new.holder_id
+            and account.role = 'clerk'
+        )
+        """,
+    ),
+    db_rules.on_update(
+      "decided_once_by_own_manager",
+      "stocktake",
+      """
+        old.status = 'open'
+          and (new.reference, new.counted_by, new.counted_at)
+            = (old.reference, old.counted_by, old.counted_at)
+          and exists (
+            select 1 from account
+            where account.id = new.decided_by and account.organization_id = new.holder_id
+              and account.role = 'manager'
+          )
+        """,
+    ),
+    db_rules.on_delete("line_is_kept", "stocktake_line", "false"),
   ]
 }

@@ -3,7 +3,7 @@ import keys
 import sql
 import server/scenarios
 import server/test_db
-import ./helpers { hotel_and_laundry, with_server }
+import ./helpers { hotel_and_laundry, line, with_server }
 
 with scenarios
 with Keys, keys.KeyChecks = helpers.fake_keys()
@@ -155,5 +155,40 @@ test "the database takes an entry only from the site's own staff, in the right r
 
     // The laundry's manager can't issue the hotel's linen, even at the laundry.
     expect breaks("entered_by_own_staff", [entry("issue", 4, site: 2)])
+  })
+}
+
+// The hotel has issued 100 sheets, and has two open stocktakes that each count 90.
+fn with_stocktakes(scene: fn(helpers.Party)) {
+  with_server(() => {
+    (hotel, _) = hotel_and_laundry()
+    _ = hotel.issue(100)
+    for name in ["first", "second"] { _ = hotel.take_stock(name, [line(hotel, 90)]) }
+    scene(hotel)
+  })
+}
+
+fn decision(status: Str, account: Int, id: Int = 1) -> Sql {
+  "update stocktake set status = {status}, decided_by = {account} where id = {id}"
+}
+
+test "the database takes a stocktake from the site's clerk, and one decision from its manager" {
+  with_stocktakes(_ => {
+    for account in [2, 3, 4] {
+      count: Sql = """
+        insert into stocktake (reference, site_id, holder_id, counted_by)
+        values ('third', 1, 1, {account})
+        """
+      expect breaks("stock_taken_by_own_clerk", [count])
+    }
+
+    for account in [1, 3, 4] {
+      expect breaks("decided_once_by_own_manager", [decision("rejected", account)])
+    }
+
+    expect refusal([decision("rejected", 2)]) is none
+    expect breaks("decided_once_by_own_manager", [decision("approved", 2)])
+    expect breaks("decided_once_by_own_manager", ["update stocktake set reference = id::text"])
+    expect breaks("line_is_kept", ["delete from stocktake_line"])
   })
 }

@@ -179,3 +179,7 @@ pub fn figures(stocktake: Reply, names: [Text]) -> List<List<Int>> {
     names.map(name => stocktake.int_at("lines.{at}.{name}"))
   })
 }
+
+pub fn Party.reject(self, stocktake: Int) -> Reply {
+  @manager.post("/stocktakes/{stocktake}/rejection", "\{}")
+}

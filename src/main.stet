@@ -33,6 +33,7 @@ claim never uses Db.write except [
   movements.log_entry,
   deliveries.log_count,
   stocktakes.add_stocktake,
+  stocktakes.save_decision,
   directory.add_organization,
   directory.add_site,
   directory.add_item_type,

@@ -8,7 +8,7 @@ import server/http { Created }
 import server/row
 import server/row_ids { Id }
 import server/verbs { Verbs }
-import ./access { Clerk, Member, Stocktakes }
+import ./access { Clerk, Manager, Member, Stocktakes }
 import ./directory { Name, Paging }
 import ./inventory
 import ./stock { Held }
@@ -19,6 +19,7 @@ pub fn add_routes(edit router: http.Router<access.Bearer>) {
   router.with(http.Options { max_body: 262_144 }, group => group.change("POST /stocktakes", count))
   router.query("GET /stocktakes", list_stocktakes)
   router.query("GET /stocktakes/:id", show_stocktake)
+  router.change("POST /stocktakes/:id/rejection", reject)
 }
 
 type Status = open | approved | rejected
@@ -128,6 +129,37 @@ fn add_stocktake(clerk: Clerk, edit tx: Tx, new: NewStocktake, lines: [Line]) ->
     lines.map(line => StoredLine { stocktake_id: stocktake.id.value, site_id, holder_id, line })
   _ = tx.insert_all(access.own_lines(member), stored)
   stocktake
+}
+
+// ## Deciding
+
+type Decision = Status where it != :open
+
+data NoFields is Json {}
+
+fn reject(manager: Manager, edit tx: Tx, id: Int, _: NoFields) -> WithLines {
+  decide(manager, edit tx, id, :rejected)
+}
+
+fn decide(manager: Manager, edit tx: Tx, id: Int, decision: Decision) -> WithLines {
+  member = manager.member
+  stocktake = find_stocktake(member, edit tx, id)
+  _ = directory.find_own_site(member, edit tx, stocktake.site_id)
+  if stocktake.status == decision { return with_lines(member, edit tx, stocktake) }
+  if stocktake.status != :open {
+    fail error.conflict("That stocktake was decided the other way.", code: "already_decided")
+  }
+
+  decided = save_decision(manager, edit tx, id, decision)
+  with_lines(member, edit tx, decided)
+}
+
+fn save_decision(manager: Manager, edit tx: Tx, id: Int, decision: Decision) -> Stocktake {
+  row.required(tx.execute_one<Stocktake>("""
+    update {access.own_stocktakes(manager.member)}
+    set status = {decision}, decided_by = {manager.member.account_id}
+    where id = {id} returning *
+    """))
 }
 
 // ## Looking

@@ -142,3 +142,45 @@ test "stocktakes are listed once each, without their lines, a page at a time" {
     expect suds.clerk.get("/stocktakes?status=lost").status() == 400
   })
 }
+
+// ## Deciding
+
+test "a rejection moves nothing, and a repeat gets the same" {
+  with_rented_sheets((grand, suds) => {
+    counted = grand.take_stock("May", [line(suds, 90)])
+    rejected = grand.reject(1)
+    expect rejected.status() == 200
+    expect rejected.body == counted.body.replace(`"open"`, `"rejected"`)
+    expect grand.reject(1).body == rejected.body
+    expect grand.take_stock("May", [line(suds, 90)]).body == rejected.body
+    expect grand.stock_of(suds) == [100, 0, 0, 0]
+    expect listed(suds.clerk, "?status=rejected") == [1]
+      and listed(suds.clerk, "?status=open") == []
+  })
+}
+
+test "only the site's manager decides, and only those who can see a stocktake learn that it exists" {
+  with_rented_sheets((grand, suds) => {
+    plaza = new_party("Plaza", "hotel")
+    _ = grand.take_stock("both", [line(suds, 90), line(grand, 45)])
+    _ = grand.take_stock("own", [line(grand, 45)])
+    for decision in ["rejection"] {
+      for (caller, id, status) in [
+        (grand.clerk, 1, 403),
+        (suds.manager, 1, 403),
+        (suds.manager, 2, 404),
+        (plaza.manager, 1, 404),
+        (plaza.clerk, 1, 403),
+        (helpers.admin(), 1, 403),
+        (grand.manager, 3, 404),
+      ] {
+        expect caller.post("/stocktakes/{id}/{decision}", "\{}").status() == status
+      }
+
+      // A decision is about all of the lines.
+      expect grand.manager.post("/stocktakes/1/{decision}", `{"lines":[]}`).status() == 400
+    }
+
+    expect listed(grand.clerk, "?status=open") == [1, 2]
+  })
+}
