@@ -51,7 +51,7 @@ pub fn Stock.adjusted(self, condition: Condition, change: Int) -> Stock {
 // find brings lost pieces back, in the condition that they turned up in.
 pub type Move = issue | use | wash | loss(Condition) | condemnation(Condition) | find(Condition)
 
-pub fn Stock.after(self, move: Move, pieces: Pieces) -> Stock {
+pub fn Stock.after(self, move: Move, pieces: Held) -> Stock {
   // Only an issue makes pieces, and nothing makes them vanish.
   claim if succeeds {
     result.total() == @total() + (if move is :issue { pieces } else { 0 })
