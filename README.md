@@ -65,7 +65,7 @@ laundry's books, where its manager may record them as lost:
 | `GET /deliveries` | either side | Optional `status`, `owner_id`, `item_type_id` |
 | `GET /deliveries/:id`, `/deliveries/:id/counts` | either side | |
 | `POST /stocktakes` | the site's clerk | `reference`, `site_id`, and 1 to 500 `lines` |
-| `POST /stocktakes/:id/rejection` | the site's manager | `{}` |
+| `POST /stocktakes/:id/approval`, `/rejection` | the site's manager | `{}` |
 | `GET /stocktakes`, `/stocktakes/:id` | the site's staff, or a line's owner's | The list takes optional `site_id`, `status` |
 | `GET /owners/:id/balance` | the owner's manager | |
 | `GET /healthz` | anyone | |

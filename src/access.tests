@@ -43,6 +43,7 @@ fn set_up_pair(name: Str) -> Customer {
 
   _ = laundry.count(hotel.send(laundry, 2, "{name} settled"), 2)
   _ = laundry.count(hotel.send(laundry, 2, "{name} disputed"), 1)
+  _ = hotel.approve(hotel.take_stock("{name} approved", [line(hotel, 25, 20)]).int_at("id"))
   _ = hotel.reject(hotel.take_stock("{name} rejected", [line(hotel, 2)]).int_at("id"))
   _ = hotel.take_stock("{name} open", [line(hotel, 20, 20)])
   _ = hotel.manager.get("/owners/{hotel.id}/balance")

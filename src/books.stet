@@ -7,7 +7,8 @@ import error
 import sql
 import server/db { Tx }
 import server/row
-import ./access { Clerk, Member, Stocks }
+import ./access { Clerk, Manager, Member, Stocks }
+import ./correction { Correction, Difference }
 import ./deliveries { Delivery, NewDelivery }
 import ./stock { Condition, Move, Pieces, Stock }
 import ./tally { Tally }
@@ -113,6 +114,27 @@ pub fn Books.adjust(
   before = @load_stock(edit tx, rows, shelf)
   after = before.adjusted(condition, change) catch _ { fail not_enough_stock() }
   @save_stock(edit tx, rows, shelf, before, after)
+}
+
+// Applies a stocktake's difference to the stock as it now is, and returns the moves that it took.
+pub fn Books.correct(
+  edit self,
+  edit tx: Tx,
+  manager: Manager,
+  shelf: Shelf,
+  difference: Difference,
+) -> Correction {
+  proved require shelf.holder_id == manager.member.organization_id
+
+  claim if succeeds { @in_hand.pieces == old @in_hand.pieces }
+
+  rows = access.held_stock(manager.member)
+  before = @load_stock(edit tx, rows, shelf)
+  (made, after) = correction.correct(before, difference) catch _ { fail not_enough_stock() }
+
+  // Linen that was never issued can't have a row.
+  if after != before { @save_stock(edit tx, rows, shelf, before, after) }
+  made
 }
 
 fn not_enough_stock() -> error.Error {

@@ -333,5 +333,72 @@ pub Migrations is db.Schema {
         """,
     ),
     db_rules.on_delete("line_is_kept", "stocktake_line", "false"),
+
+    // An older build would take a stocktake's entry for one that has used up its reference.
+    db.step(
+      "add_stocktake_id",
+      "alter table movement add column stocktake_id bigint references stocktake",
+    ).block_rollback(),
+    db.step(
+      "index_entry_reference",
+      """
+        create unique index concurrently if not exists entry_reference
+        on movement (site_id, reference) where stocktake_id is null
+        """,
+    ),
+    db.step(
+      "index_stocktake_move",
+      """
+        create unique index concurrently if not exists stocktake_moves_once
+        on movement (stocktake_id, owner_id, item_type_id, kind, condition)
+        where stocktake_id is not null
+        """,
+    ),
+    db.step(
+      "share_stocktake_reference",
+      "alter table movement drop constraint movement_site_id_reference_key",
+    ),
+
+    // A use or a wash is a clerk's, unless it comes of a manager's approval.
+    db_rules.on_insert(
+      "entered_by_own_staff_or_approver",
+      "movement",
+      """
+        case when new.stocktake_id is null then
+          (new.kind <> 'issue' or new.owner_id = new.holder_id) and exists (
+            select 1 from account
+            where account.id = new.account_id and account.organization_id = new.holder_id
+              and account.role = case when new.kind in ('use', 'wash') then 'clerk' else 'manager' end
+          )
+        else
+          new.kind in ('use', 'wash', 'loss', 'find') and exists (
+            select 1 from stocktake
+            where stocktake.id = new.stocktake_id and stocktake.site_id = new.site_id
+              and stocktake.status = 'approved' and stocktake.decided_by = new.account_id
+          )
+        end
+        """,
+    ),
+    db_rules.drop("entered_by_own_staff"),
+    db_rules.on_update(
+      "line_is_applied_once",
+      "stocktake_line",
+      """
+        old.lost is null
+          and (new.stocktake_id, new.owner_id, new.item_type_id, new.clean, new.soiled,
+            new.expected_clean, new.expected_soiled)
+          = (old.stocktake_id, old.owner_id, old.item_type_id, old.clean, old.soiled,
+            old.expected_clean, old.expected_soiled)
+          and exists (select 1 from stocktake where id = new.stocktake_id and status = 'approved')
+        """,
+    ),
+    db_rules.on_update(
+      "approval_is_whole",
+      "stocktake",
+      """
+        new.status <> 'approved'
+          or not exists (select 1 from stocktake_line where stocktake_id = new.id and lost is null)
+        """,
+    ),
   ]
 }

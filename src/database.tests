@@ -192,3 +192,27 @@ test "the database takes a stocktake from the site's clerk, and one decision fro
     expect breaks("line_is_kept", ["delete from stocktake_line"])
   })
 }
+
+fn stocktake_entry(kind: Str, account: Int, stocktake: Int) -> Sql {
+  """
+    insert into movement (stocktake_id, reference, site_id, holder_id, owner_id, item_type_id, kind,
+      condition, pieces, account_id)
+    values ({stocktake}, 'first', 1, 1, 1, 1, {kind}, 'clean', 1, {account})
+    """
+}
+
+test "the database takes an approval whole and once, and its entries only from its manager" {
+  with_stocktakes(hotel => {
+    expect breaks("approval_is_whole", [decision("approved", 2)])
+    expect breaks("line_is_applied_once", ["update stocktake_line set lost = 10"])
+    expect hotel.approve(1).status() == 200
+    expect breaks("line_is_applied_once", ["update stocktake_line set lost = 9 where lost = 10"])
+    expect breaks("stocktake_moves_once", [stocktake_entry("loss", 2, 1)])
+    for (kind, account, id) in [("use", 1, 1), ("use", 2, 2), ("issue", 2, 1)] {
+      expect breaks("entered_by_own_staff", [stocktake_entry(kind, account, id)])
+    }
+
+    // Other entries still can't share a reference.
+    expect breaks("entry_reference", [entry("use", 1), entry("use", 1)])
+  })
+}

@@ -180,6 +180,10 @@ pub fn figures(stocktake: Reply, names: [Text]) -> List<List<Int>> {
   })
 }
 
+pub fn Party.approve(self, stocktake: Int) -> Reply {
+  @manager.post("/stocktakes/{stocktake}/approval", "\{}")
+}
+
 pub fn Party.reject(self, stocktake: Int) -> Reply {
   @manager.post("/stocktakes/{stocktake}/rejection", "\{}")
 }

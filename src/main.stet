@@ -31,9 +31,11 @@ claim never uses Db.write except [
   Books.add_delivery,
   Books.save_tally,
   movements.log_entry,
+  movements.log_correction,
   deliveries.log_count,
   stocktakes.add_stocktake,
   stocktakes.save_decision,
+  stocktakes.save_outcome,
   directory.add_organization,
   directory.add_site,
   directory.add_item_type,
@@ -43,12 +45,14 @@ claim never uses Db.write except [
 ]
 
 // The Books account for a write by the row that it replaces, so that has to be the one just read.
-claim before Books.save_stock(_, _, _, shelf, before, _) inside Books.move, Books.adjust {
-  not Books.save_stock called
-    and any Books.load_stock(_, _, _, read_from) returned found {
-      read_from == shelf and found == before
-    }
-}
+claim before Books.save_stock(_, _, _, shelf, before, _) inside Books.move,
+  Books.adjust,
+  Books.correct {
+    not Books.save_stock called
+      and any Books.load_stock(_, _, _, read_from) returned found {
+        read_from == shelf and found == before
+      }
+  }
 
 claim before Books.save_tally(_, _, _, delivery, _) inside deliveries.enter_count {
   not Books.save_tally called and last deliveries.find_delivery returned found and found == delivery
@@ -58,7 +62,12 @@ claim before Books.save_tally(_, _, _, delivery, _) inside deliveries.enter_coun
 claim never uses db.Tx.savepoint
 
 // Each of these proves that a repeated request moves nothing. One that's added here has to as well.
-claim never uses books.update except [movements.record, deliveries.dispatch, deliveries.enter_count]
+claim never uses books.update except [
+  movements.record,
+  deliveries.dispatch,
+  deliveries.enter_count,
+  stocktakes.decide,
+]
 
 // A count is only recorded for the clerk's own side.
 claim before deliveries.log_count(clerk, _, id, side, _) inside deliveries.dispatch,
@@ -77,7 +86,7 @@ claim before deliveries.log_count(clerk, _, id, side, _) inside deliveries.dispa
 // Only a count reaches stock that the caller may not see, and only the Books load what's on a
 // shelf.
 claim never uses access.stock_of_both_sides except [deliveries.enter_count]
-claim never uses Books.load_stock except [Books.move, Books.adjust]
+claim never uses Books.load_stock except [Books.move, Books.adjust, Books.correct]
 
 // ## The server
 

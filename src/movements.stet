@@ -11,6 +11,7 @@ import server/row_ids { Id }
 import server/verbs { Verbs }
 import ./access { Clerk, Manager, Member, Movements }
 import ./books { Shelf }
+import ./correction { Correction }
 import ./directory { Name, Paging }
 import ./inventory { Filter }
 import ./stock { Condition, Move, Pieces }
@@ -39,7 +40,7 @@ table columns_of(move: Move) -> (Kind, Condition) {
   :find(condition)         => (:find, condition)
 }
 
-data Movement is Json, Row {
+data Movement is Row {
   id: Id<Movements>,
   reference: Text,
   site_id: Int,
@@ -50,7 +51,10 @@ data Movement is Json, Row {
   pieces: Int,
   account_id: Int,
   recorded_at: Moment,
+  stocktake_id: Int?,
 }
+
+Movement is Json { writes_null = true }
 
 data Entry is Json {
   reference: Name,
@@ -138,9 +142,11 @@ fn record(member: Member, edit tx: Tx, entry: Entry, move: Move) -> Created<Move
   Created(log_entry(member, edit tx, entry, move))
 }
 
+// A stocktake's entries show its reference, but don't use it up.
 fn find_entry(member: Member, edit tx: Tx, site_id: Int, reference: Str) -> Movement? {
   tx.one<Movement>("""
-    select * from {access.own_movements(member)} where site_id = {site_id} and reference = {reference}
+    select * from {access.own_movements(member)}
+    where site_id = {site_id} and reference = {reference} and stocktake_id is null
     """)
 }
 
@@ -153,6 +159,29 @@ fn log_entry(member: Member, edit tx: Tx, entry: Entry, move: Move) -> Movement 
       {entry.item_type_id}, {kind}, {condition}, {entry.pieces}, {member.account_id})
     returning *
     """))
+}
+
+// The stocktake's line that a correction is for.
+pub data Source {
+  stocktake_id: Int,
+  reference: Text,
+  site_id: Int,
+  owner_id: Int,
+  item_type_id: Int,
+}
+
+pub fn log_correction(manager: Manager, edit tx: Tx, source: Source, made: Correction) {
+  member = manager.member
+  for (move, pieces) in made.moves() {
+    if pieces == 0 { continue }
+    (kind, condition) = columns_of(move)
+    tx.must_change("""
+      insert into {access.own_movements(member)} (stocktake_id, reference, site_id, holder_id,
+        owner_id, item_type_id, kind, condition, pieces, account_id)
+      values ({source.stocktake_id}, {source.reference}, {source.site_id}, {member.organization_id},
+        {source.owner_id}, {source.item_type_id}, {kind}, {condition}, {pieces}, {member.account_id})
+      """)
+  }
 }
 
 fn list_movements(member: Member, edit tx: Tx, filter: Filter, paging: Paging) -> Page<Movement> {

@@ -9,8 +9,11 @@ import server/row
 import server/row_ids { Id }
 import server/verbs { Verbs }
 import ./access { Clerk, Manager, Member, Stocktakes }
+import ./books { Shelf }
+import ./correction { Correction, Difference }
 import ./directory { Name, Paging }
 import ./inventory
+import ./movements { Source }
 import ./stock { Held }
 import ./tally { Figure }
 
@@ -19,6 +22,7 @@ pub fn add_routes(edit router: http.Router<access.Bearer>) {
   router.with(http.Options { max_body: 262_144 }, group => group.change("POST /stocktakes", count))
   router.query("GET /stocktakes", list_stocktakes)
   router.query("GET /stocktakes/:id", show_stocktake)
+  router.change("POST /stocktakes/:id/approval", approve)
   router.change("POST /stocktakes/:id/rejection", reject)
 }
 
@@ -53,6 +57,10 @@ Line is Json { writes_null = true }
 
 fn Line.counted(self) -> Counted {
   Counted { owner_id: @owner_id, item_type_id: @item_type_id, clean: @clean, soiled: @soiled }
+}
+
+fn Line.difference(self) -> Difference {
+  Difference { clean: @clean - @expected_clean, soiled: @soiled - @expected_soiled }
 }
 
 data WithLines is Json { stocktake: Flat<Stocktake>, lines: List<Line> }
@@ -137,6 +145,10 @@ type Decision = Status where it != :open
 
 data NoFields is Json {}
 
+fn approve(manager: Manager, edit tx: Tx, id: Int, _: NoFields) -> WithLines {
+  decide(manager, edit tx, id, :approved)
+}
+
 fn reject(manager: Manager, edit tx: Tx, id: Int, _: NoFields) -> WithLines {
   decide(manager, edit tx, id, :rejected)
 }
@@ -151,7 +163,38 @@ fn decide(manager: Manager, edit tx: Tx, id: Int, decision: Decision) -> WithLin
   }
 
   decided = save_decision(manager, edit tx, id, decision)
+  if decision is :approved {
+    for line in lines_of(member, edit tx, id) { apply_line(manager, edit tx, stocktake, line) }
+  }
+
   with_lines(member, edit tx, decided)
+}
+
+fn apply_line(manager: Manager, edit tx: Tx, stocktake: Stocktake, line: Line) {
+  shelf = Shelf { site_id: stocktake.site_id, holder_id: manager.member.organization_id }
+  made = books.update(edit tx, line.owner_id, line.item_type_id, (same, linen) => {
+    linen.correct(edit same, manager, shelf, line.difference())
+  })
+
+  source = Source {
+    stocktake_id: stocktake.id.value,
+    reference: stocktake.reference,
+    site_id: stocktake.site_id,
+    owner_id: line.owner_id,
+    item_type_id: line.item_type_id,
+  }
+
+  movements.log_correction(manager, edit tx, source, made)
+  save_outcome(manager, edit tx, source, made)
+}
+
+fn save_outcome(manager: Manager, edit tx: Tx, line: Source, made: Correction) {
+  tx.must_change("""
+    update {access.own_lines(manager.member)}
+    set lost = {made.lost()}, found = {made.found()}, unexplained = {made.unexplained}
+    where stocktake_id = {line.stocktake_id}
+      and owner_id = {line.owner_id} and item_type_id = {line.item_type_id}
+    """)
 }
 
 fn save_decision(manager: Manager, edit tx: Tx, id: Int, decision: Decision) -> Stocktake {
@@ -173,12 +216,14 @@ fn find_stocktake(member: Member, edit tx: Tx, id: Int) -> Stocktake {
 }
 
 fn with_lines(member: Member, edit tx: Tx, stocktake: Stocktake) -> WithLines {
-  lines = tx.all<Line>("""
-    select * from {access.visible_lines(member)} where stocktake_id = {stocktake.id}
+  WithLines { stocktake: Flat(stocktake), lines: lines_of(member, edit tx, stocktake.id.value) }
+}
+
+fn lines_of(member: Member, edit tx: Tx, id: Int) -> List<Line> {
+  tx.all<Line>("""
+    select * from {access.visible_lines(member)} where stocktake_id = {id}
     order by owner_id, item_type_id
     """)
-
-  WithLines { stocktake: Flat(stocktake), lines }
 }
 
 data Filter is http.Query { site_id: Int? = none, status: Status? = none }

@@ -7,6 +7,7 @@ with scenarios
 with Keys, keys.KeyChecks = helpers.fake_keys()
 
 const expected: List<Text> = ["expected_clean", "expected_soiled"]
+const outcome: List<Text> = ["lost", "found", "unexplained"]
 
 // ## Counting
 
@@ -152,6 +153,7 @@ test "a rejection moves nothing, and a repeat gets the same" {
     expect rejected.status() == 200
     expect rejected.body == counted.body.replace(`"open"`, `"rejected"`)
     expect grand.reject(1).body == rejected.body
+    expect grand.approve(1).text_at("code") == "already_decided"
     expect grand.take_stock("May", [line(suds, 90)]).body == rejected.body
     expect grand.stock_of(suds) == [100, 0, 0, 0]
     expect listed(suds.clerk, "?status=rejected") == [1]
@@ -164,7 +166,7 @@ test "only the site's manager decides, and only those who can see a stocktake le
     plaza = new_party("Plaza", "hotel")
     _ = grand.take_stock("both", [line(suds, 90), line(grand, 45)])
     _ = grand.take_stock("own", [line(grand, 45)])
-    for decision in ["rejection"] {
+    for decision in ["approval", "rejection"] {
       for (caller, id, status) in [
         (grand.clerk, 1, 403),
         (suds.manager, 1, 403),
@@ -182,5 +184,121 @@ test "only the site's manager decides, and only those who can see a stocktake le
     }
 
     expect listed(grand.clerk, "?status=open") == [1, 2]
+  })
+}
+
+// The entries that a client sees of one stocktake.
+fn moves_of(client: TestClient, stocktake: Int) -> List<Text> {
+  log = client.get("/movements")
+  List
+    .filled_by(log.int_at("items.size"), at => "items.{at}")
+    .filter(entry => log.json_at("{entry}.stocktake_id") == "{stocktake}")
+    .map(entry => {
+      ["kind", "pieces", "condition"].map(name => log.text_at("{entry}.{name}")).join(" ")
+    })
+}
+
+test "an approval applies the differences to the stock as it then is, once" {
+  with_rented_sheets((grand, suds) => {
+    _ = grand.take_stock("May", [line(suds, 70, 22)])
+    used = grand.clerk.post("/uses", grand.entry("used", suds, 50))
+    expect used.json_at("stocktake_id") == "null"
+
+    approved = grand.approve(1)
+    expect approved.status() == 200 and approved.text_at("status") == "approved"
+    expect figures(approved, outcome) == [[8, 0, 0]]
+    expect grand.approve(1).body == approved.body
+    expect grand.reject(1).status() == 409 and grand.reject(1).text_at("code") == "already_decided"
+    expect grand.stock_of(suds) == [20, 72, 8, 0]
+    for party in [grand, suds] {
+      expect moves_of(party.clerk, 1) == ["use 22 clean", "loss 8 clean"]
+    }
+
+    log = grand.clerk.get("/movements")
+    for at in 1..=2 {
+      expect log.text_at("items.{at}.reference") == "May"
+      expect log.int_at("items.{at}.account_id") == grand.manager.get("/me").int_at("id")
+    }
+  })
+}
+
+test "a stocktake's entries use up no reference, and don't clash with one that's used" {
+  with_rented_sheets((grand, suds) => {
+    _ = (grand.take_stock("May", [line(suds, 90, 10)]), grand.approve(1))
+
+    // This isn't a repeat, though it's just like the approval's own entry.
+    use = grand.entry("May", suds, 10)
+    first = grand.clerk.post("/uses", use)
+    expect first.status() == 201 and grand.clerk.post("/uses", use).body == first.body
+    expect grand.stock_of(suds) == [80, 20, 0, 0]
+
+    _ = grand.clerk.post("/washes", grand.entry("June", suds, 1))
+    _ = (grand.take_stock("June", [line(suds, 85, 12)]), grand.approve(2))
+    expect moves_of(grand.clerk, 2) == ["wash 4 soiled", "loss 3 soiled"]
+  })
+}
+
+test "what's over is found as far as the site has lost any, and the rest isn't added" {
+  with_rented_sheets((grand, suds) => {
+    _ = grand.manager.post("/losses", grand.entry("gone", suds, 7, "clean"))
+
+    // The hotel has never issued a sheet.
+    counted = grand.take_stock("May", [line(suds, 98, 5), line(grand, 2, 4)])
+    expect figures(counted, expected) == [[0, 0], [93, 0]]
+    expect figures(grand.approve(1), outcome) == [[0, 0, 6], [0, 7, 3]]
+    expect moves_of(grand.clerk, 1) == ["find 5 clean", "find 2 soiled"]
+    expect grand.stock_of(suds) == [98, 2, 0, 0] and suds.balance() == [500, 498, 2, 0, 0]
+    expect grand.clerk.get("/stock").int_at("items.size") == 1
+  })
+}
+
+test "an approval leaves what's provisional alone" {
+  with_rented_sheets((grand, suds) => {
+    disputed = suds.send(grand, 100, "disputed")
+    _ = (grand.count(disputed, 95), suds.send(grand, 40, "uncounted"))
+    expect figures(grand.take_stock("May", [line(suds, 193)]), expected) == [[195, 0]]
+    expect grand.approve(1).status() == 200
+    expect grand.stock_of(suds) == [98, 0, 2, 0] and suds.balance() == [500, 358, 0, 2, 140]
+    expect grand.clerk.get("/deliveries/{disputed}").text_at("status") == "disputed"
+  })
+}
+
+test "if one line is short of stock, no line is applied" {
+  with_rented_sheets((grand, suds) => {
+    towels = Party { ..copy grand, item_type: new_item_type("Towel") }
+    _ = towels.issue(50)
+    _ = grand.take_stock("May", [line(suds, 90), line(grand, 45, 0, towels.item_type)])
+    sent = grand.clerk.post("/deliveries", grand.docket("back", suds, suds, 95)).int_at("id")
+
+    refused = grand.approve(1)
+    expect refused.status() == 409 and refused.text_at("code") == "not_enough_stock"
+    expect listed(grand.clerk, "?status=open") == [1] and moves_of(grand.clerk, 1) == []
+    expect grand.clerk.get("/stocktakes/1").json_at("lines.0.lost") == "null"
+    expect towels.stock_of(grand) == [50, 0, 0, 0]
+
+    _ = (suds.count(sent, 0), grand.count(sent, 0, 2))
+    expect figures(grand.approve(1), outcome) == [[5, 0, 0], [10, 0, 0]]
+    expect towels.stock_of(grand) == [45, 0, 5, 0] and grand.stock_of(suds) == [90, 0, 10, 0]
+    expect moves_of(suds.clerk, 1) == ["loss 10 clean"]
+  })
+}
+
+test "an approved stocktake that's sent again comes back as it now stands" {
+  with_rented_sheets((grand, suds) => {
+    _ = grand.take_stock("May", [line(grand, 1), line(suds, 90)])
+    approved = grand.approve(1)
+    expect grand.take_stock("May", [line(suds, 90), line(grand, 1)]).body == approved.body
+    expect figures(approved, expected) == [[0, 0], [100, 0]]
+    expect grand.take_stock("May", [line(suds, 91), line(grand, 1)]).text_at("code")
+      == "reference_reused"
+  })
+}
+
+test "an approval can lose more pieces than an entry may name" {
+  with_rented_sheets((grand, _) => {
+    for name in ["a", "b", "c"] { _ = grand.issue(1_000_000, name) }
+    _ = (grand.take_stock("May", [line(grand, 0, 1)]), grand.approve(1))
+    expect moves_of(grand.clerk, 1) == ["use 1 clean", "loss 2999999 clean"]
+    expect grand.stock_of(grand) == [0, 1, 2_999_999, 0]
   })
 }
