@@ -1,7 +1,5 @@
 import keys
-import sql
 import tasks
-import server/db
 import server/scenarios { TestClient, anonymous, served_routes, wait }
 import server/test_db
 import ./helpers { hotel_and_laundry, new_member, new_organization, admin, with_server, with_token }
@@ -79,17 +77,6 @@ test "no route serves a request whose token ended while it was arriving" {
   })
 }
 
-// Holds up every write to stock for that long.
-fn lock_stock(time: Duration) {
-  lock: Sql = "select 1 from stock for update"
-  with db.Pool = db.new_pool(), db.Db = test_db.of_scene() {
-    db.transaction_no_retry(tx => {
-      _ = tx.raw_rows(db.unchecked(lock))
-      wait(time)
-    })
-  }
-}
-
 test "no linen moves once a revocation is answered, even for a request that was held up" {
   route =
     each("issues", "uses", "washes", "losses", "condemnations", "finds", "deliveries", "counts")
@@ -109,7 +96,7 @@ test "no linen moves once a revocation is answered, even for a request that was 
     token = token_path(member)
     before = test_db.rows("select * from stock")
     (_, status, when_revoked) = tasks.all(
-      () => lock_stock(2500ms),
+      () => helpers.lock_stock(2500ms),
       () => {
         wait(1s)
         member.post(path, body).status()

@@ -286,6 +286,8 @@ pub Migrations is db.Schema {
           soiled bigint not null check (soiled >= 0),
           expected_clean bigint not null check (expected_clean >= 0),
           expected_soiled bigint not null check (expected_soiled >= 0),
+          last_entry_id bigint not null,
+          approvals bigint not null,
           lost bigint check (lost >= 0),
           found bigint check (found >= 0),
           unexplained bigint check (unexplained >= 0),
@@ -386,9 +388,9 @@ pub Migrations is db.Schema {
       """
         old.lost is null
           and (new.stocktake_id, new.owner_id, new.item_type_id, new.clean, new.soiled,
-            new.expected_clean, new.expected_soiled)
+            new.expected_clean, new.expected_soiled, new.last_entry_id, new.approvals)
           = (old.stocktake_id, old.owner_id, old.item_type_id, old.clean, old.soiled,
-            old.expected_clean, old.expected_soiled)
+            old.expected_clean, old.expected_soiled, old.last_entry_id, old.approvals)
           and exists (select 1 from stocktake where id = new.stocktake_id and status = 'approved')
         """,
     ),
@@ -398,6 +400,23 @@ pub Migrations is db.Schema {
       """
         new.status <> 'approved'
           or not exists (select 1 from stocktake_line where stocktake_id = new.id and lost is null)
+        """,
+    ),
+
+    // These find a line's version. Of the lines that were counted at one version, only one can ever
+    // be approved.
+    db.step(
+      "index_approved_line",
+      """
+        create unique index one_approval_per_version
+        on stocktake_line (site_id, owner_id, item_type_id, approvals) where lost is not null
+        """,
+    ),
+    db.step(
+      "index_loss_and_find",
+      """
+        create index concurrently if not exists loss_or_find
+        on movement (site_id, owner_id, item_type_id, id) where kind in ('loss', 'find')
         """,
     ),
   ]

@@ -204,9 +204,12 @@ fn stocktake_entry(kind: Str, account: Int, stocktake: Int) -> Sql {
 test "the database takes an approval whole and once, and its entries only from its manager" {
   with_stocktakes(hotel => {
     expect breaks("approval_is_whole", [decision("approved", 2)])
-    expect breaks("line_is_applied_once", ["update stocktake_line set lost = 10"])
+    first: Sql = "update stocktake_line set lost = 10 where stocktake_id = 1"
+    expect breaks("line_is_applied_once", [first])
     expect hotel.approve(1).status() == 200
     expect breaks("line_is_applied_once", ["update stocktake_line set lost = 9 where lost = 10"])
+    second: Sql = "update stocktake_line set lost = 10 where stocktake_id = 2"
+    expect breaks("one_approval_per_version", [decision("approved", 2, id: 2), second])
     expect breaks("stocktake_moves_once", [stocktake_entry("loss", 2, 1)])
     for (kind, account, id) in [("use", 1, 1), ("use", 2, 2), ("issue", 2, 1)] {
       expect breaks("entered_by_own_staff", [stocktake_entry(kind, account, id)])

@@ -4,7 +4,7 @@ import json
 import keys { FakeKeys }
 import sql
 import server/db { Schema }
-import server/scenarios { Reply, TestClient, as_user }
+import server/scenarios { Reply, TestClient, as_user, wait }
 import server/test_db
 import ./database
 import ./main
@@ -186,4 +186,15 @@ pub fn Party.approve(self, stocktake: Int) -> Reply {
 
 pub fn Party.reject(self, stocktake: Int) -> Reply {
   @manager.post("/stocktakes/{stocktake}/rejection", "\{}")
+}
+
+// Holds up every write to stock for that long.
+pub fn lock_stock(time: Duration) {
+  lock: Sql = "select 1 from stock for update"
+  with db.Pool = db.new_pool(), db.Db = test_db.of_scene() {
+    db.transaction_no_retry(tx => {
+      _ = tx.raw_rows(db.unchecked(lock))
+      wait(time)
+    })
+  }
 }

@@ -65,6 +65,39 @@ fn Line.difference(self) -> Difference {
 
 data WithLines is Json { stocktake: Flat<Stocktake>, lines: List<Line> }
 
+// ## Versions
+
+// This changes whenever a site records a loss or a find of some linen, or approves a stocktake of
+// it. A time wouldn't do, since a loss can begin before a count and be saved after it. The ids are
+// in order, because each of these entries first locks the same row of stock.
+data Version is Row { last_entry_id: Int, approvals: Int }
+
+// Returns one for each line, in the lines' order.
+fn current_versions(member: Member, edit tx: Tx, site_id: Int, lines: [Line]) -> List<Version> {
+  tx.all<Version>("""
+    select (
+      select coalesce(max(id), 0) from {access.own_movements(member)}
+      where site_id = {site_id} and kind in ('loss', 'find')
+        and owner_id = linen.owner_id and item_type_id = linen.item_type_id
+    ) as last_entry_id, (
+      select coalesce(max(approvals) + 1, 0) from {access.own_lines(member)}
+      where site_id = {site_id} and lost is not null
+        and owner_id = linen.owner_id and item_type_id = linen.item_type_id
+    ) as approvals
+    from unnest(
+      {lines.map(line => line.owner_id)}::bigint[], {lines.map(line => line.item_type_id)}::bigint[]
+    ) with ordinality linen (owner_id, item_type_id, position)
+    order by position
+    """)
+}
+
+fn counted_versions(member: Member, edit tx: Tx, id: Int) -> List<Version> {
+  tx.all<Version>("""
+    select * from {access.own_lines(member)} where stocktake_id = {id}
+    order by owner_id, item_type_id
+    """)
+}
+
 // ## Counting
 
 type CountedLines = List<Counted> where 1 <= it.size <= 500, "must have 1 to 500 lines"
@@ -122,7 +155,13 @@ fn with_expected(member: Member, edit tx: Tx, site_id: Int, counted: [Counted]) 
     """)
 }
 
-data StoredLine is Row { stocktake_id: Int, site_id: Int, holder_id: Int, line: Line }
+data StoredLine is Row {
+  stocktake_id: Int,
+  site_id: Int,
+  holder_id: Int,
+  line: Line,
+  version: Version,
+}
 
 fn add_stocktake(clerk: Clerk, edit tx: Tx, new: NewStocktake, lines: [Line]) -> Stocktake {
   member = clerk.member
@@ -133,8 +172,15 @@ fn add_stocktake(clerk: Clerk, edit tx: Tx, new: NewStocktake, lines: [Line]) ->
     returning *
     """))
 
-  stored =
-    lines.map(line => StoredLine { stocktake_id: stocktake.id.value, site_id, holder_id, line })
+  versions = current_versions(member, edit tx, site_id, lines)
+  stored = List.filled_by(lines.size, at => StoredLine {
+    stocktake_id: stocktake.id.value,
+    site_id,
+    holder_id,
+    line: lines[at],
+    version: versions[at],
+  })
+
   _ = tx.insert_all(access.own_lines(member), stored)
   stocktake
 }
@@ -164,7 +210,16 @@ fn decide(manager: Manager, edit tx: Tx, id: Int, decision: Decision) -> WithLin
 
   decided = save_decision(manager, edit tx, id, decision)
   if decision is :approved {
-    for line in lines_of(member, edit tx, id) { apply_line(manager, edit tx, stocktake, line) }
+    lines = lines_of(member, edit tx, id)
+    versions = current_versions(member, edit tx, stocktake.site_id, lines)
+    if versions != counted_versions(member, edit tx, id) {
+      fail error.conflict(
+        "Since the count, some of that linen has been lost, found or corrected by another stocktake.",
+        code: "out_of_date",
+      )
+    }
+
+    for line in lines { apply_line(manager, edit tx, stocktake, line) }
   }
 
   with_lines(member, edit tx, decided)

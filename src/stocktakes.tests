@@ -1,6 +1,6 @@
 import keys
 import tasks
-import server/scenarios { TestClient }
+import server/scenarios { TestClient, wait }
 import ./helpers { Party, figures, line, new_item_type, new_party, with_rented_sheets }
 
 with scenarios
@@ -300,5 +300,115 @@ test "an approval can lose more pieces than an entry may name" {
     _ = (grand.take_stock("May", [line(grand, 0, 1)]), grand.approve(1))
     expect moves_of(grand.clerk, 1) == ["use 1 clean", "loss 2999999 clean"]
     expect grand.stock_of(grand) == [0, 1, 2_999_999, 0]
+  })
+}
+
+// ## Counts that are out of date
+
+test "pieces that two stocktakes miss, or a stocktake and a manager, are written off once" {
+  with_rented_sheets((grand, suds) => {
+    for name in ["first", "second"] { _ = grand.take_stock(name, [line(suds, 90)]) }
+    expect figures(grand.approve(2), outcome) == [[10, 0, 0]]
+    refused = grand.approve(1)
+    expect refused.status() == 409 and refused.text_at("code") == "out_of_date"
+    expect listed(grand.clerk, "?status=open") == [1] and grand.reject(1).status() == 200
+
+    expect figures(grand.take_stock("third", [line(suds, 85)]), expected) == [[90, 0]]
+    _ = grand.manager.post("/losses", grand.entry("by hand", suds, 5, "clean"))
+    expect grand.approve(3).text_at("code") == "out_of_date"
+    expect grand.approve(2).status() == 200
+    expect grand.stock_of(suds) == [85, 0, 15, 0]
+  })
+}
+
+test "a find, or an approval that moved nothing, puts a count out of date, before any shortage" {
+  since = each("find", "loss and find", "approval", "approval of new linen")
+  with_rented_sheets((grand, suds) => {
+    _ = grand.manager.post("/losses", grand.entry("before", suds, 1, "clean"))
+    towels = line(suds, 0, 0, new_item_type("Towel"))
+    _ = grand.issue(5)
+    _ = grand.take_stock("May", [line(grand, 0), line(suds, 90), towels])
+    _ = grand.clerk.post("/uses", grand.entry("used", grand, 5))
+    expect grand.approve(1).text_at("code") == "not_enough_stock"
+
+    if since == "loss and find" {
+      _ = grand.manager.post("/losses", grand.entry("loss", suds, 1, "clean"))
+    }
+
+    if since.ends_with("find") {
+      _ = grand.manager.post("/finds", grand.entry("find", suds, 1, "clean"))
+    } else {
+      _ = grand.take_stock("June", [if since == "approval" { line(suds, 99) } else { towels }])
+      expect figures(grand.approve(2), outcome) == [[0, 0, 0]]
+    }
+
+    expect grand.approve(1).text_at("code") == "out_of_date"
+  })
+}
+
+test "no other work puts a count out of date" {
+  with_rented_sheets((grand, suds) => {
+    towels = Party { ..copy grand, item_type: new_item_type("Towel") }
+    annex = Party { ..copy grand, site: helpers.new_site(grand.id, "Annex") }
+    _ = (grand.issue(9), towels.issue(9, "towels"), annex.count(suds.send(annex, 9, "annex"), 9))
+    earlier = grand.entry("earlier", suds, 1, "clean")
+    _ = grand.manager.post("/losses", earlier)
+    _ = (grand.take_stock("April", [line(suds, 98)]), grand.approve(1))
+    id = grand.take_stock("May", [line(suds, 90)]).int_at("id")
+
+    _ = grand.count(suds.send(grand, 20, "more"), 20)
+    for (party, owner) in [(grand, grand), (towels, grand), (annex, suds), (suds, suds)] {
+      name = "item {party.item_type}"
+      expect party.manager.post("/losses", party.entry(name, owner, 1, "clean")).status() == 201
+      other = party.take_stock(name, [line(owner, 1, 0, party.item_type)])
+      expect party.approve(other.int_at("id")).status() == 200
+    }
+
+    _ = (grand.manager.post("/losses", earlier), grand.approve(1))
+    _ = grand.reject(grand.take_stock("June", [line(suds, 0)]).int_at("id"))
+    _ = grand.manager.post("/condemnations", grand.entry("worn", suds, 3, "clean"))
+    expect figures(grand.approve(id), outcome) == [[8, 0, 0]]
+    expect grand.stock_of(suds) == [107, 0, 10, 3]
+  })
+}
+
+test "when two stocktakes of the same linen are approved at once, one is out of date" {
+  (owner_is_hotel, counted) = each((false, 90), (false, 100), (true, 0))
+  with_rented_sheets((grand, suds) => {
+    owner = if owner_is_hotel { grand } else { suds }
+    for name in ["first", "second"] { _ = grand.take_stock(name, [line(owner, counted)]) }
+    replies = tasks.map([1, 2, 1, 2], id => grand.approve(id))
+    expect replies[0].body == replies[2].body or replies[1].body == replies[3].body
+    expect replies.count(reply => reply.status() == 200) == 2
+    expect replies.all(reply => reply.status() == 200 or reply.text_at("code") == "out_of_date")
+    expect grand.stock_of(owner)[0] == counted
+  })
+}
+
+test "when an approval races a rejection, one of them stands" {
+  with_rented_sheets((grand, suds) => {
+    _ = grand.take_stock("May", [line(suds, 90)])
+    statuses = tasks.all(() => grand.approve(1).status(), () => grand.reject(1).status())
+    expect statuses is (200, 409) | (409, 200)
+    expect grand.stock_of(suds)[2] == if statuses.0 == 200 { 10 } else { 0 }
+  })
+}
+
+test "a loss that began before a count, and was saved after it, puts it out of date" {
+  with_rented_sheets((grand, suds) => {
+    (_, lost, counted) = tasks.all(
+      () => helpers.lock_stock(2500ms),
+      () => {
+        wait(1s)
+        grand.manager.post("/losses", grand.entry("by hand", suds, 10, "clean"))
+      },
+      () => {
+        wait(2s)
+        grand.take_stock("May", [line(suds, 90)])
+      },
+    )
+
+    expect lost.status() == 201 and figures(counted, expected) == [[100, 0]]
+    expect grand.approve(counted.int_at("id")).text_at("code") == "out_of_date"
   })
 }
