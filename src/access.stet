@@ -320,7 +320,10 @@ pub fn visible_stocktakes(member: Member) -> sql.Rows<Stocktakes> {
   id = member.organization_id
   owned = Lines.rows().where("owner_id = {id}").read_only()
   Stocktakes.rows()
-    .where_any(["holder_id = {id}", "id in (select stocktake_id from {owned})"])
+    .where_any([
+      "holder_id = {id}",
+      "exists (select 1 from {owned} where stocktake_id = stocktake.id)",
+    ])
     .read_only()
 }
 

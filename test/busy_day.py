@@ -1,6 +1,7 @@
 #!/usr/bin/env python3
 """Runs two copies of the built server on one database, and has many hotels settle disputes over
-one laundry's sheets at the same time. Every request is sent to both copies at once."""
+one laundry's sheets at the same time. Then a site approves the largest stocktake while its work goes
+on. Every request is sent to both copies at once."""
 import json
 import os
 import secrets
@@ -10,7 +11,7 @@ import urllib.error
 import urllib.request
 from concurrent.futures import ThreadPoolExecutor
 
-HOTELS, ROUNDS, MOST_PIECES = 8, 10, 1_000_000
+HOTELS, ROUNDS, MOST_PIECES, MOST_LINES = 8, 10, 1_000_000, 500
 ADMIN = secrets.token_hex(16)
 PORTS = [int(os.environ["PORT"]), int(os.environ["PORT"]) + 1]
 opener = urllib.request.build_opener(urllib.request.ProxyHandler({}))
@@ -19,7 +20,7 @@ opener = urllib.request.build_opener(urllib.request.ProxyHandler({}))
 def call(token, path, body=None, port=PORTS[0]):
     request = urllib.request.Request(
         f"http://127.0.0.1:{port}{path}",
-        data=None if body is None else json.dumps(body).encode(),
+        data=None if body is None else json.dumps(body, indent=8).encode(),
         headers={"authorization": f"Bearer {token}", "content-type": "application/json"},
     )
     try:
@@ -104,6 +105,40 @@ def busy_day():
     }, total
 
 
+def largest_stocktake():
+    """Every line needs two moves, and the body, as it's indented, is over other routes' limit."""
+    laundry = new_party("Bubbles", "laundry")
+    at_site = {"site_id": laundry["site"], "owner_id": laundry["id"]}
+    items = [call(ADMIN, "/item-types", {"name": f"Item {n}"})["id"] for n in range(MOST_LINES)]
+    for item in items:
+        call(laundry["manager"], "/issues", {
+            **at_site, "reference": f"{item}", "item_type_id": item, "pieces": MOST_PIECES,
+        })
+
+    counted = call_both(laundry["clerk"], "/stocktakes", {
+        "reference": "\N{BASKET}" * 100, "site_id": laundry["site"], "lines": [
+            {"owner_id": laundry["id"], "item_type_id": item, "clean": 899_993, "soiled": 100_000}
+            for item in reversed(items)
+        ],
+    })
+    assert [line["item_type_id"] for line in counted["lines"]] == items
+
+    used = items[::5]
+    with ThreadPoolExecutor(4) as pool:
+        approval = pool.submit(
+            call_both, laundry["manager"], f"/stocktakes/{counted['id']}/approval", {}
+        )
+        list(pool.map(lambda item: call_both(laundry["clerk"], "/uses", {
+            **at_site, "reference": f"use {item}", "item_type_id": item, "pieces": 1,
+        }), used))
+    assert [line["lost"] for line in approval.result()["lines"]] == [7] * MOST_LINES
+
+    total = check_balance(laundry)
+    assert (total["issued"], total["soiled"], total["lost"]) == (
+        MOST_PIECES * MOST_LINES, 100_000 * MOST_LINES + len(used), 7 * MOST_LINES
+    ), total
+
+
 servers = [
     subprocess.Popen(
         [os.environ["PROGRAM"]], env={**os.environ, "PORT": str(port), "ADMIN_TOKEN": ADMIN}
@@ -114,6 +149,7 @@ try:
     for port in PORTS:
         wait_until_up(port)
     busy_day()
+    largest_stocktake()
 finally:
     for server in servers:
         server.terminate()
