@@ -3,7 +3,7 @@
 import keys
 import tasks
 import server/scenarios { Reply, TestClient }
-import ./helpers { Party, hotel_and_laundry, new_party, with_server }
+import ./helpers { Party, figures, hotel_and_laundry, line, new_party, with_server }
 
 with scenarios
 with Keys, keys.KeyChecks = helpers.fake_keys()
@@ -28,12 +28,18 @@ table Site    | holder: Who {
 type HotelSite = Site where it.holder != :suds
 type LaundrySite = Site where it.holder == :suds
 
+type Sighting { owner: Who, item: Item, clean: Figure, soiled: Figure }
+type Sightings = List<Sighting> where 1 <= it.size <= 3
+
 type Step =
   | chore(Site, is_rented: Bool, Item, Chore, Few)
   | send(HotelSite, LaundrySite, to_hotel: Bool, is_rented: Bool, Item, Pile, Few)
   | count(delivery: Pick, by_sender: Bool, Figure)
   | accept(delivery: Pick, by_sender: Bool)
   | resend(Pick)
+  | take_stock(Site, Sightings)
+  | approve(stocktake: Pick)
+  | reject(stocktake: Pick)
 
 type Steps = List<Step> where it.size <= 24
 
@@ -54,6 +60,19 @@ data Trip {
 }
 
 data Entry { id: Int, owner: Who, site: Site }
+data Line { linen: Linen, clean: Int, soiled: Int, expected: List<Int>, outcome: List<Int> = [] }
+
+data Stocktake {
+  id: Int,
+  site: Site,
+  lines: List<Line>,
+  status: Text = "open",
+  is_out_of_date: Bool = false,
+}
+
+// An entry that an approval made, such as "loss clean".
+data Correction { stocktake: Int, site: Site, linen: Linen, name: Text, pieces: Int }
+
 data Request { client: TestClient, path: Text, body: Text }
 
 data World {
@@ -63,6 +82,8 @@ data World {
   pieces: List<Piece> = [],
   trips: List<Trip> = [],
   entries: List<Entry> = [],
+  stocktakes: List<Stocktake> = [],
+  corrections: List<Correction> = [],
   taken: List<Request> = [],
 }
 
@@ -137,6 +158,7 @@ fn World.do_chore(edit self, site: Site, linen: Linen, chore: Chore, number: Int
   reply = @post(client, path, body, status)
   if status == 201 {
     @entries.push(Entry { id: reply.int_at("id"), owner: linen.owner, site })
+    if chore is :lose(_) | :find(_) { @outdate(site, linen) }
   }
 }
 
@@ -191,6 +213,115 @@ fn World.count(edit self, at: Int, by_sender: Bool, figure: Int) {
   if is_taken { @trips[at] = trip }
 }
 
+fn World.take_stock(edit self, site: Site, sightings: [Sighting]) {
+  var lines = List<Line>(), sent = List<Text>()
+  for seen in sightings {
+    linen = Linen { owner: seen.owner, item: seen.item }
+    expected = Pile.all.map(pile => {
+      @number_at(linen, :at(site, pile.name))
+        + @trips
+          .filter(
+            trip => trip.is_disputed()
+              and trip.to == site
+              and trip.linen == linen
+              and trip.pile == pile
+          )
+          .sum(trip => trip.receiver[trip.receiver.size - 1])
+    })
+
+    lines.push(Line { linen, clean: seen.clean, soiled: seen.soiled, expected })
+    sent.push(line(@parties[Int(seen.owner)], seen.clean, seen.soiled, @item_ids[Int(seen.item)]))
+  }
+
+  has_twins = lines.any(one => lines.count(other => other.linen == one.linen) > 1)
+  party = @staff(site, :sheet)
+  body = party.count_sheet("stocktake {@taken.size}", sent)
+  reply = @post(party.clerk, "/stocktakes", body, if has_twins { 400 } else { 201 })
+  if has_twins { return }
+  lines.sort_by(it => (Int(it.linen.owner), Int(it.linen.item)))
+  @stocktakes.push(Stocktake { id: reply.int_at("id"), site, lines })
+}
+
+fn World.outdate(edit self, site: Site, linen: Linen) {
+  for edit stocktake in @stocktakes {
+    if stocktake.site == site and stocktake.lines.any(it => it.linen == linen) {
+      stocktake.is_out_of_date = true
+    }
+  }
+}
+
+// Takes the ticket's three steps a piece at a time. Returns none if a pile runs out.
+fn World.apply(edit self, stocktake: Stocktake, counted: Line) -> List<Int>? {
+  (site, linen) = (stocktake.site, counted.linen)
+  var clean = counted.clean - counted.expected[0], soiled = counted.soiled - counted.expected[1]
+  var names = List<Text>()
+  loop {
+    can_find = @number_at(linen, :at(site, "lost")) > 0
+    (name, from, to): (Str, Str, Str) = if clean < 0 and soiled > 0 {
+      ("use clean", "clean", "soiled")
+    } else if soiled < 0 and clean > 0 {
+      ("wash soiled", "soiled", "clean")
+    } else if clean < 0 {
+      ("loss clean", "clean", "lost")
+    } else if soiled < 0 {
+      ("loss soiled", "soiled", "lost")
+    } else if clean > 0 and can_find {
+      ("find clean", "lost", "clean")
+    } else if soiled > 0 and can_find {
+      ("find soiled", "lost", "soiled")
+    } else {
+      break
+    }
+
+    if not @carry(linen, :at(site, from), :at(site, to), 1) { return none }
+    if from == "clean" { clean += 1 } else if from == "soiled" { soiled += 1 }
+    if to == "clean" { clean -= 1 } else if to == "soiled" { soiled -= 1 }
+    names.push(name)
+  }
+
+  for name, same in names.group_by(it => copy it) {
+    @corrections.push(Correction { stocktake: stocktake.id, site, linen, name, pieces: same.size })
+  }
+
+  [
+    names.count(it => it.starts_with("loss")),
+    names.count(it => it.starts_with("find")),
+    clean + soiled,
+  ]
+}
+
+// Returns the code that it's refused with, if it is.
+fn World.approve(edit self, at: Int) -> Text? {
+  stocktake = copy @stocktakes[at]
+  if stocktake.is_out_of_date { return "out_of_date" }
+  var after = copy self
+  for index, counted in stocktake.lines {
+    outcome = after.apply(stocktake, counted) else return "not_enough_stock"
+    after.stocktakes[at].lines[index].outcome = outcome
+    after.outdate(stocktake.site, counted.linen)
+  }
+
+  self = after
+  none
+}
+
+fn World.decide(edit self, back: Pick, action: Str, status: Str) {
+  at = @stocktakes.size - 1 - back % @stocktakes.size
+  was = copy @stocktakes[at]
+  var refusal: Text? = none
+  if was.status != "open" and was.status != status { refusal = "already_decided" }
+  if was.status == "open" and status == "approved" { refusal = @approve(at) }
+
+  manager = @staff(was.site, :sheet).manager
+  path = "/stocktakes/{was.id}/{action}"
+  reply = @post(manager, path, "\{}", if refusal is none { 200 } else { 409 })
+  if refusal is some(code) {
+    expect reply.text_at("code") == code
+  } else {
+    @stocktakes[at].status = status
+  }
+}
+
 fn World.take_step(edit self, step: Step) {
   match step {
     :chore(site, is_rented, item, chore, number) => {
@@ -212,6 +343,9 @@ fn World.take_step(edit self, step: Step) {
       request = @taken[@taken.size - 1 - back]
       expect request.client.post(request.path, request.body).status() is 200 | 201
     }
+    :take_stock(site, sightings) => @take_stock(site, sightings)
+    :approve(pick) => @decide(pick, "approval", "approved")
+    :reject(pick) => @decide(pick, "rejection", "rejected")
   }
 }
 
@@ -261,8 +395,21 @@ fn column(reply: Reply, name: Str) -> List<Int> {
 // Each organization's lists have all that's its own or at its sites, and nothing else.
 fn World.check_lists(self, who: Who) {
   clerk = @parties[Int(who)].clerk
-  expect column(clerk.get("/movements"), "id")
+  log = clerk.get("/movements")
+  listed = List.filled_by(log.int_at("items.size"), at => "items.{at}")
+  direct = listed.filter(entry => log.json_at("{entry}.stocktake_id") == "null")
+  expect direct.map(entry => log.int_at("{entry}.id"))
     == @entries.filter(entry => who == entry.owner or who == entry.site.holder).map(it => it.id)
+
+  fields = ["stocktake_id", "site_id", "owner_id", "item_type_id", "pieces"]
+  expect listed.filter(entry => not direct.has(entry)).map(entry => {
+    name = "{log.text_at("{entry}.kind")} {log.text_at("{entry}.condition")}"
+    (name, fields.map(field => log.int_at("{entry}.{field}")))
+  })
+    == @corrections.filter(it => who == it.linen.owner or who == it.site.holder).map(it => {
+      (copy it.name, [it.stocktake, @site_ids[Int(it.site)]] + @ids_of(it.linen) + [it.pieces])
+    })
+
   expect column(clerk.get("/deliveries"), "id")
     == @trips.filter(trip => who == trip.from.holder or who == trip.to.holder).map(it => it.id)
 
@@ -286,8 +433,45 @@ fn World.check_lists(self, who: Who) {
   expect shelves.all((_, held) => held.sum() == 0)
 }
 
+fn World.ids_of(self, linen: Linen) -> List<Int> {
+  [@parties[Int(linen.owner)].id, @item_ids[Int(linen.item)]]
+}
+
+fn World.check_stocktakes(self, who: Who) {
+  clerk = @parties[Int(who)].clerk
+  fields: List<Text> = [
+    "owner_id", "item_type_id", "clean", "soiled", "expected_clean", "expected_soiled",
+  ]
+  var seen = List<Int>()
+  for stocktake in @stocktakes {
+    reply = clerk.get("/stocktakes/{stocktake.id}")
+    lines = stocktake.lines.filter(it => who == it.linen.owner or who == stocktake.site.holder)
+    if lines.is_empty() {
+      expect reply.status() == 404
+      continue
+    }
+
+    seen.push(stocktake.id)
+    expect reply.text_at("status") == stocktake.status
+    outcome: List<Text> = if stocktake.status == "approved" {
+      ["lost", "found", "unexplained"]
+    } else {
+      []
+    }
+
+    expect figures(reply, fields + outcome)
+      == lines.map(it => @ids_of(it.linen) + [it.clean, it.soiled] + it.expected + it.outcome)
+  }
+
+  expect column(clerk.get("/stocktakes"), "id") == seen
+}
+
+fn saw(owner: Who, item: Item, clean: Figure, soiled: Figure) -> Sighting {
+  Sighting { owner, item, clean, soiled }
+}
+
 // Every site starts with linen, and some of it is rented. There are uncounted deliveries to work
-// on, and disputes in which the receiver counts fewer and more.
+// on, and disputes in which the receiver counts fewer and more. Some stocktakes are open.
 const opening: List<Step> = [
   :chore(:grand, false, :sheet, :issue, 3),
   :chore(:grand, false, :towel, :issue, 3),
@@ -309,6 +493,9 @@ const opening: List<Step> = [
   :send(:plaza, :suds_annex, true, true, :towel, :clean, 2),
   :count(0, false, 0),
   :send(:plaza, :suds, true, true, :sheet, :clean, 2),
+  :take_stock(:grand_annex, [saw(:suds, :sheet, 0, 1), saw(:grand, :towel, 1, 3)]),
+  :take_stock(:grand_annex, [saw(:suds, :sheet, 3, 1)]),
+  :take_stock(:suds, [saw(:grand, :sheet, 0, 0), saw(:suds, :towel, 2, 0)]),
 ]
 
 fn play(steps: [Step]) {
@@ -320,7 +507,10 @@ fn play(steps: [Step]) {
       for owner in Who.all { world.check_balance(owner) }
     }
 
-    for who in Who.all { world.check_lists(who) }
+    for who in Who.all {
+      world.check_lists(who)
+      world.check_stocktakes(who)
+    }
   })
 }
 
@@ -350,6 +540,23 @@ test "the server agrees with the model as one owner's linen is written off all o
     :chore(:suds, true, :towel, :find(:soiled), 1),
     :chore(:grand_annex, true, :sheet, :find(:clean), 2),
     :chore(:grand_annex, true, :sheet, :find(:clean), 1),
+  ])
+}
+
+test "the server agrees with the model as stocktakes lose linen and find it again" {
+  play([
+    :approve(0),
+    :approve(2),
+    :approve(1),
+    :reject(1),
+    :accept(3, true),
+    :approve(0),
+    :take_stock(:grand_annex, [saw(:suds, :sheet, 3, 0), saw(:grand, :towel, 2, 0)]),
+    :take_stock(:suds, [saw(:suds, :towel, 2, 2), saw(:plaza, :towel, 1, 1)]),
+    :approve(1),
+    :approve(0),
+    :reject(0),
+    :resend(3),
   ])
 }
 
@@ -395,5 +602,31 @@ test "whatever fails, two copies of a confirmation settle a dispute once" {
 
     expect hotel.count(id, 38, 2).text_at("status") == "settled"
     expect hotel.stock_of(hotel) == [62, 0, 0, 0] and laundry.stock_of(hotel) == [38, 0, 0, 0]
+  })
+}
+
+test "whatever fails, a stocktake that's sent until it's answered is stored whole and once" {
+  set_time_limit(5m)
+  helpers.with_rented_sheets((grand, suds) => {
+    lines: List<Text> = [line(grand, 1), line(suds, 90)]
+    _ = simulate(() => grand.take_stock("May", lines))
+    expect figures(grand.take_stock("May", lines), ["expected_clean"]) == [[0], [100]]
+    expect grand.clerk.get("/stocktakes").int_at("items.size") == 1
+  })
+}
+
+test "whatever fails, an approval takes effect whole and once, or not at all" {
+  set_time_limit(5m)
+  helpers.with_rented_sheets((grand, suds) => {
+    _ = (grand.issue(50), grand.take_stock("May", [line(grand, 45), line(suds, 70, 22)]))
+    reply = simulate(() => grand.approve(1))
+    is_approved = grand.clerk.get("/stocktakes/1").text_at("status") == "approved"
+    expect is_approved or reply.end is not :status(200)
+    expect (grand.stock_of(grand)[2], grand.stock_of(suds)[2])
+      == if is_approved { (5, 8) } else { (0, 0) }
+
+    expect figures(grand.approve(1), ["lost"]) == [[5], [8]]
+    expect grand.stock_of(grand) == [45, 0, 5, 0] and grand.stock_of(suds) == [70, 22, 8, 0]
+    expect grand.clerk.get("/movements").int_at("items.size") == 4
   })
 }
