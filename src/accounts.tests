@@ -114,6 +114,37 @@ test "no linen moves once a revocation is answered, even for a request that was 
   })
 }
 
+test "no stocktake is counted or decided once a revocation is answered" {
+  route = each("stocktakes", "approval", "rejection")
+  helpers.with_rented_sheets((grand, suds) => {
+    // Nothing differs, so an approval makes no entry that would name its manager.
+    lines: List<Text> = [helpers.line(suds, 100)]
+    _ = grand.take_stock("May", lines)
+    (member, path, body): (TestClient, Text, Text) = match route {
+      "stocktakes" => (grand.clerk, "/stocktakes", grand.count_sheet("late", lines))
+      else => (grand.manager, "/stocktakes/1/{route}", "\{}")
+    }
+
+    token = token_path(member)
+    before = test_db.rows("select * from stocktake")
+    (_, status, when_revoked) = tasks.all(
+      () => helpers.hold("lock table stocktake in exclusive mode", 2500ms),
+      () => {
+        wait(1s)
+        member.post(path, body).status()
+      },
+      () => {
+        wait(2s)
+        expect admin().delete(token).status() == 204
+        test_db.rows("select * from stocktake")
+      },
+    )
+
+    expect test_db.rows("select * from stocktake") == when_revoked
+    expect if when_revoked == before { status == 401 } else { status is 200 | 201 }
+  })
+}
+
 test "only the admin makes accounts and tokens, and can't make another admin" {
   with_server(() => {
     manager = new_member(new_organization("Grand", "hotel"), "mo", "manager")

@@ -189,8 +189,9 @@ pub fn Party.reject(self, stocktake: Int) -> Reply {
 }
 
 // Holds up every write to stock for that long.
-pub fn lock_stock(time: Duration) {
-  lock: Sql = "select 1 from stock for update"
+pub fn lock_stock(time: Duration) { hold("select 1 from stock for update", time) }
+
+pub fn hold(lock: Sql, time: Duration) {
   with db.Pool = db.new_pool(), db.Db = test_db.of_scene() {
     db.transaction_no_retry(tx => {
       _ = tx.raw_rows(db.unchecked(lock))

@@ -125,3 +125,21 @@ test "a receiver that accepts more than was sent learns nothing of the sender's 
     pry(grand, suds, owner: suds)
   })
 }
+
+test "a stocktake tells a laundry nothing of the hotel's own linen, and another hotel nothing" {
+  set_time_limit(10m)
+  two_worlds.run(play, worlds => {
+    (grand, suds, plaza) = neighbors()
+    rented = line(suds, 7, 1)
+    _ = worlds.secretly_either(
+      owner: grand.manager,
+      outsiders: [suds.clerk, suds.manager, plaza.manager],
+      () => grand.take_stock("secret", [rented]),
+      () => grand.take_stock("secret", [line(grand, 3, 4), rented]),
+    )
+
+    for party in [suds, plaza] { _ = (party.approve(1), party.reject(1)) }
+    skip_ids()
+    pry(suds, grand, owner: grand)
+  })
+}
