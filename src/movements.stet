@@ -4,13 +4,13 @@ import error
 import format { Flat }
 import json { Json }
 import sql { Row }
-import server/db { Page, Tx }
+import server/db { Db, Page, Tx }
 import server/http { Created }
 import server/row
 import server/row_ids { Id }
 import server/verbs { Verbs }
 import ./access { Clerk, Manager, Member, Movements }
-import ./books { Shelf }
+import ./books { Books, Shelf }
 import ./correction { Correction }
 import ./directory { Name, Paging }
 import ./inventory { Filter }
@@ -106,6 +106,10 @@ fn find(manager: Manager, edit tx: Tx, given: WriteOff) -> Created<Movement> {
 fn record(member: Member, edit tx: Tx, entry: Entry, move: Move) -> Created<Movement> {
   proved require member.role == :manager or move is :use | :wash
   proved require move is not :issue or member.organization_id == entry.owner_id
+
+  // Only an issue changes what's issued, and no entry changes what's provisional.
+  claim before Books.add_issued { move is :issue }
+  claim never uses Db.write except [Books.add_issued, Books.save_stock, log_entry]
 
   // Linen moves only if the site has no entry under this reference, and then it has one.
   claim before books.update {

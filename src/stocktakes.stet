@@ -3,13 +3,13 @@ import error
 import format { Flat }
 import json { Json }
 import sql { Row }
-import server/db { Page, Tx }
+import server/db { Db, Page, Tx }
 import server/http { Created }
 import server/row
 import server/row_ids { Id }
 import server/verbs { Verbs }
 import ./access { Clerk, Manager, Member, Stocktakes }
-import ./books { Shelf }
+import ./books { Books, Shelf }
 import ./correction { Correction, Difference }
 import ./directory { Name, Paging }
 import ./inventory
@@ -105,6 +105,14 @@ type CountedLines = List<Counted> where 1 <= it.size <= 500, "must have 1 to 500
 data NewStocktake is Json { reference: Name, site_id: Int, lines: CountedLines }
 
 fn count(clerk: Clerk, edit tx: Tx, new: NewStocktake) -> Created<WithLines> {
+  // A count moves nothing, and is stored only under a reference that the site hasn't used.
+  claim never uses Db.write except [add_stocktake]
+  claim before add_stocktake {
+    last find_by_reference(_, _, site_id, reference) returned none
+      and site_id == new.site_id
+      and reference == new.reference
+  }
+
   counted = new.lines.sorted_by(line => (line.owner_id, line.item_type_id))
   if Set.of(counted.map(line => (line.owner_id, line.item_type_id))).size != counted.size {
     fail error.bad_request("Two lines name the same owner's item.")
@@ -200,6 +208,46 @@ fn reject(manager: Manager, edit tx: Tx, id: Int, _: NoFields) -> WithLines {
 }
 
 fn decide(manager: Manager, edit tx: Tx, id: Int, decision: Decision) -> WithLines {
+  // It changes neither what's issued nor what's provisional.
+  claim never uses Db.write except [
+    save_decision,
+    Books.save_stock,
+    movements.log_correction,
+    save_outcome,
+  ]
+
+  // Only an open stocktake is decided, and only for a manager of its site.
+  claim before save_decision(_, _, saved, _) {
+    last find_stocktake(_, _, asked) returned found
+      and asked == id
+      and saved == id
+      and found.status is :open
+      and any directory.find_own_site(_, _, site_id) returned site {
+        site_id == found.site_id and site.organization_id == manager.member.organization_id
+      }
+  }
+
+  // Linen moves only once this request has saved it as approved, so a repeat moves nothing.
+  claim before books.update { save_decision(_, _, id, :approved) returned _ }
+
+  // Nor does any move unless every line's version is what it was at the count.
+  claim before books.update {
+    last current_versions returned now and counted_versions(_, _, id) returned now
+  }
+
+  // An approval applies each line once, and doesn't succeed without all of them.
+  claim before apply_line(_, _, _, line) {
+    last lines_of(_, _, asked) returned lines
+      and asked == id
+      and lines.get(apply_line.calls.size) == line
+  }
+
+  claim if succeeds { apply_line never failed }
+  claim before with_lines {
+    not save_decision(_, _, id, :approved) called
+      or (last lines_of returned lines and apply_line.calls.size == lines.size)
+  }
+
   member = manager.member
   stocktake = find_stocktake(member, edit tx, id)
   _ = directory.find_own_site(member, edit tx, stocktake.site_id)
@@ -226,6 +274,13 @@ fn decide(manager: Manager, edit tx: Tx, id: Int, decision: Decision) -> WithLin
 }
 
 fn apply_line(manager: Manager, edit tx: Tx, stocktake: Stocktake, line: Line) {
+  // What's applied at the stocktake's site is what was counted less what was expected.
+  claim before Books.correct(_, _, _, shelf, difference) {
+    shelf.site_id == stocktake.site_id
+      and difference.clean == line.clean - line.expected_clean
+      and difference.soiled == line.soiled - line.expected_soiled
+  }
+
   shelf = Shelf { site_id: stocktake.site_id, holder_id: manager.member.organization_id }
   made = books.update(edit tx, line.owner_id, line.item_type_id, (same, linen) => {
     linen.correct(edit same, manager, shelf, line.difference())
