@@ -1,6 +1,10 @@
 import keys
 import tasks
+import server/db { Schema }
 import server/scenarios
+import server/test_db
+import ./database { Migrations }
+import ./main
 import ./helpers { hotel_and_laundry, with_rented_sheets, with_server }
 
 with scenarios
@@ -134,5 +138,36 @@ test "a site's manager finds rented linen again, once, and no more than the site
     expect suds.manager.post("/finds", elsewhere).text_at("code") == "not_enough_stock"
     expect grand.stock_of(suds) == [90, 4, 6, 0]
     expect suds.balance() == [500, 490, 4, 6, 0]
+  })
+}
+
+// The hotel has issued 100 sheets, and lost 10 of them.
+const stored_loss: Sql = """
+  with organizations as (
+    insert into organization (name, kind) values ('Grand', 'hotel')
+  ), sites as (
+    insert into site (organization_id, name) values (1, 'Grand')
+  ), accounts as (
+    insert into account (organization_id, name, role) values (1, 'Mo', 'manager')
+  ), item_types as (
+    insert into item_type (name) values ('Sheet')
+  ), circulations as (
+    insert into circulation values (1, 1, 100)
+  ), stocks as (
+    insert into stock values (1, 1, 1, 1, 90, 0, 10, 0)
+  )
+  insert into movement
+    (reference, site_id, holder_id, owner_id, item_type_id, kind, condition, pieces, account_id)
+  values ('gone', 1, 1, 1, 1, 'loss', 'clean', 10, 1)
+  """
+
+test "a loss from before there were stocktakes keeps its reference, and its pieces can be found" {
+  older = Migrations.steps[..25]  // The last release without them had these.
+  test_db.run(main.main, older, inserts: [stored_loss], () => {
+    hotel = helpers.new_staff(1, 1, "Grand")
+    repeat = hotel.manager.post("/losses", hotel.entry("gone", hotel, 10, "clean"))
+    expect repeat.int_at("id") == 1 and repeat.json_at("stocktake_id") == "null"
+    _ = (hotel.take_stock("gone", [helpers.line(hotel, 94)]), hotel.approve(1))
+    expect hotel.stock_of(hotel) == [94, 0, 6, 0]
   })
 }
