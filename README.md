@@ -72,24 +72,35 @@ laundry's books, where its manager may record them as lost:
 
 - **An entry** has `reference`, `site_id` (one of the caller's own), `owner_id`, `item_type_id` and
   `pieces`, from 1 to 1,000,000.
-- **A reference** is the caller's name for an entry or a delivery, such as a docket number. Sending
-  the same one again, at any time, returns that record and moves nothing.
+- **A reference** is the caller's name for an entry, a delivery or a stocktake, such as a docket
+  number. Sending the same one again, at any time, returns that record and moves nothing.
 - **Counts and corrections.** Each side numbers its own counts, and sending a delivery is the
   sender's revision 1. To propose a correction, or to accept the other side's figure, enter that
   figure as your next revision. A delivery is `awaiting_count` or `disputed`, and so provisional,
   until both latest figures match. Then it's `settled`. Agreeing on 0 cancels it. If the sender's
   figure is above what it sent, the extra is `set_aside` from its stock, and is provisional too.
+- **A stocktake's line** has `owner_id`, `item_type_id`, and the `clean` and `soiled` counted, from 0
+  to 1,000,000. It gains `expected_clean` and `expected_soiled`: the site's stock at that moment,
+  plus its own latest figure for each disputed delivery that's coming to it. Nothing moves while the
+  stocktake is `open`, or if it's `rejected`. Another owner sees only its own lines.
+- **An approval** applies each line's differences to the stock as it then is. Where one pile is short
+  and the other over, that's a use or a wash. What's still short is `lost`. What's still over is
+  `found`, clean first, as far as the site has lost any, and the rest is `unexplained` and isn't
+  added. Each move is an entry with a `stocktake_id`. An approval is `out_of_date` if, since the
+  count, the site has recorded a loss or a find, or approved another stocktake, for any line's linen.
 - **A balance** has `issued`, `clean`, `soiled`, `lost`, `condemned` and `provisional`, for each item
   type and in total. `disputed` is the part of `provisional` whose counts differ, in
   `disputed_deliveries` deliveries, and `disputed_difference` is how far apart those counts are.
 - **A list** has up to 100 `items`. If it has a `next`, pass that as `after` for more.
 - **A refusal** has an `error`. A 409's `code` is `not_enough_stock`, `reference_reused`,
-  `revision_used`, `revision_skipped`, `already_settled`, `not_set_aside` or `name_taken`.
+  `revision_used`, `revision_skipped`, `already_settled`, `not_set_aside`, `already_decided`,
+  `out_of_date` or `name_taken`.
 
 ## How it's checked
 The numbers are those of the rules in NOTES.md.
 
-**Proved of the functions that decide each change** (src/stock.stet and src/tally.stet):
+**Proved of the functions that decide each change** (src/stock.stet, src/tally.stet and
+src/correction.stet):
 - An entry takes just the pieces that it names from one pile and adds them to the next, or for an
   issue adds them to the clean. It's short of stock exactly when the pieces aren't there.
 - A count never changes the other side's figure, and hands nothing over until both figures match.
@@ -97,21 +108,32 @@ The numbers are those of the rules in NOTES.md.
 - A revision that a side has already entered changes nothing, and one that skips a number is
   refused. Until the delivery settles, the next one is taken, apart from the `not_set_aside` case
   in NOTES.md. The route may still refuse a sender that's short of stock.
+- A line's moves change each pile by its difference, apart from what's unexplained. They lose only
+  what's missing from both piles together, and find what's over, clean first, up to what the site
+  has lost. They're refused exactly when a pile would go below zero.
 
 **Proved of the routes** (src/main.stet, src/books.stet and the handlers). Only the functions that
 main.stet lists can write to the database or move linen. A route that's added to the second list
-has to prove these too, except for 2 and 4, where it needs claims of its own:
+has to prove these too, except for 2, 4, 8 and 9, where it needs claims of its own:
 1. What a request adds to an owner's stock and provisional pieces of an item type equals what it
    takes from them, plus what it issues. So linen that added up still does.
 2. A delivery is saved as settled only once the receiver's site has been given the agreed number,
    a count gives it none before the figures match, and a settled delivery is never saved again.
 3. A side's figure is changed, or a count recorded for it, only for a clerk of that side.
-4. Stock moves only if the lookup found no entry or delivery under that site's reference, or the
-   count's revision is its side's next. The same request then stores what uses that up.
-5. Linen is written off only for a manager, and is issued only for a manager of its owner. That the
+4. Stock moves only if the lookup found no entry or delivery under that site's reference, the count's
+   revision is its side's next, or the stocktake is open. The same request stores what uses that up.
+5. Linen is written off or found only for a manager, and is issued only for a manager of its owner. That the
    site is their own is only tested.
 6. A receiver's count never takes from the sender's stock, and adding to the other side's stock is
    never refused for what's in it. The rest of this rule is only tested.
+
+And of the rules for stocktakes:
+- Rule 8: only an open stocktake is decided, and only for a manager of its site. An approval applies
+  each line that it read once, and succeeds only if all of them do. It moves nothing unless the
+  versions that it read for its linen are those stored at the count. That a loss, a find or another
+  approval changes a version is only tested.
+- Rule 9: a count or a decision calls nothing that writes what's issued or a delivery, and nor does a
+  find.
 
 **Where the proofs stop.** They know which functions a request calls and with what values, but not
 what the SQL in those does. So they trust that each statement reads or writes the row and the
@@ -125,18 +147,25 @@ request named, or whose entries moved another number of pieces. The tests cover 
 - Each owner's pieces of each item type add up to what it issued, and no stock is below zero.
 - A delivery is settled only if its two figures match, and each was entered by a clerk of that side.
   A side's revision never goes back.
-- An entry names one of the site's own staff, in the role that may make it.
+- An entry names one of the site's own staff, in the role that may make it. A stocktake's entry names
+  the manager who approved it, and none of its moves is listed twice.
+- A stocktake is counted by one of the site's clerks, and decided once by one of its managers. It's
+  approved only if every line has its outcome. No line is deleted, or edited but to add that. Of
+  two lines counted at the same version of the same linen, only one is approved.
 - No entry, count or delivery is deleted. No entry, count or settled delivery is edited, and nor is
-  what a delivery says was sent. A site can't use a reference for two entries, or two deliveries.
+  what a delivery says was sent. A site can't use a reference for two deliveries, two stocktakes, or
+  two entries that aren't a stocktake's.
 
 A member's token and role are checked again as each request's transaction begins (src/access.stet).
 
-**Only tested:** sign-in, every SQL statement, the balance's figures, telling a true repeat from a
-reused reference or revision, and who sees what. The tests:
-- compare replies, lists and whole balances with a model that follows each piece, over two hotels
-  and their laundry, five sites and two item types
+**Only tested:** sign-in, every SQL statement, the balance's figures, what a line expects, that an
+approval lists the moves that it made, telling a true repeat from a reused reference or revision,
+and who sees what, including rule 10. The tests:
+- compare replies, lists, stocktakes and whole balances with a model that follows each piece, over
+  two hotels and their laundry, five sites and two item types
 - play scenes with a secret and without it, and expect the same replies for a hotel's laundry, a
   laundry's hotels and another hotel. That leaves out timing, and the gaps in ids (NOTES.md)
-- end a token while each route's request is arriving, and while each move of linen waits for a lock
+- end a token while each route's request is arriving, and while each move of linen, stocktake and
+  decision waits for a lock
 - try each route as each kind of caller, inject crashes and lost replies, and race two copies of the
-  built program
+  built program, which includes approving 500 lines while the site goes on working
