@@ -79,17 +79,18 @@ laundry's books, where its manager may record them as lost:
   figure as your next revision. A delivery is `awaiting_count` or `disputed`, and so provisional,
   until both latest figures match. Then it's `settled`. Agreeing on 0 cancels it. If the sender's
   figure is above what it sent, the extra is `set_aside` from its stock, and is provisional too.
-- **A stocktake's line** has `owner_id`, `item_type_id`, and the `clean` and `soiled` counted, from 0
-  to 1,000,000. It gains `expected_clean` and `expected_soiled`: the site's stock at that moment,
+- **A stocktake's line** has `owner_id`, `item_type_id`, and the `clean` and `soiled` counted, from
+  0 to 1,000,000. It gains `expected_clean` and `expected_soiled`: the site's stock at that moment,
   plus its own latest figure for each disputed delivery that's coming to it. Nothing moves while the
   stocktake is `open`, or if it's `rejected`. Another owner sees only its own lines.
-- **An approval** applies each line's differences to the stock as it then is. Where one pile is short
-  and the other over, that's a use or a wash. What's still short is `lost`. What's still over is
-  `found`, clean first, as far as the site has lost any, and the rest is `unexplained` and isn't
+- **An approval** applies each line's differences to the stock as it then is. Where one pile is
+  short and the other over, that's a use or a wash. What's still short is `lost`. What's still over
+  is `found`, clean first, as far as the site has lost any, and the rest is `unexplained` and isn't
   added. Each move is an entry with a `stocktake_id`. An approval is `out_of_date` if, since the
-  count, the site has recorded a loss or a find, or approved another stocktake, for any line's linen.
-- **A balance** has `issued`, `clean`, `soiled`, `lost`, `condemned` and `provisional`, for each item
-  type and in total. `disputed` is the part of `provisional` whose counts differ, in
+  count, the site has recorded a loss or a find, or approved another stocktake, for any line's
+  linen.
+- **A balance** has `issued`, `clean`, `soiled`, `lost`, `condemned` and `provisional`, for each
+  item type and in total. `disputed` is the part of `provisional` whose counts differ, in
   `disputed_deliveries` deliveries, and `disputed_difference` is how far apart those counts are.
 - **A list** has up to 100 `items`. If it has a `next`, pass that as `after` for more.
 - **A refusal** has an `error`. A 409's `code` is `not_enough_stock`, `reference_reused`,
@@ -120,10 +121,11 @@ has to prove these too, except for 2, 4, 8 and 9, where it needs claims of its o
 2. A delivery is saved as settled only once the receiver's site has been given the agreed number,
    a count gives it none before the figures match, and a settled delivery is never saved again.
 3. A side's figure is changed, or a count recorded for it, only for a clerk of that side.
-4. Stock moves only if the lookup found no entry or delivery under that site's reference, the count's
-   revision is its side's next, or the stocktake is open. The same request stores what uses that up.
-5. Linen is written off or found only for a manager, and is issued only for a manager of its owner. That the
-   site is their own is only tested.
+4. Stock moves only if the lookup found no entry or delivery under that site's reference, the
+   count's revision is its side's next, or the stocktake is open. The same request stores what uses
+   that up.
+5. Linen is written off or found only for a manager, and is issued only for a manager of its owner.
+   That the site is their own is only tested.
 6. A receiver's count never takes from the sender's stock, and adding to the other side's stock is
    never refused for what's in it. The rest of this rule is only tested.
 
@@ -132,8 +134,8 @@ And of the rules for stocktakes:
   each line that it read once, and succeeds only if all of them do. It moves nothing unless the
   versions that it read for its linen are those stored at the count. That a loss, a find or another
   approval changes a version is only tested.
-- Rule 9: a count or a decision calls nothing that writes what's issued or a delivery, and nor does a
-  find.
+- Rule 9: a count or a decision calls nothing that writes what's issued or a delivery, and nor does
+  a find.
 
 **Where the proofs stop.** They know which functions a request calls and with what values, but not
 what the SQL in those does. So they trust that each statement reads or writes the row and the
@@ -147,8 +149,8 @@ request named, or whose entries moved another number of pieces. The tests cover 
 - Each owner's pieces of each item type add up to what it issued, and no stock is below zero.
 - A delivery is settled only if its two figures match, and each was entered by a clerk of that side.
   A side's revision never goes back.
-- An entry names one of the site's own staff, in the role that may make it. A stocktake's entry names
-  the manager who approved it, and none of its moves is listed twice.
+- An entry names one of the site's own staff, in the role that may make it. A stocktake's entry
+  names the manager who approved it, and none of its moves is listed twice.
 - A stocktake is counted by one of the site's clerks, and decided once by one of its managers. It's
   approved only if every line has its outcome. No line is deleted, or edited but to add that. Of
   two lines counted at the same version of the same linen, only one is approved.
