@@ -3,6 +3,7 @@
 import keys
 import tasks
 import server/scenarios { Reply, TestClient }
+import server/test_db
 import ./helpers { Party, figures, hotel_and_laundry, line, new_party, with_server }
 
 with scenarios
@@ -620,10 +621,16 @@ test "whatever fails, an approval takes effect whole and once, or not at all" {
   helpers.with_rented_sheets((grand, suds) => {
     _ = (grand.issue(50), grand.take_stock("May", [line(grand, 45), line(suds, 70, 22)]))
     reply = simulate(() => grand.approve(1))
-    is_approved = grand.clerk.get("/stocktakes/1").text_at("status") == "approved"
-    expect is_approved or reply.end is not :status(200)
-    expect (grand.stock_of(grand)[2], grand.stock_of(suds)[2])
-      == if is_approved { (5, 8) } else { (0, 0) }
+
+    // An approval whose client was cut off may still be running, so this is one statement.
+    state = test_db.rows("""
+      select concat_ws(' ', status,
+        (select string_agg(lost::text, ' ' order by owner_id) from stock where site_id = 1),
+        (select count(*) from movement where stocktake_id = 1))
+      from stocktake
+      """)[0][0]
+
+    expect state == "approved 5 8 3" or (state == "open 0 0 0" and reply.end is not :status(200))
 
     expect figures(grand.approve(1), ["lost"]) == [[5], [8]]
     expect grand.stock_of(grand) == [45, 0, 5, 0] and grand.stock_of(suds) == [70, 22, 8, 0]
