@@ -412,3 +412,129 @@ test "a loss that began before a count, and was saved after it, puts it out of d
     expect grand.approve(counted.int_at("id")).text_at("code") == "out_of_date"
   })
 }
+
+// ## Deliveries that are corrected after a count
+
+// The laundry has sent another 100 sheets, which leaves it 300. The scene gets that delivery's id.
+fn with_delivery(scene: fn(Party, Party, Int)) {
+  with_rented_sheets((grand, suds) => scene(grand, suds, suds.send(grand, 100, "second")))
+}
+
+test "a receiver's corrected figure puts its stocktake out of date" {
+  with_delivery((grand, suds, delivery) => {
+    _ = grand.count(delivery, 95)
+    counted = grand.take_stock("May", [line(suds, 193)])
+    expect figures(counted, expected) == [[195, 0]]
+    _ = grand.count(delivery, 93, 2)
+    expect grand.approve(1).status() == 409 and grand.approve(1).text_at("code") == "out_of_date"
+
+    _ = suds.count(delivery, 93, 2)
+    _ = suds.manager.post("/losses", suds.entry("short", suds, 7, "clean"))
+    expect grand.approve(1).text_at("code") == "out_of_date"
+    expect grand.stock_of(suds) == [193, 0, 0, 0] and suds.balance() == [500, 493, 0, 7, 0]
+    expect grand.clerk.get("/stocktakes/1").body == counted.body and moves_of(grand.clerk, 1) == []
+    expect grand.reject(1).status() == 200
+
+    expect figures(grand.take_stock("June", [line(suds, 193)]), expected) == [[193, 0]]
+    expect figures(grand.approve(2), outcome) == [[0, 0, 0]]
+  })
+}
+
+test "a sender's corrected figure puts its stocktake out of date, even if it's changed back" {
+  with_delivery((_, suds, delivery) => {
+    expect figures(suds.take_stock("May", [line(suds, 290)]), expected) == [[300, 0]]
+    for (revision, pieces, left) in [(2, 110, 290), (3, 100, 300)] {
+      _ = suds.count(delivery, pieces, revision)
+      expect suds.approve(1).status() == 409 and suds.approve(1).text_at("code") == "out_of_date"
+      expect suds.stock_of(suds) == [left, 0, 0, 0]
+    }
+  })
+}
+
+test "a receiver that accepts a corrected figure puts the sender's stocktake out of date" {
+  with_delivery((grand, suds, delivery) => {
+    _ = suds.manager.post("/losses", suds.entry("gone", suds, 30, "clean"))
+    _ = (grand.count(delivery, 95), suds.count(delivery, 97, 2))
+    expect figures(suds.take_stock("May", [line(suds, 273)]), expected) == [[270, 0]]
+    _ = grand.count(delivery, 97, 2)
+    expect suds.approve(1).status() == 409 and suds.approve(1).text_at("code") == "out_of_date"
+    expect suds.stock_of(suds) == [273, 0, 30, 0]
+  })
+}
+
+test "a figure that's entered again, and then accepted, isn't a corrected one" {
+  with_delivery((grand, suds, delivery) => {
+    _ = (grand.count(delivery, 95), grand.take_stock("May", [line(suds, 193)]))
+    _ = (grand.count(delivery, 95, 2), suds.count(delivery, 95, 2))
+    expect grand.approve(1).status() == 200 and grand.stock_of(suds) == [193, 0, 2, 0]
+  })
+}
+
+test "a sender's stocktake stands if what's corrected moves none of its stock, or was sent later" {
+  with_delivery((grand, suds, delivery) => {
+    _ = suds.take_stock("May", [line(suds, 290)])
+    _ = (grand.count(delivery, 95), grand.count(delivery, 100, 2))
+    _ = suds.count(suds.send(grand, 50, "third"), 60, 2)
+    expect suds.approve(1).status() == 200 and suds.stock_of(suds) == [230, 0, 10, 0]
+  })
+}
+
+test "a receiver's stocktake stands if it came before the first count of what's corrected" {
+  with_delivery((grand, suds, delivery) => {
+    expect figures(grand.take_stock("May", [line(suds, 98)]), expected) == [[100, 0]]
+    _ = (grand.count(delivery, 95), grand.count(delivery, 93, 2), suds.count(delivery, 93, 2))
+    expect grand.approve(1).status() == 200 and grand.stock_of(suds) == [191, 0, 2, 0]
+  })
+}
+
+test "a corrected delivery leaves stocktakes of other linen, and at other sites, alone" {
+  with_delivery((grand, suds, delivery) => {
+    towels = Party { ..copy grand, item_type: new_item_type("Towel") }
+    annex = Party { ..copy grand, site: helpers.new_site(grand.id, "Annex") }
+    _ = (towels.issue(50), grand.count(delivery, 95))
+    _ = grand.take_stock("towels", [line(grand, 45, 0, towels.item_type)])
+    _ = annex.take_stock("sheets", [line(suds, 0)])
+    _ = grand.take_stock("others", [line(grand, 0), line(suds, 0, 0, towels.item_type)])
+    _ = grand.count(delivery, 93, 2)
+    expect figures(grand.approve(1), outcome) == [[5, 0, 0]]
+    expect grand.approve(2).status() == 200 and grand.approve(3).status() == 200
+  })
+}
+
+test "an approval is final, and the next stocktake makes up for a delivery corrected after it" {
+  with_delivery((grand, suds, delivery) => {
+    _ = (grand.count(delivery, 95), grand.take_stock("May", [line(suds, 193)]))
+    approved = grand.approve(1)
+    _ = (grand.count(delivery, 93, 2), suds.count(delivery, 93, 2))
+    expect grand.approve(1).status() == 200 and grand.approve(1).body == approved.body
+    expect grand.stock_of(suds) == [191, 0, 2, 0]
+
+    expect figures(grand.take_stock("June", [line(suds, 193)]), expected) == [[191, 0]]
+    expect figures(grand.approve(2), outcome) == [[0, 2, 0]]
+    expect grand.stock_of(suds) == [193, 0, 0, 0]
+  })
+}
+
+test "a corrected figure that began before a count, and was saved after it, puts it out of date" {
+  with_delivery((grand, suds, delivery) => {
+    other = suds.send(grand, 10, "third")
+    _ = (grand.count(delivery, 95), grand.count(other, 9))
+    (_, corrected, counted) = tasks.all(
+      () => helpers.hold("select 1 from delivery where id = {delivery} for update", 2500ms),
+      () => {
+        wait(1s)
+        grand.count(delivery, 93, 2)
+      },
+      () => {
+        // So the stocktake sees a correction with a later id and time than the one that it misses.
+        wait(2s)
+        _ = grand.count(other, 8, 2)
+        grand.take_stock("May", [line(suds, 201)])
+      },
+    )
+
+    expect corrected.status() == 200 and figures(counted, expected) == [[203, 0]]
+    refused = grand.approve(counted.int_at("id"))
+    expect refused.status() == 409 and refused.text_at("code") == "out_of_date"
+  })
+}
