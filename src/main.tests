@@ -67,6 +67,7 @@ data Stocktake {
   id: Int,
   site: Site,
   lines: List<Line>,
+  trips: List<Trip>,  // as they were at the count
   status: Text = "open",
   is_out_of_date: Bool = false,
 }
@@ -199,8 +200,8 @@ fn World.count(edit self, at: Int, by_sender: Bool, figure: Int) {
     (copy van, max(trip.sender[0], trip.sender[trip.sender.size - 1]))
   }
 
-  loaded = @number_at(trip.linen, van)
-  if loaded + @number_at(trip.linen, home) < number {
+  (loaded, kept) = (@number_at(trip.linen, van), @number_at(trip.linen, home))
+  if loaded + kept < number {
     expect by_sender or not is_taken  // A receiver is never refused for want of the sender's stock.
     is_taken = false
   }
@@ -211,7 +212,19 @@ fn World.count(edit self, at: Int, by_sender: Bool, figure: Int) {
 
   clerk = @staff(if by_sender { trip.from } else { trip.to }, trip.linen.item).clerk
   _ = @post(clerk, "/deliveries/{trip.id}/counts", body, if is_taken { 200 } else { 409 })
-  if is_taken { @trips[at] = trip }
+  if not is_taken { return }
+
+  is_recounted = trip.receiver.last() != @trips[at].receiver.last()
+  is_reloaded = @number_at(trip.linen, home) != kept
+  @trips[at] = trip
+  for edit stocktake in @stocktakes {
+    then = stocktake.trips.get(at) else continue
+    if not stocktake.lines.any(it => it.linen == trip.linen) { continue }
+    if (stocktake.site == trip.to and not then.receiver.is_empty() and is_recounted)
+        or (stocktake.site == trip.from and is_reloaded) {
+      stocktake.is_out_of_date = true
+    }
+  }
 }
 
 fn World.take_stock(edit self, site: Site, sightings: [Sighting]) {
@@ -240,7 +253,7 @@ fn World.take_stock(edit self, site: Site, sightings: [Sighting]) {
   reply = @post(party.clerk, "/stocktakes", body, if has_twins { 400 } else { 201 })
   if has_twins { return }
   lines.sort_by(it => (Int(it.linen.owner), Int(it.linen.item)))
-  @stocktakes.push(Stocktake { id: reply.int_at("id"), site, lines })
+  @stocktakes.push(Stocktake { id: reply.int_at("id"), site, lines, trips: @trips })
 }
 
 fn World.outdate(edit self, site: Site, linen: Linen) {
@@ -559,6 +572,34 @@ test "the server agrees with the model as stocktakes lose linen and find it agai
     :reject(0),
     :resend(3),
   ])
+}
+
+// A figure for one of the last two deliveries, or another delivery of the same linen.
+type Haggle = count(is_earlier: Bool, by_sender: Bool, Figure) | send(to_hotel: Bool)
+type Haggling = List<Haggle> where it.size <= 5
+
+fn Haggle.step(self) -> Step {
+  match self {
+    :count(is_earlier, by_sender, figure) =>
+      :count(if is_earlier { 1 } else { 0 }, by_sender, figure)
+    :send(to_hotel) => :send(:plaza, :suds, to_hotel, true, :sheet, :clean, 2)
+  }
+}
+
+test "the server agrees with the model as deliveries are corrected around a stocktake at each end" (
+  before: Haggling,
+  after: Haggling,
+) {
+  set_time_limit(5m)
+  sheets = saw(:suds, :sheet, 3, 0)
+  start: List<Step> = [:chore(:suds, true, :sheet, :issue, 3), :count(0, false, 1)]
+  counts: List<Step> = [
+    :take_stock(:suds, [sheets]),
+    :take_stock(:plaza, [saw(:suds, :towel, 0, 0), sheets]),
+  ]
+
+  approvals: List<Step> = [:approve(0), :approve(1)]
+  play(start + before.map(it => it.step()) + counts + after.map(it => it.step()) + approvals)
 }
 
 // ## Failures

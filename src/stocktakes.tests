@@ -538,3 +538,66 @@ test "a corrected figure that began before a count, and was saved after it, puts
     expect refused.status() == 409 and refused.text_at("code") == "out_of_date"
   })
 }
+
+type AboutAHundred = Int where 98 <= it <= 102
+type Guess { by_sender: Bool, pieces: AboutAHundred }
+type Guesses = List<Guess> where it.size <= 3
+type Missing = Int where 0 <= it <= 2
+
+// The figures that each side has entered for a delivery.
+data Dispute { id: Int, sender: List<Int> = [100], receiver: List<Int> = [] }
+
+fn Dispute.is_settled(self) -> Bool { @sender.last() == @receiver.last() }
+
+fn Dispute.enter(edit self, sender: Party, receiver: Party, guesses: [Guess]) {
+  for guess in guesses {
+    if @is_settled() { return }
+    edit said = if guess.by_sender { @sender } else { @receiver }
+    said.push(guess.pieces)
+    party = if guess.by_sender { sender } else { receiver }
+    expect party.count(@id, guess.pieces, said.size).status() == 200
+  }
+}
+
+// This knows nothing of what dates a count. It only knows how many sheets really traveled, which is
+// what the two sides end up agreeing on, and that each clerk counts what's really on the shelves.
+test "however a delivery is corrected, an approval leaves the books with what's on the shelves" (
+  before: Guesses,
+  after: Guesses,
+  agreed: AboutAHundred,
+  missing: Missing,
+) {
+  set_time_limit(5m)
+  later = after + [true, false].map(by_sender => Guess { by_sender, pieces: agreed })
+  var traveled = 100, received: Int? = none
+  for guess in before + later {
+    if received == traveled { break }
+    if guess.by_sender { traveled = guess.pieces } else { received = guess.pieces }
+  }
+
+  with_delivery((grand, suds, id) => {
+    // So that an approval could find pieces, as well as lose them.
+    for party in [grand, suds] {
+      _ = party.manager.post("/losses", party.entry("gone", suds, 10, "clean"))
+    }
+
+    var dispute = Dispute { id }
+    dispute.enter(suds, grand, before)
+    (at_hotel, at_plant) = (90 + traveled - missing, 390 - traveled - missing)
+    left_out = if dispute.receiver.is_empty() { traveled } else { 0 }
+    _ = grand.take_stock("May", [line(suds, at_hotel - left_out)])
+    _ = suds.take_stock("May", [line(suds, at_plant)])
+    dispute.enter(suds, grand, later)
+    expect dispute.is_settled()
+
+    for (party, stocktake, on_shelves) in [(grand, 1, at_hotel), (suds, 2, at_plant)] {
+      reply = party.approve(stocktake)
+      if reply.status() == 200 {
+        expect party.stock_of(suds) == [on_shelves, 0, 10 + missing, 0]
+      } else {
+        expect reply.text_at("code") == "out_of_date"
+        expect party.stock_of(suds) == [on_shelves + missing, 0, 10, 0]
+      }
+    }
+  })
+}
