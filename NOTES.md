@@ -1,12 +1,7 @@
 # Notes
 
 ## Open questions
-- **Should a corrected delivery figure put a stocktake out of date?** It doesn't today, since what a
-  line expects is fixed at the count. Say that a hotel counts a delivery of 100 as 95, and a
-  stocktake then comes up 2 short. If the delivery settles at 93, the sender gets 7 back to write
-  off, and the approval still loses 2 at the hotel. Those 2 are then lost on both sites' books,
-  until the hotel records a find or approves its next stocktake. The service can't tell that they're
-  the same pieces, so rule 8 doesn't reach them.
+None.
 
 ## Rules that must always hold
 1. **My linen adds up.** For each owner and item type, the clean, soiled, lost, condemned and
@@ -25,6 +20,11 @@
    find, or approved another stocktake, for any of its linen.
 9. **No stocktake or find changes what's issued or what's provisional.**
 10. **A stocktake shows me no other owner's linen,** unless the site is mine.
+11. **An approval never loses or finds pieces that a delivery corrected since the count has already
+    accounted for,** and a refused approval changes nothing. So a stocktake is out of date for good
+    if, for any of its linen, since its count:
+    - the site has entered a different figure for an incoming delivery that it had already counted
+    - or a delivery that it had already sent has taken more from its stock, or put some back.
 
 ## Other rules
 - `/healthz` says that the server is up, and doesn't ask the database.

@@ -342,3 +342,16 @@ pub fn visible_lines(member: Member) -> sql.Rows<Lines> {
   id = member.organization_id
   Lines.rows().where_any(["holder_id = {id}", "owner_id = {id}"]).read_only()
 }
+
+// What a stocktake assumed of each delivery that could still be corrected.
+pub type Assumptions {}
+
+Assumptions is tables.OfParent {
+  Parent = Stocktakes
+  name = "stocktake_delivery"
+  parent_column = "stocktake_id"
+}
+
+pub fn own_assumptions(member: Member) -> sql.Writable<Assumptions, sql.Children> {
+  Assumptions.under(own_stocktakes(member).as_parents()).writable()
+}

@@ -419,5 +419,22 @@ pub Migrations is db.Schema {
         on movement (site_id, owner_id, item_type_id, id) where kind in ('loss', 'find')
         """,
     ),
+
+    // An older build would neither store these rows nor look at them, so it mustn't start. There's
+    // no foreign key to the delivery, which is never deleted, so that a stocktake locks none.
+    db.step(
+      "create_stocktake_delivery",
+      """
+        create table stocktake_delivery (
+          stocktake_id bigint not null references stocktake,
+          delivery_id bigint not null,
+          side text not null check (side in ('sender', 'receiver')),
+          revision bigint not null check (revision > 0),
+          pieces bigint not null check (pieces >= 0),
+          primary key (stocktake_id, delivery_id))
+        """,
+    ).block_rollback(),
+    db_rules.on_update("assumption_is_final", "stocktake_delivery", "false"),
+    db_rules.on_delete("assumption_is_kept", "stocktake_delivery", "false"),
   ]
 }

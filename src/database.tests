@@ -219,3 +219,11 @@ test "the database takes an approval whole and once, and its entries only from i
     expect breaks("entry_reference", [entry("use", 1), entry("use", 1)])
   })
 }
+
+test "the database keeps what a stocktake assumed of a delivery that may be corrected" {
+  helpers.with_rented_sheets((grand, suds) => {
+    _ = (suds.send(grand, 10, "second"), suds.take_stock("May", [line(suds, 390)]))
+    expect breaks("assumption_is_final", ["update stocktake_delivery set revision = 2"])
+    expect breaks("assumption_is_kept", ["delete from stocktake_delivery"])
+  })
+}

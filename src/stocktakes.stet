@@ -15,7 +15,7 @@ import ./directory { Name, Paging }
 import ./inventory
 import ./movements { Source }
 import ./stock { Held }
-import ./tally { Figure }
+import ./tally { Figure, Revision, Side }
 
 pub fn add_routes(edit router: http.Router<access.Bearer>) {
   // 500 lines can be over the usual limit if they're indented.
@@ -95,6 +95,59 @@ fn counted_versions(member: Member, edit tx: Tx, id: Int) -> List<Version> {
   tx.all<Version>("""
     select * from {access.own_lines(member)} where stocktake_id = {id}
     order by owner_id, item_type_id
+    """)
+}
+
+// ## Deliveries that may be corrected
+
+// What a line expects rests on each unsettled delivery of its linen that the site has sent or
+// counted. `pieces` is how many of them had left the site's stock, or how many it said had come.
+// `revision` is the site's latest, so any higher one came after the count, whatever its time or id.
+data Assumption is Row { delivery_id: Int, side: Side, revision: Revision, pieces: Figure }
+
+fn current_assumptions(member: Member, edit tx: Tx, id: Int) -> List<Assumption> {
+  (lines, deliveries) = (access.own_lines(member), access.own_deliveries(member))
+  tx.all<Assumption>("""
+    select delivery.id as delivery_id, 'sender' as side, sender_revision as revision,
+      dispatched + set_aside as pieces
+    from {lines} join {deliveries} using (owner_id, item_type_id)
+    where stocktake_id = {id} and from_site_id = site_id and status <> 'settled'
+    union all
+    select delivery.id, 'receiver', receiver_revision, receiver_pieces
+    from {lines} join {deliveries} using (owner_id, item_type_id)
+    where stocktake_id = {id} and to_site_id = site_id and status = 'disputed'
+    """)
+}
+
+// This looks at every later figure, since one may have been changed back. A sender's figure that's
+// below what it sent puts nothing back in its stock until the delivery settles.
+fn has_corrected_delivery(member: Member, edit tx: Tx, id: Int) -> Bool {
+  tx.one<Int>("""
+    select delivery.id
+    from {access.own_assumptions(member)} assumed
+    join {access.own_deliveries(member)} on delivery.id = assumed.delivery_id
+    where assumed.stocktake_id = {id} and (
+      (delivery.status = 'settled' and delivery.sender_pieces <> assumed.pieces)
+      or exists (
+        select 1 from {access.own_counts(member)} later
+        where later.delivery_id = assumed.delivery_id and later.side = assumed.side
+          and later.revision > assumed.revision
+          and assumed.pieces <> case later.side
+            when 'sender' then greatest(later.pieces, delivery.dispatched) else later.pieces end
+      )
+    )
+    limit 1
+    """)
+    is not none
+}
+
+// A transaction doesn't see a figure that's saved after it began. If there is one, this makes it
+// start again. An approval does it last, so that a new figure waits only for the commit.
+fn lock_deliveries(member: Member, edit tx: Tx, id: Int) {
+  _ = tx.all<Int>("""
+    select id from {access.own_deliveries(member)}
+    where id in (select delivery_id from {access.own_assumptions(member)} where stocktake_id = {id})
+    for share
     """)
 }
 
@@ -190,6 +243,8 @@ fn add_stocktake(clerk: Clerk, edit tx: Tx, new: NewStocktake, lines: [Line]) ->
   })
 
   _ = tx.insert_all(access.own_lines(member), stored)
+  assumptions = current_assumptions(member, edit tx, stocktake.id.value)
+  _ = tx.insert_all(access.own_assumptions(member).under_parent(stocktake.id.value), assumptions)
   stocktake
 }
 
@@ -235,6 +290,9 @@ fn decide(manager: Manager, edit tx: Tx, id: Int, decision: Decision) -> WithLin
     last current_versions returned now and counted_versions(_, _, id) returned now
   }
 
+  // Nor if a delivery that the count rested on has been corrected since.
+  claim before books.update { has_corrected_delivery(_, _, id) returned false }
+
   // An approval applies each line once, and doesn't succeed without all of them.
   claim before apply_line(_, _, _, line) {
     last lines_of(_, _, asked) returned lines
@@ -267,7 +325,15 @@ fn decide(manager: Manager, edit tx: Tx, id: Int, decision: Decision) -> WithLin
       )
     }
 
+    if has_corrected_delivery(member, edit tx, id) {
+      fail error.conflict(
+        "Since the count, a delivery of some of that linen has been corrected.",
+        code: "out_of_date",
+      )
+    }
+
     for line in lines { apply_line(manager, edit tx, stocktake, line) }
+    lock_deliveries(member, edit tx, id)
   }
 
   with_lines(member, edit tx, decided)

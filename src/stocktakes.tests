@@ -601,3 +601,35 @@ test "however a delivery is corrected, an approval leaves the books with what's 
     }
   })
 }
+
+test "a delivery that's corrected as the sender's stocktake is approved is never refused" {
+  with_delivery((_, suds, delivery) => {
+    _ = suds.take_stock("May", [line(suds, 290)])
+    (corrected, approval) = tasks.all(() => suds.count(delivery, 110, 2), () => suds.approve(1))
+    expect corrected.status() == 200
+    came_first = approval.status() == 200
+    expect came_first or approval.text_at("code") == "out_of_date"
+    expect suds.stock_of(suds) == if came_first { [280, 0, 10, 0] } else { [290, 0, 0, 0] }
+  })
+}
+
+test "an approval that's waiting for a lock is refused if a delivery is corrected meanwhile" {
+  with_delivery((grand, suds, delivery) => {
+    _ = (grand.count(delivery, 95), grand.take_stock("May", [line(suds, 193)]))
+    (_, approval, corrected) = tasks.all(
+      () => helpers.lock_stock(2500ms),
+      () => {
+        wait(1s)
+        grand.approve(1)
+      },
+      () => {
+        wait(2s)
+        grand.count(delivery, 93, 2)
+      },
+    )
+
+    expect corrected.status() == 200
+    expect approval.status() == 409 and approval.text_at("code") == "out_of_date"
+    expect grand.stock_of(suds) == [100, 0, 0, 0]
+  })
+}
