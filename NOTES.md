@@ -58,6 +58,10 @@ None.
 - A stocktake may name any owner's item, even one that was never issued or never at the site. That
   owner then sees the line.
 - An approval puts another stocktake of the same linen out of date even if it moved nothing.
+- A stocktake from a build that didn't store its deliveries is judged by when each request began.
+  It's also out of date if a correction of rule 11's kind began in the minute before its count, or
+  if its site had a figure above what it sent and entered that again before the upgrade. What's
+  stored can't tell whether those moved anything after the count.
 - An approval takes only from the site's stock. If what's short or soiled came in a delivery that's
   still disputed, it may be `not_enough_stock` until that settles.
 - A loss that an approval makes is one entry, even if it's of more than 1,000,000 pieces.

@@ -436,5 +436,37 @@ pub Migrations is db.Schema {
     ).block_rollback(),
     db_rules.on_update("assumption_is_final", "stocktake_delivery", "false"),
     db_rules.on_delete("assumption_is_kept", "stocktake_delivery", "false"),
+
+    // For a stocktake that's already open there are only times to go by, and each is when a request
+    // began. One may run for 30 s, so a correction is only known to have come first if it's a
+    // minute older. Nor is it stored whether a sender's higher figure was set aside, unless it's
+    // the latest. So this assumes the last figure that's certain, and any other counts as a later
+    // one.
+    db.step(
+      "fill_stocktake_delivery",
+      """
+        insert into stocktake_delivery (stocktake_id, delivery_id, side, revision, pieces)
+        select distinct on (stocktake.id, delivery.id)
+          stocktake.id, delivery.id, figure.side, figure.revision,
+          case when figure.side = 'receiver' then figure.pieces
+            when figure.revision = sender_revision then dispatched + set_aside
+            else dispatched end
+        from stocktake
+        join stocktake_line on stocktake_id = stocktake.id
+        join delivery using (owner_id, item_type_id)
+        join delivery_count figure on figure.delivery_id = delivery.id
+        where stocktake.status = 'open'
+          and stocktake.site_id = case figure.side when 'sender' then from_site_id else to_site_id end
+          and figure.entered_at <= counted_at
+          and (figure.revision = 1 or figure.entered_at < counted_at - interval '1 minute')
+          and (figure.side = 'receiver' or figure.pieces <= dispatched
+            or figure.revision = sender_revision)
+          and (delivery.status <> 'settled' or exists (
+            select 1 from delivery_count
+            where delivery_id = delivery.id and entered_at >= counted_at - interval '1 minute'
+          ))
+        order by stocktake.id, delivery.id, figure.revision desc
+        """,
+    ),
   ]
 }

@@ -1,6 +1,11 @@
 import keys
+import sql
 import tasks
+import server/db { Schema }
 import server/scenarios { TestClient, wait }
+import server/test_db
+import ./database { Migrations }
+import ./main
 import ./helpers { Party, figures, line, new_item_type, new_party, with_rented_sheets }
 
 with scenarios
@@ -632,4 +637,118 @@ test "an approval that's waiting for a lock is refused if a delivery is correcte
     expect approval.status() == 409 and approval.text_at("code") == "out_of_date"
     expect grand.stock_of(suds) == [100, 0, 0, 0]
   })
+}
+
+// ## Stocktakes that were open before deliveries could date them
+
+// A figure that was entered that many seconds after the stocktakes, or before them if it's
+// negative.
+data StoredCount { side: Text, pieces: Int, seconds: Int }
+
+fn sent(pieces: Int, seconds: Int) -> StoredCount {
+  StoredCount { side: "sender", pieces, seconds }
+}
+
+fn got(pieces: Int, seconds: Int) -> StoredCount {
+  StoredCount { side: "receiver", pieces, seconds }
+}
+
+// The laundry has sent the hotel 100 sheets. Stocktake 1 is the hotel's, and 2 is the laundry's.
+// Neither found a difference.
+fn with_stored_delivery(counts: [StoredCount], set_aside: Int, scene: fn(Party, Party)) {
+  senders = counts.filter(it => it.side == "sender").map(it => it.pieces)
+  receivers = counts.filter(it => it.side == "receiver").map(it => it.pieces)
+  rows: Sql = """
+    with organizations as (
+      insert into organization (name, kind) values ('Grand', 'hotel'), ('Suds', 'laundry')
+    ), sites as (
+      insert into site (organization_id, name) values (1, 'Grand'), (2, 'Suds')
+    ), accounts as (
+      insert into account (organization_id, name, role) values (1, 'Hana', 'clerk'), (2, 'Lee', 'clerk')
+    ), item_types as (
+      insert into item_type (name) values ('Sheet')
+    ), circulations as (
+      insert into circulation values (2, 1, 500)
+    ), deliveries as (
+      insert into delivery (reference, owner_id, item_type_id, condition, from_site_id, to_site_id,
+        sender_id, receiver_id, dispatched, set_aside, sender_pieces, sender_revision,
+        receiver_pieces, receiver_revision)
+      values ('docket', 2, 1, 'clean', 2, 1, 2, 1, 100, {set_aside}, {senders.last()}, {senders.size},
+        {receivers.last()}, nullif({receivers.size}, 0))
+      returning case status when 'settled' then 0 else dispatched + set_aside end as provisional
+    ), stocks as (
+      insert into stock select 2, 1, 2, 2, 500 - provisional, 0, 0, 0 from deliveries
+    ), stocktakes as (
+      insert into stocktake (reference, site_id, holder_id, counted_by)
+      values ('May', 1, 1, 1), ('May', 2, 2, 2)
+    ), lines as (
+      insert into stocktake_line
+      values (1, 1, 1, 2, 1, 0, 0, 0, 0, 0, 0), (2, 2, 2, 2, 1, 0, 0, 0, 0, 0, 0)
+    )
+    insert into delivery_count (delivery_id, side, revision, pieces, account_id, entered_at)
+    select 1, side, row_number() over (partition by side order by seconds), pieces,
+      case side when 'sender' then 2 else 1 end, now() + seconds * interval '1 second'
+    from unnest(
+      {counts.map(it => copy it.side)}::text[], {counts.map(it => it.pieces)}::bigint[],
+      {counts.map(it => it.seconds)}::bigint[]
+    ) entered (side, pieces, seconds)
+    """
+
+  older = Migrations.steps[..43]  // The last release that stored no assumptions had these.
+  test_db.run(main.main, older, inserts: [rows], () => {
+    scene(helpers.new_staff(1, 1, "Grand"), helpers.new_staff(2, 2, "Suds"))
+  })
+}
+
+fn is_out_of_date(party: Party, stocktake: Int) -> Bool {
+  reply = party.approve(stocktake)
+  expect reply.status() == 200 or reply.text_at("code") == "out_of_date"
+  reply.status() != 200
+}
+
+test "a delivery that was corrected before the upgrade dates the stocktakes that it may have followed" {
+  dispatch = sent(100, -900)
+
+  // The counts, what's set aside, and whether the hotel's and the laundry's are out of date.
+  cases: List<(List<StoredCount>, Int, (Bool, Bool))> = [
+    ([dispatch, got(95, -1), got(93, 1)], 0, (true, false)),
+    ([dispatch, got(95, -600), got(93, 1), got(95, 2)], 0, (true, false)),
+    ([dispatch, sent(110, 1), sent(100, 2)], 0, (false, true)),
+    ([dispatch, sent(110, -600), sent(100, 1)], 0, (false, true)),
+    ([dispatch, got(95, -700), sent(97, -600), got(97, 1)], 0, (true, true)),
+    ([dispatch, got(95, -1), got(95, 1), sent(95, 2)], 0, (false, true)),
+    ([dispatch, got(95, 1), got(100, 2)], 0, (false, false)),
+    ([dispatch, got(95, -1), sent(97, 1)], 0, (false, false)),
+    ([sent(100, 1), sent(110, 2)], 10, (false, false)),
+    ([dispatch, got(100, -1)], 0, (false, false)),
+    ([dispatch, got(95, -700), got(93, -61), sent(110, -61)], 10, (false, false)),
+    ([dispatch, got(95, -700), got(93, -600), sent(93, -61)], 0, (false, false)),
+    ([dispatch, sent(110, -600), got(110, 1)], 10, (false, false)),
+
+    // These may have been saved on either side of the stocktakes.
+    ([dispatch, got(95, -700), got(93, -30)], 0, (true, false)),
+    ([dispatch, sent(110, -30)], 10, (false, true)),
+    ([dispatch, sent(97, -600), got(97, -30)], 0, (false, true)),
+
+    // The first 110 may be from before extra pieces were set aside.
+    ([dispatch, sent(110, -600), sent(110, 1)], 10, (false, true)),
+  ]
+
+  (counts, set_aside, dated) = cases[each(0..cases.size)]
+  with_stored_delivery(counts, set_aside, (grand, suds) => {
+    expect (is_out_of_date(grand, 1), is_out_of_date(suds, 2)) == dated
+  })
+}
+
+test "a delivery that's corrected after the upgrade dates a stocktake from before it" {
+  (received, set_aside) = (each(95, 93), each(10, 0))
+  with_stored_delivery(
+    [sent(100, -900), sent(110, -600), got(95, -1)],
+    set_aside,
+    (grand, suds) => {
+      expect grand.count(1, received, 2).status() == 200 and suds.count(1, 110, 3).status() == 200
+      expect is_out_of_date(grand, 1) == (received != 95)
+      expect is_out_of_date(suds, 2) == (set_aside != 10)
+    },
+  )
 }
