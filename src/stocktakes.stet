@@ -142,11 +142,15 @@ fn has_corrected_delivery(member: Member, edit tx: Tx, id: Int) -> Bool {
 }
 
 // A transaction doesn't see a figure that's saved after it began. If there is one, this makes it
-// start again. An approval does it last, so that a new figure waits only for the commit.
-fn lock_deliveries(member: Member, edit tx: Tx, id: Int) {
+// start again. An approval does it last, so that a new figure waits only for the commit. What the
+// site sent needs no lock, since correcting that writes the same row of stock as a loss or a find.
+fn lock_incoming(member: Member, edit tx: Tx, id: Int) {
   _ = tx.all<Int>("""
     select id from {access.own_deliveries(member)}
-    where id in (select delivery_id from {access.own_assumptions(member)} where stocktake_id = {id})
+    where id in (
+      select delivery_id from {access.own_assumptions(member)}
+      where stocktake_id = {id} and side = 'receiver'
+    )
     for share
     """)
 }
@@ -333,7 +337,7 @@ fn decide(manager: Manager, edit tx: Tx, id: Int, decision: Decision) -> WithLin
     }
 
     for line in lines { apply_line(manager, edit tx, stocktake, line) }
-    lock_deliveries(member, edit tx, id)
+    lock_incoming(member, edit tx, id)
   }
 
   with_lines(member, edit tx, decided)

@@ -619,23 +619,25 @@ test "a delivery that's corrected as the sender's stocktake is approved is never
 }
 
 test "an approval that's waiting for a lock is refused if a delivery is corrected meanwhile" {
+  (is_sender, on_shelves, figure) = each((false, 193, 93), (true, 290, 110))
   with_delivery((grand, suds, delivery) => {
-    _ = (grand.count(delivery, 95), grand.take_stock("May", [line(suds, 193)]))
+    party = if is_sender { suds } else { grand }
+    _ = (grand.count(delivery, 95), party.take_stock("May", [line(suds, on_shelves)]))
     (_, approval, corrected) = tasks.all(
-      () => helpers.lock_stock(2500ms),
+      () => helpers.hold("select 1 from stocktake for update", 2500ms),
       () => {
         wait(1s)
-        grand.approve(1)
+        party.approve(1)
       },
       () => {
         wait(2s)
-        grand.count(delivery, 93, 2)
+        party.count(delivery, figure, 2)
       },
     )
 
     expect corrected.status() == 200
     expect approval.status() == 409 and approval.text_at("code") == "out_of_date"
-    expect grand.stock_of(suds) == [100, 0, 0, 0]
+    expect party.stock_of(suds) == [if is_sender { 290 } else { 100 }, 0, 0, 0]
   })
 }
 
