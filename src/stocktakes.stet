@@ -115,7 +115,8 @@ fn current_assumptions(member: Member, edit tx: Tx, id: Int) -> List<Assumption>
     union all
     select delivery.id, 'receiver', receiver_revision, receiver_pieces
     from {lines} join {deliveries} using (owner_id, item_type_id)
-    where stocktake_id = {id} and to_site_id = site_id and status = 'disputed'
+    where stocktake_id = {id} and to_site_id = site_id and status <> 'settled'
+      and receiver_revision is not null and receiver_pieces is not null
     """)
 }
 
