@@ -106,8 +106,9 @@ def busy_day():
 
 
 def largest_stocktake():
-    """Every line needs two moves, and the body, as it's indented, is over other routes' limit."""
-    laundry = new_party("Bubbles", "laundry")
+    """Every line needs two moves and has a delivery on its way, and the body, as it's indented, is
+    over other routes' limit."""
+    laundry, hotel = new_party("Bubbles", "laundry"), new_party("Ritz", "hotel")
     at_site = {"site_id": laundry["site"], "owner_id": laundry["id"]}
     items = [call(ADMIN, "/item-types", {"name": f"Item {n}"})["id"] for n in range(MOST_LINES)]
     for item in items:
@@ -115,22 +116,31 @@ def largest_stocktake():
             **at_site, "reference": f"{item}", "item_type_id": item, "pieces": MOST_PIECES,
         })
 
+    sent = {item: call(laundry["clerk"], "/deliveries", {
+        "reference": f"{item}", "owner_id": laundry["id"], "item_type_id": item, "pieces": 10,
+        "condition": "clean", "from_site_id": laundry["site"], "to_site_id": hotel["site"],
+    })["id"] for item in items}
+
     counted = call_both(laundry["clerk"], "/stocktakes", {
         "reference": "\N{BASKET}" * 100, "site_id": laundry["site"], "lines": [
-            {"owner_id": laundry["id"], "item_type_id": item, "clean": 899_993, "soiled": 100_000}
+            {"owner_id": laundry["id"], "item_type_id": item, "clean": 899_983, "soiled": 100_000}
             for item in reversed(items)
         ],
     })
     assert [line["item_type_id"] for line in counted["lines"]] == items
+
+    def work(item):
+        call_both(laundry["clerk"], "/uses", {
+            **at_site, "reference": f"use {item}", "item_type_id": item, "pieces": 1,
+        })
+        call_both(hotel["clerk"], f"/deliveries/{sent[item]}/counts", {"pieces": 9 + item % 2})
 
     used = items[::5]
     with ThreadPoolExecutor(4) as pool:
         approval = pool.submit(
             call_both, laundry["manager"], f"/stocktakes/{counted['id']}/approval", {}
         )
-        list(pool.map(lambda item: call_both(laundry["clerk"], "/uses", {
-            **at_site, "reference": f"use {item}", "item_type_id": item, "pieces": 1,
-        }), used))
+        list(pool.map(work, used))
     assert [line["lost"] for line in approval.result()["lines"]] == [7] * MOST_LINES
 
     total = check_balance(laundry)
