@@ -16,6 +16,9 @@ It needs Postgres 14 or later, and creates its own tables. Any number of copies 
 That serves http://127.0.0.1:8080 from a development database, or from the one that `DATABASE_URL`
 names. `HOST` and `PORT` change the address, and `HOSTS` lists the names that it answers to.
 
+To upgrade, stop the older build first. One that's still serving may store a stocktake without its
+deliveries, and no correction would then put that out of date.
+
 ## An example
 The admin sets up a laundry and a hotel, on an empty database:
 
@@ -88,7 +91,14 @@ laundry's books, where its manager may record them as lost:
   is `found`, clean first, as far as the site has lost any, and the rest is `unexplained` and isn't
   added. Each move is an entry with a `stocktake_id`. An approval is `out_of_date` if, since the
   count, the site has recorded a loss or a find, or approved another stocktake, for any line's
-  linen.
+  linen. It also is if, for any of that linen, the site has changed its figure for an incoming
+  delivery that it had counted before the stocktake, or a delivery that it had sent before the
+  stocktake has taken more from its stock or put some back. Changing the figure back doesn't help,
+  so reject the stocktake and count again.
+- **A stocktake has two limits.** An approval is final, so a delivery that's corrected afterwards
+  can still take a difference twice, until a find or the next stocktake puts it right. And a load
+  that the site hasn't yet counted isn't expected, so the clerk must count that delivery first, or
+  leave its pieces out.
 - **A balance** has `issued`, `clean`, `soiled`, `lost`, `condemned` and `provisional`, for each
   item type and in total. `disputed` is the part of `provisional` whose counts differ, in
   `disputed_deliveries` deliveries, and `disputed_difference` is how far apart those counts are.
@@ -136,6 +146,8 @@ And of the rules for stocktakes:
   approval changes a version is only tested.
 - Rule 9: a count or a decision calls nothing that writes what's issued or a delivery, and nor does
   a find.
+- Rule 11: an approval moves nothing unless its search for corrected deliveries found none. That the
+  search finds just the right ones is only tested.
 
 **Where the proofs stop.** They know which functions a request calls and with what values, but not
 what the SQL in those does. So they trust that each statement reads or writes the row and the
@@ -153,7 +165,8 @@ request named, or whose entries moved another number of pieces. The tests cover 
   names the manager who approved it, and none of its moves is listed twice.
 - A stocktake is counted by one of the site's clerks, and decided once by one of its managers. It's
   approved only if every line has its outcome. No line is deleted, or edited but to add that. Of
-  two lines counted at the same version of the same linen, only one is approved.
+  two lines counted at the same version of the same linen, only one is approved. What it stored of
+  its deliveries is never edited or deleted.
 - No entry, count or delivery is deleted. No entry, count or settled delivery is edited, and nor is
   what a delivery says was sent. A site can't use a reference for two deliveries, two stocktakes, or
   two entries that aren't a stocktake's.
@@ -165,6 +178,10 @@ approval lists the moves that it made, telling a true repeat from a reused refer
 and who sees what, including rule 10. The tests:
 - compare replies, lists, stocktakes and whole balances with a model that follows each piece, over
   two hotels and their laundry, five sites and two item types
+- draw both sides' figures for a delivery, before and after a stocktake at each end, and expect an
+  approval to leave the books with what's really on the shelves, or else to change nothing
+- upgrade a database that has open stocktakes, and correct a delivery while a stocktake is being
+  counted or approved
 - play scenes with a secret and without it, and expect the same replies for a hotel's laundry, a
   laundry's hotels and another hotel. That leaves out timing, and the gaps in ids (NOTES.md)
 - end a token while each route's request is arriving, and while each move of linen, stocktake and
