@@ -1,7 +1,11 @@
 # Notes
 
 ## Open questions
-None.
+- **Should an exact copy of a reversed entry be taken as a new one?** The ticket for reversals says
+  that the next entry under a freed reference is new. But a copy can't be told from a late retry of
+  the mistake, which would then move its stock a second time. So rule 4 wins: the copy gets 201 with
+  the reversed entry, and moves nothing. The cost is that a manager who reverses a correct entry has
+  to enter it again under another reference.
 
 ## Rules that must always hold
 1. **My linen adds up.** For each owner and item type, the clean, soiled, lost, condemned and
@@ -9,15 +13,15 @@ None.
 2. **A delivery stays provisional until we both accept the same figure,** and then it's final.
 3. **Nobody confirms for my side** but one of my own clerks.
 4. **Sending something again never moves stock twice,** and never brings back a figure that I have
-   since corrected.
+   since corrected, or an entry that has been reversed.
 5. **Only a manager writes linen off, or finds it again,** and only at one of their own sites.
 6. **Other hotels and laundries don't see my stock or my deliveries,** unless the linen or the site
    is theirs, or they're the other side of the delivery.
 7. **A token ends when the admin is told that it has.** Once it's revoked or replaced, nothing more
    is saved with it, and no read begins with it, even for a request that had already been sent.
 8. **An approval takes effect whole and once, or not at all,** and no missing piece is written off
-   twice. So a stocktake can't be approved if, since its count, the site has recorded a loss or a
-   find, or approved another stocktake, for any of its linen.
+   twice. So a stocktake can't be approved if, since its count, the site has recorded a loss, a find
+   or a reversal, or approved another stocktake, for any of its linen.
 9. **No stocktake or find changes what's issued or what's provisional.**
 10. **A stocktake shows me no other owner's linen,** unless the site is mine.
 11. **An approval never loses or finds pieces that a delivery corrected since the count has already
@@ -25,6 +29,9 @@ None.
     if, for any of its linen, since its count:
     - the site has entered a different figure for an incoming delivery that it had already counted
     - or a delivery that it had already sent has taken more from its stock, or put some back.
+12. **An entry has at most one reversal,** and both stay on record as they were made. Only a manager
+    of its site reverses it, and only if it's an issue or a condemnation.
+13. **A reversal changes no other site's stock,** and nothing that's lost or provisional.
 
 ## Other rules
 - `/healthz` says that the server is up, and doesn't ask the database.
@@ -35,7 +42,11 @@ None.
 - Ids run in sequence across all organizations, so the gaps in one's own say how many entries,
   deliveries, counts and stocktakes the others have made in all.
 - A site's manager writes off rented linen without its owner, whose staff see the entry.
-- A find undoes a loss. Nothing undoes an issue or a condemnation.
+- A find undoes a loss. A reversal undoes a whole issue or condemnation, and nothing undoes that.
+- Reversing an issue is `not_enough_stock` until the site has that many clean pieces (rule 1). They
+  needn't be the same pieces. If the excess was already written off as lost, find it first.
+- A reversal frees its entry's reference for any entry that differs from all those reversed under
+  it, of any kind. Asking for that reversal again doesn't free the reference again.
 - Nothing times out or is withdrawn, and nobody can overrule a side. Linen that's booked to the wrong
   hotel stays provisional until that hotel agrees on 0.
 - A delivery holds one owner's pieces of one item type, in one condition.
