@@ -468,5 +468,71 @@ pub Migrations is db.Schema {
         order by stocktake.id, delivery.id, figure.revision desc
         """,
     ),
+
+    // An older build can't list a reversal, so it mustn't start.
+    db.step(
+      "allow_reversals",
+      """
+        alter table movement add column reverses bigint,
+          add constraint movement_reverses_fkey foreign key (reverses) references movement not valid,
+          add constraint reversal_names_entry
+            check ((kind = 'reversal') = (reverses is not null)) not valid,
+          drop constraint movement_kind_check,
+          add constraint movement_kind_check
+            check (kind in ('issue', 'use', 'wash', 'loss', 'condemnation', 'find', 'reversal'))
+            not valid
+        """,
+    ).block_rollback(),
+    db.step(
+      "validate_reversals",
+      """
+        alter table movement validate constraint movement_reverses_fkey,
+          validate constraint reversal_names_entry, validate constraint movement_kind_check
+        """,
+    ),
+    db.step(
+      "index_reversal",
+      """
+        create unique index concurrently if not exists reversed_once
+        on movement (reverses) where reverses is not null
+        """,
+    ),
+    db_rules.on_insert(
+      "reversal_matches_entry",
+      "movement",
+      """
+        new.reverses is null or exists (
+          select 1 from movement mistaken
+          where mistaken.id = new.reverses and mistaken.kind in ('issue', 'condemnation')
+            and (mistaken.reference, mistaken.site_id, mistaken.owner_id, mistaken.item_type_id,
+              mistaken.condition, mistaken.pieces)
+            = (new.reference, new.site_id, new.owner_id, new.item_type_id, new.condition, new.pieces)
+        )
+        """,
+    ),
+
+    // A site's entries under one reference make a chain: an entry, its reversal, an entry that was
+    // `freed_by` that, and so on. The index lets it neither start twice nor fork, so only the last
+    // can be an entry that isn't reversed.
+    db.step("add_freed_by", "alter table movement add column freed_by bigint references movement"),
+    db_rules.on_insert(
+      "reference_was_freed",
+      "movement",
+      """
+        new.freed_by is null or exists (
+          select 1 from movement reversal
+          where reversal.id = new.freed_by and reversal.kind = 'reversal'
+            and reversal.site_id = new.site_id and reversal.reference = new.reference
+        )
+        """,
+    ),
+    db.step(
+      "index_reference_chain",
+      """
+        create unique index concurrently if not exists entry_reference_chain
+        on movement (site_id, reference, coalesce(reverses, freed_by, 0)) where stocktake_id is null
+        """,
+    ),
+    db.step("drop_entry_reference", "drop index concurrently if exists entry_reference"),
   ]
 }

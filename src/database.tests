@@ -227,3 +227,50 @@ test "the database keeps what a stocktake assumed of a delivery that may be corr
     expect breaks("assumption_is_kept", ["delete from stocktake_delivery"])
   })
 }
+
+// This reverses the first entry of one piece whose kind is `after`, or else says that it freed the
+// reference.
+fn next_entry(kind: Str, reference: Str, after: Str, account: Int = 2, pieces: Int = 1) -> Sql {
+  """
+    insert into movement (reference, site_id, holder_id, owner_id, item_type_id, kind, condition,
+      pieces, account_id, reverses, freed_by)
+    select {reference}, 1, 1, 1, 1, {kind}, 'clean', {pieces}, {account},
+      case when {kind == "reversal"} then min(id) end, case when {kind != "reversal"} then min(id) end
+    from movement where kind = {after} and pieces = 1
+    """
+}
+
+test "the database takes one reversal of a whole issue or condemnation, from the site's manager" {
+  with_deliveries(() => {
+    expect breaks("reversal_names_entry", [entry("reversal", 2)])
+    for kind in ["issue", "condemnation"] {
+      expect refusal([entry(kind, 2)]) is none
+      for account in [1, 3, 4] {
+        expect breaks("entered_by_own_staff", [next_entry("reversal", kind, kind, account)])
+      }
+
+      expect breaks("reversal_matches_entry", [next_entry("reversal", kind, kind, pieces: 2)])
+      expect breaks("reversal_matches_entry", [next_entry("reversal", "another", kind)])
+      expect refusal([next_entry("reversal", kind, kind)]) is none
+      expect breaks("reversed_once", [next_entry("reversal", kind, kind)])
+    }
+
+    expect breaks("reversal_matches_entry", [next_entry("reversal", "issue", after: "reversal")])
+    for (kind, account) in [("use", 1), ("wash", 1), ("loss", 2), ("find", 2)] {
+      reversal = next_entry("reversal", kind, kind)
+      expect breaks("reversal_matches_entry", [entry(kind, account), reversal])
+    }
+  })
+}
+
+test "the database lets a reference be used once more for each reversal under it" {
+  with_deliveries(() => {
+    expect refusal([entry("issue", 2)]) is none
+    expect breaks("reference_was_freed", [next_entry("loss", "issue", after: "issue")])
+    expect refusal([next_entry("reversal", "issue", after: "issue")]) is none
+    expect breaks("entry_reference_chain", [entry("issue", 2)])
+    expect breaks("reference_was_freed", [next_entry("loss", "purchase", after: "reversal")])
+    expect refusal([next_entry("loss", "issue", after: "reversal")]) is none
+    expect breaks("entry_reference_chain", [next_entry("find", "issue", after: "reversal")])
+  })
+}

@@ -26,7 +26,7 @@ pub fn add_routes(edit router: http.Router<access.Bearer>) {
   router.query("GET /movements", list_movements)
 }
 
-type Kind = issue | use | wash | loss | condemnation | find
+type Kind = issue | use | wash | loss | condemnation | find | reversal
 Kind is Json
 Kind is Row
 
@@ -52,6 +52,7 @@ data Movement is Row {
   account_id: Int,
   recorded_at: Moment,
   stocktake_id: Int?,
+  reverses: Int?,
 }
 
 Movement is Json { writes_null = true }
