@@ -61,8 +61,8 @@ pub Clerk is verbs.Caller<Bearer> {
   }
 }
 
-// Puts linen into circulation, writes it off or finds it, decides stocktakes, and asks for the
-// balance.
+// Puts linen into circulation, writes it off or finds it, reverses entries, decides stocktakes, and
+// asks for the balance.
 pub check Manager { pub readonly member: Member } where member.role == :manager
 
 pub Manager is verbs.Caller<Bearer> {

@@ -32,6 +32,7 @@ fn with_sheets(scene: fn()) {
 fn set_up_pair(name: Str) -> Customer {
   (hotel, laundry) = (new_party("{name} hotel", "hotel"), new_party("{name} laundry", "laundry"))
   _ = hotel.issue(60, "{name} purchase")
+  _ = hotel.reverse(hotel.issue(600, "{name} mistake"))
   _ = hotel.clerk.post("/uses", hotel.entry("{name} use", hotel, 25))
   _ = hotel.clerk.post("/washes", hotel.entry("{name} wash", hotel, 1))
   for pile in ["clean", "soiled"] {

@@ -78,18 +78,29 @@ test "no route serves a request whose token ended while it was arriving" {
 }
 
 test "no linen moves once a revocation is answered, even for a request that was held up" {
-  route =
-    each("issues", "uses", "washes", "losses", "condemnations", "finds", "deliveries", "counts")
+  route = each(
+    "issues",
+    "uses",
+    "washes",
+    "losses",
+    "condemnations",
+    "finds",
+    "deliveries",
+    "counts",
+    "reversal",
+  )
   with_server(() => {
     (hotel, laundry) = hotel_and_laundry()
     _ = (hotel.issue(100), hotel.clerk.post("/uses", hotel.entry("used", hotel, 10)))
     _ = hotel.manager.post("/losses", hotel.entry("lost", hotel, 1, "clean"))
     id = hotel.send(laundry, 10)
+    mistaken = hotel.issue(1, "mistaken").int_at("id")
     (member, path, body): (TestClient, Text, Text) = match route {
       "issues" => (hotel.manager, "/issues", hotel.entry("late", hotel, 1))
       "uses" | "washes" => (hotel.clerk, "/{route}", hotel.entry("late", hotel, 1))
       "deliveries" => (hotel.clerk, "/deliveries", hotel.docket("late", laundry, hotel, 1))
       "counts" => (hotel.clerk, "/deliveries/{id}/counts", `{"pieces":11,"revision":2}`)
+      "reversal" => (hotel.manager, "/movements/{mistaken}/reversal", "\{}")
       else => (hotel.manager, "/{route}", hotel.entry("late", hotel, 1, "clean"))
     }
 

@@ -53,6 +53,18 @@ pub fn Books.add_issued(edit self, edit tx: Tx, member: Member, pieces: Pieces) 
   @in_hand = proof_only(InHand { pieces: @in_hand.pieces + pieces })
 }
 
+pub fn Books.remove_issued(edit self, edit tx: Tx, manager: Manager, pieces: Pieces) {
+  // Only its owner's manager takes it out again.
+  proved require manager.member.organization_id == @owner_id
+
+  tx.must_change("""
+    update {access.own_circulation(manager.member)} set issued = issued - {pieces}
+    where owner_id = {@owner_id} and item_type_id = {@item_type_id}
+    """)
+
+  @in_hand = proof_only(InHand { pieces: @in_hand.pieces - pieces })
+}
+
 // ## Stock
 
 // Where stock is kept. The holder is the site's organization.
@@ -75,11 +87,9 @@ pub fn Books.move(
   proved require shelf.holder_id == member.organization_id
   proved require member.role == :manager or move is :use | :wash
 
-  claim if succeeds {
-    @in_hand.pieces == old @in_hand.pieces - (if move is :issue { pieces } else { 0 })
-  }
+  claim if succeeds { @in_hand.pieces == old @in_hand.pieces - move.issued(pieces) }
 
-  // Only a manager of the site writes linen off, or finds it again.
+  // Only a manager of the site writes linen off, or brings it back.
   claim before Books.save_stock(_, _, _, saved, before, after) {
     (member.role == :manager or not is_written_off(before, after))
       and saved.holder_id == member.organization_id

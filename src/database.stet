@@ -534,5 +534,14 @@ pub Migrations is db.Schema {
         """,
     ),
     db.step("drop_entry_reference", "drop index concurrently if exists entry_reference"),
+
+    // Reversing an item's only issue leaves its row, with none issued.
+    db.step(
+      "allow_none_issued",
+      """
+        alter table circulation drop constraint circulation_issued_check,
+          add constraint circulation_issued_check check (issued >= 0)
+        """,
+    ),
   ]
 }

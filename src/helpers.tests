@@ -100,6 +100,15 @@ pub fn Party.issue(self, pieces: Int, reference: Str = "purchase") -> Reply {
   @manager.post("/issues", @entry(reference, self, pieces))
 }
 
+pub fn Party.condemn(self, reference: Str, owner: Party, pieces: Int, condition: Str) -> Reply {
+  @manager.post("/condemnations", @entry(reference, owner, pieces, condition))
+}
+
+// Reverses the entry that's in that reply.
+pub fn Party.reverse(self, entry: Reply) -> Reply {
+  @manager.post("/movements/{entry.int_at("id")}/reversal", "\{}")
+}
+
 // The clean, soiled, lost and condemned sheets of `owner`'s that are at this party's site.
 pub fn Party.stock_of(self, owner: Party) -> List<Int> {
   reply = @clerk.get("/stock?site_id={@site}&owner_id={owner.id}&item_type_id={@item_type}")

@@ -16,6 +16,9 @@ pub fn reference_reused() -> error.Error {
   error.conflict("The site has used that reference for something else.", code: "reference_reused")
 }
 
+// The body of a request whose path says it all.
+pub data NoFields is Json {}
+
 data StockLine is Json, Row {
   owner_id: Int,
   item_type_id: Int,

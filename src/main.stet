@@ -27,10 +27,12 @@ import ./directory
 // and so can only be called in `books.update`, which proves that linen adds up.
 claim never uses Db.write except [
   Books.add_issued,
+  Books.remove_issued,
   Books.save_stock,
   Books.add_delivery,
   Books.save_tally,
   movements.log_entry,
+  movements.log_reversal,
   movements.log_correction,
   deliveries.log_count,
   stocktakes.add_stocktake,
@@ -64,6 +66,7 @@ claim never uses db.Tx.savepoint
 // Each of these proves that a repeated request moves nothing. One that's added here has to as well.
 claim never uses books.update except [
   movements.record,
+  movements.reverse_entry,
   deliveries.dispatch,
   deliveries.enter_count,
   stocktakes.decide,

@@ -13,7 +13,7 @@ import ./access { Clerk, Manager, Member, Movements }
 import ./books { Books, Shelf }
 import ./correction { Correction }
 import ./directory { Name, Paging }
-import ./inventory { Filter }
+import ./inventory { Filter, NoFields }
 import ./stock { Condition, Move, Pieces }
 
 pub fn add_routes(edit router: http.Router<access.Bearer>) {
@@ -23,6 +23,7 @@ pub fn add_routes(edit router: http.Router<access.Bearer>) {
   router.change("POST /losses", lose)
   router.change("POST /condemnations", condemn)
   router.change("POST /finds", find)
+  router.change("POST /movements/:id/reversal", reverse_entry)
   router.query("GET /movements", list_movements)
 }
 
@@ -32,12 +33,14 @@ Kind is Row
 
 // How a move is stored: its kind, and the condition that the pieces were in.
 table columns_of(move: Move) -> (Kind, Condition) {
-  :issue                   => (:issue, :clean)
-  :use                     => (:use, :clean)
-  :wash                    => (:wash, :soiled)
-  :loss(condition)         => (:loss, condition)
-  :condemnation(condition) => (:condemnation, condition)
-  :find(condition)         => (:find, condition)
+  :issue                            => (:issue, :clean)
+  :use                              => (:use, :clean)
+  :wash                             => (:wash, :soiled)
+  :loss(condition)                  => (:loss, condition)
+  :condemnation(condition)          => (:condemnation, condition)
+  :find(condition)                  => (:find, condition)
+  :issue_reversal                   => (:reversal, :clean)
+  :condemnation_reversal(condition) => (:reversal, condition)
 }
 
 data Movement is Row {
@@ -107,6 +110,7 @@ fn find(manager: Manager, edit tx: Tx, given: WriteOff) -> Created<Movement> {
 fn record(member: Member, edit tx: Tx, entry: Entry, move: Move) -> Created<Movement> {
   proved require member.role == :manager or move is :use | :wash
   proved require move is not :issue or member.organization_id == entry.owner_id
+  proved require move is not :issue_reversal | :condemnation_reversal(_)
 
   // Only an issue changes what's issued, and no entry changes what's provisional.
   claim before Books.add_issued { move is :issue }
@@ -152,6 +156,7 @@ fn find_entry(member: Member, edit tx: Tx, site_id: Int, reference: Str) -> Move
   tx.one<Movement>("""
     select * from {access.own_movements(member)}
     where site_id = {site_id} and reference = {reference} and stocktake_id is null
+      and reverses is null
     """)
 }
 
@@ -162,6 +167,62 @@ fn log_entry(member: Member, edit tx: Tx, entry: Entry, move: Move) -> Movement 
       (reference, site_id, holder_id, owner_id, item_type_id, kind, condition, pieces, account_id)
     values ({entry.reference}, {entry.site_id}, {member.organization_id}, {entry.owner_id},
       {entry.item_type_id}, {kind}, {condition}, {entry.pieces}, {member.account_id})
+    returning *
+    """))
+}
+
+// The move that undoes this entry, if one can.
+fn Movement.undoing(self) -> Move? {
+  match @kind {
+    :issue => :issue_reversal
+    :condemnation => :condemnation_reversal(@condition)
+    :use | :wash | :loss | :find | :reversal => none
+  }
+}
+
+fn reverse_entry(manager: Manager, edit tx: Tx, id: Int, _: NoFields) -> Created<Movement> {
+  // It writes no delivery, so what's provisional stays as it is.
+  claim never uses Db.write except [Books.remove_issued, Books.save_stock, log_reversal]
+
+  member = manager.member
+  mistaken = find_movement(member, edit tx, id)
+  site = directory.find_own_site(member, edit tx, mistaken.site_id)
+  move = mistaken.undoing() else fail error.conflict(
+    "Only an issue or a condemnation can be reversed.",
+    code: "not_reversible",
+  )
+
+  if find_reversal(member, edit tx, id) is some(earlier) { return Created(earlier) }
+
+  shelf = Shelf { site_id: mistaken.site_id, holder_id: site.organization_id }
+  pieces = Pieces(mistaken.pieces)
+  books.update(edit tx, mistaken.owner_id, mistaken.item_type_id, (same, linen) => {
+    if move is :issue_reversal {
+      if mistaken.owner_id != shelf.holder_id { panic("linen is only issued at its owner's site") }
+      linen.remove_issued(edit same, manager, pieces)
+    }
+
+    linen.move(edit same, member, shelf, move, pieces)
+  })
+
+  Created(log_reversal(member, edit tx, mistaken))
+}
+
+fn find_movement(member: Member, edit tx: Tx, id: Int) -> Movement {
+  error.found(tx.find<Movement>(access.visible_movements(member), id))
+}
+
+fn find_reversal(member: Member, edit tx: Tx, id: Int) -> Movement? {
+  tx.one<Movement>("select * from {access.own_movements(member)} where reverses = {id}")
+}
+
+fn log_reversal(member: Member, edit tx: Tx, mistaken: Movement) -> Movement {
+  row.required(tx.execute_one<Movement>("""
+    insert into {access.own_movements(member)} (reverses, reference, site_id, holder_id, owner_id,
+      item_type_id, kind, condition, pieces, account_id)
+    values ({mistaken.id}, {mistaken.reference}, {mistaken.site_id}, {member.organization_id},
+      {mistaken.owner_id}, {mistaken.item_type_id}, 'reversal', {mistaken.condition},
+      {mistaken.pieces}, {member.account_id})
     returning *
     """))
 }

@@ -1,11 +1,11 @@
 import keys
 import tasks
 import server/db { Schema }
-import server/scenarios
+import server/scenarios { TestClient, wait }
 import server/test_db
 import ./database { Migrations }
 import ./main
-import ./helpers { hotel_and_laundry, with_rented_sheets, with_server }
+import ./helpers { Party, hotel_and_laundry, with_rented_sheets, with_server }
 
 with scenarios
 with Keys, keys.KeyChecks = helpers.fake_keys()
@@ -169,5 +169,146 @@ test "a loss from before there were stocktakes keeps its reference, and its piec
     expect repeat.int_at("id") == 1 and repeat.json_at("stocktake_id") == "null"
     _ = (hotel.take_stock("gone", [helpers.line(hotel, 94)]), hotel.approve(1))
     expect hotel.stock_of(hotel) == [94, 0, 6, 0]
+  })
+}
+
+// ## Reversals
+
+// That field of each entry that the client sees, as JSON.
+fn listed(client: TestClient, field: Str) -> Text {
+  log = client.get("/movements")
+  List.filled_by(log.int_at("items.size"), at => log.json_at("items.{at}.{field}")).join(" ")
+}
+
+test "a mistyped issue is reversed once, however old it is, and both entries are listed" {
+  with_rented_sheets((_, suds) => {
+    mistaken = suds.issue(5000, "PO-2")
+    scenarios.move_clock(24h * 400)
+    reversal = suds.reverse(mistaken)
+    expect reversal.status() == 201 and reversal.is_time_near("recorded_at", 0s)
+    expect reversal.body.replace(reversal.text_at("recorded_at"), "now")
+      == `{"id":3,"reference":"PO-2","site_id":2,"owner_id":2,"item_type_id":1,"kind":"reversal",`
+        + `"condition":"clean","pieces":5000,"account_id":4,"recorded_at":"now",`
+        + `"stocktake_id":null,"reverses":2}`
+    expect suds.stock_of(suds) == [400, 0, 0, 0] and suds.balance() == [500, 500, 0, 0, 0]
+
+    again = suds.reverse(mistaken)
+    expect again.status() == 201 and again.body == reversal.body
+    expect suds.balance() == [500, 500, 0, 0, 0]
+    expect listed(suds.clerk, "reverses") == "null null 2"
+    log = suds.clerk.get("/movements?site_id={suds.site}")
+    expect log.json_at("items.1") == mistaken.body and log.json_at("items.2") == reversal.body
+  })
+}
+
+test "any of the site's managers reverses a condemnation, back to the pile that it came from" {
+  with_rented_sheets((grand, suds) => {
+    _ = grand.clerk.post("/uses", grand.entry("used", suds, 60))
+    night = helpers.new_staff(grand.id, grand.site, "Night")
+    reversal = night.reverse(grand.condemn("C-1", suds, 40, "soiled"))
+    expect reversal.int_at("account_id") == night.manager.get("/me").int_at("id")
+    expect reversal.text_at("condition") == "soiled" and grand.stock_of(suds) == [40, 60, 0, 0]
+    expect listed(suds.clerk, "kind") == `"issue" "use" "condemnation" "reversal"`
+    expect suds.balance() == [500, 440, 60, 0, 0]
+  })
+}
+
+test "only the site's manager reverses an entry, and only those who see it learn that it exists" {
+  with_rented_sheets((grand, suds) => {
+    plaza = helpers.new_party("Plaza", "hotel")
+    condemned = grand.condemn("C-1", suds, 40, "clean")
+    used = grand.clerk.post("/uses", grand.entry("used", suds, 1))
+    _ = grand.clerk.post("/washes", grand.entry("washed", suds, 1))
+    others = [Party { ..copy grand, manager: grand.clerk }, suds, plaza]
+    for entry in [condemned, used] {
+      expect others.map(party => party.reverse(entry).status()) == [403, 403, 404]
+    }
+
+    for id in [1, 99] {
+      expect grand.manager.post("/movements/{id}/reversal", "\{}").status() == 404
+    }
+
+    expect grand.manager.post("/movements/2/reversal", `{"pieces":36}`).status() == 400
+    expect grand.stock_of(suds) == [60, 0, 0, 40]
+
+    // Nor is a repeat answered for them.
+    expect grand.reverse(condemned).status() == 201
+    expect others.map(party => party.reverse(condemned).status()) == [403, 403, 404]
+  })
+}
+
+test "no other kind of entry is reversed" {
+  with_rented_sheets((grand, suds) => {
+    entries = [
+      grand.clerk.post("/uses", grand.entry("a", suds, 10)),
+      grand.clerk.post("/washes", grand.entry("b", suds, 10)),
+      grand.manager.post("/losses", grand.entry("c", suds, 5, "clean")),
+      grand.manager.post("/finds", grand.entry("d", suds, 2, "clean")),
+      grand.reverse(grand.condemn("e", suds, 1, "clean")),
+    ]
+
+    for entry in entries {
+      refused = grand.reverse(entry)
+      expect refused.status() == 409 and refused.text_at("code") == "not_reversible"
+    }
+
+    expect grand.stock_of(suds) == [97, 0, 3, 0]
+  })
+}
+
+test "an item whose only issue is reversed keeps its line in the balance" {
+  with_rented_sheets((_, suds) => {
+    towels = Party { ..copy suds, item_type: helpers.new_item_type("Towel") }
+    expect suds.reverse(towels.issue(30, "PO-2")).status() == 201
+    balance = suds.manager.get("/owners/{suds.id}/balance")
+    expect balance.int_at("total.issued") == 500
+    expect balance.json_at("items.1")
+      == `{"item_type_id":2,"name":"Towel","issued":0,"clean":0,"soiled":0,"lost":0,"condemned":0,`
+        + `"provisional":0,"disputed":0,"disputed_deliveries":0,"disputed_difference":0}`
+  })
+}
+
+test "an issue isn't reversed until its own site has that many clean pieces" {
+  with_rented_sheets((grand, suds) => {
+    mistaken = suds.issue(50, "PO-2")
+    _ = (suds.send(grand, 301, "on its way"), suds.clerk.post("/uses", suds.entry("a", suds, 50)))
+    _ = suds.manager.post("/losses", suds.entry("b", suds, 50, "clean"))
+    refused = suds.reverse(mistaken)
+    expect refused.status() == 409 and refused.text_at("code") == "not_enough_stock"
+    expect suds.balance() == [550, 149, 50, 50, 301]
+    expect suds.issue(5, "PO-2").text_at("code") == "reference_reused"
+
+    _ = suds.clerk.post("/washes", suds.entry("c", suds, 1))
+    reversal = suds.reverse(mistaken)
+    expect reversal.status() == 201 and suds.reverse(mistaken).body == reversal.body
+    expect suds.stock_of(suds) == [0, 49, 50, 0] and suds.balance() == [500, 100, 49, 50, 301]
+  })
+}
+
+test "an entry that several managers reverse at once has one reversal" {
+  with_rented_sheets((_, suds) => {
+    _ = suds.condemn("rightly", suds, 100, "clean")
+    mistaken = if each(true, false) {
+      suds.issue(9, "a")
+    } else {
+      suds.condemn("a", suds, 9, "clean")
+    }
+
+    night = helpers.new_staff(suds.id, suds.site, "Night")
+    replies = tasks.map([suds, night, suds], party => party.reverse(mistaken))
+    expect replies.all(reply => reply.status() == 201 and reply.body == replies[0].body)
+    expect suds.stock_of(suds) == [300, 0, 0, 100]
+  })
+}
+
+test "when a reversal races a delivery for the same pieces, one of them is refused" {
+  with_rented_sheets((grand, suds) => {
+    mistaken = suds.issue(50, "PO-2")
+    statuses = tasks.all(
+      () => suds.reverse(mistaken).status(),
+      () => suds.clerk.post("/deliveries", suds.docket("most", grand, suds, 420)).status(),
+    )
+
+    expect (statuses, suds.stock_of(suds)[0]) is ((201, 409), 400) | ((409, 201), 30)
   })
 }

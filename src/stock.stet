@@ -48,44 +48,63 @@ pub fn Stock.adjusted(self, condition: Condition, change: Int) -> Stock {
 }
 
 // An issue puts new, clean pieces into circulation. Use soils pieces, and a wash cleans them. A
-// find brings lost pieces back, in the condition that they turned up in.
-pub type Move = issue | use | wash | loss(Condition) | condemnation(Condition) | find(Condition)
+// find brings lost pieces back, in the condition that they turned up in. A reversal undoes an
+// issue or a condemnation.
+pub type Move =
+  | issue
+  | use
+  | wash
+  | loss(Condition)
+  | condemnation(Condition)
+  | find(Condition)
+  | issue_reversal
+  | condemnation_reversal(Condition)
+
+// How many pieces a move adds to those in circulation.
+pub spec fn Move.issued(self, pieces: Int) -> Int {
+  if self is :issue { pieces } else if self is :issue_reversal { -pieces } else { 0 }
+}
 
 pub fn Stock.after(self, move: Move, pieces: Held) -> Stock {
-  // Only an issue makes pieces, and nothing makes them vanish.
-  claim if succeeds {
-    result.total() == @total() + (if move is :issue { pieces } else { 0 })
-  }
+  // Only an issue makes pieces, and only its reversal takes them away.
+  claim if succeeds { result.total() == @total() + move.issued(pieces) }
 
   // Each move takes from the pile that it names and adds to the next, and leaves the other alone.
   claim if succeeds {
     match move {
-      :issue | :find(:clean) => result.clean == @clean + pieces and result.soiled == @soiled
-      :find(:soiled) => result.clean == @clean and result.soiled == @soiled + pieces
+      :issue | :find(:clean) | :condemnation_reversal(:clean) =>
+        result.clean == @clean + pieces and result.soiled == @soiled
+      :find(:soiled) | :condemnation_reversal(:soiled) =>
+        result.clean == @clean and result.soiled == @soiled + pieces
       :use => result.clean == @clean - pieces and result.soiled == @soiled + pieces
       :wash => result.clean == @clean + pieces and result.soiled == @soiled - pieces
-      :loss(:clean) | :condemnation(:clean) =>
+      :loss(:clean) | :condemnation(:clean) | :issue_reversal =>
         result.clean == @clean - pieces and result.soiled == @soiled
       :loss(:soiled) | :condemnation(:soiled) =>
         result.clean == @clean and result.soiled == @soiled - pieces
     }
   }
 
-  // Pieces are written off only as asked. Only a find brings any back, and never condemned ones.
+  // Pieces are written off only as asked. Only a find brings lost ones back, and only a reversal
+  // condemned ones.
   claim if succeeds {
     result.lost
         == @lost
           + (if move is :loss(_) { pieces } else { 0 })
           - (if move is :find(_) { pieces } else { 0 })
-      and result.condemned == @condemned + (if move is :condemnation(_) { pieces } else { 0 })
+      and result.condemned
+        == @condemned
+          + (if move is :condemnation(_) { pieces } else { 0 })
+          - (if move is :condemnation_reversal(_) { pieces } else { 0 })
   }
 
   // A move is refused only if the pieces that it needs aren't there.
   claim fails == match move {
     :issue => false
-    :use | :loss(:clean) | :condemnation(:clean) => @clean < pieces
+    :use | :loss(:clean) | :condemnation(:clean) | :issue_reversal => @clean < pieces
     :wash | :loss(:soiled) | :condemnation(:soiled) => @soiled < pieces
     :find(_) => @lost < pieces
+    :condemnation_reversal(_) => @condemned < pieces
   }
 
   match move {
@@ -100,6 +119,11 @@ pub fn Stock.after(self, move: Move, pieces: Held) -> Stock {
     :find(condition) => {
       lost = Held.of(@lost - pieces) else fail NotEnough {}
       Stock { ..@adjusted(condition, pieces), lost }
+    }
+    :issue_reversal => @adjusted(:clean, -pieces)
+    :condemnation_reversal(condition) => {
+      condemned = Held.of(@condemned - pieces) else fail NotEnough {}
+      Stock { ..@adjusted(condition, pieces), condemned }
     }
   }
 }

@@ -19,3 +19,9 @@ const depleted = Stock { clean: 1, lost: 5, condemned: 9 }
 expect depleted.after(:find(:clean), 5) == Stock { clean: 6, condemned: 9 }
 expect depleted.after(:find(:soiled), 2) == Stock { clean: 1, soiled: 2, lost: 3, condemned: 9 }
 expect depleted.after(:find(:clean), 6) fails NotEnough {}
+
+expect shelf.after(:issue_reversal, 10) == Stock { soiled: 5 }
+expect shelf.after(:issue_reversal, 11) fails NotEnough {}
+expect depleted.after(:condemnation_reversal(:clean), 9) == Stock { clean: 10, lost: 5 }
+expect depleted.after(:condemnation_reversal(:soiled), 9) == Stock { clean: 1, soiled: 9, lost: 5 }
+expect depleted.after(:condemnation_reversal(:clean), 10) fails NotEnough {}

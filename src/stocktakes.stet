@@ -12,7 +12,7 @@ import ./access { Clerk, Manager, Member, Stocktakes }
 import ./books { Books, Shelf }
 import ./correction { Correction, Difference }
 import ./directory { Name, Paging }
-import ./inventory
+import ./inventory { NoFields }
 import ./movements { Source }
 import ./stock { Held }
 import ./tally { Figure, Revision, Side }
@@ -256,8 +256,6 @@ fn add_stocktake(clerk: Clerk, edit tx: Tx, new: NewStocktake, lines: [Line]) ->
 // ## Deciding
 
 type Decision = Status where it != :open
-
-data NoFields is Json {}
 
 fn approve(manager: Manager, edit tx: Tx, id: Int, _: NoFields) -> WithLines {
   decide(manager, edit tx, id, :approved)
