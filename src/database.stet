@@ -543,5 +543,15 @@ pub Migrations is db.Schema {
           add constraint circulation_issued_check check (issued >= 0)
         """,
     ),
+
+    // A reversal changes a line's version too.
+    db.step(
+      "index_dating_entry",
+      """
+        create index concurrently if not exists loss_find_or_reversal
+        on movement (site_id, owner_id, item_type_id, id) where kind in ('loss', 'find', 'reversal')
+        """,
+    ),
+    db.step("drop_loss_or_find", "drop index concurrently if exists loss_or_find"),
   ]
 }

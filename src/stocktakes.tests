@@ -418,6 +418,65 @@ test "a loss that began before a count, and was saved after it, puts it out of d
   })
 }
 
+test "a reversed issue puts its own site's count out of date, and no other site's" {
+  with_rented_sheets((grand, suds) => {
+    mistaken = suds.issue(50, "PO-2")
+    expect figures(suds.take_stock("May", [line(suds, 400)]), expected) == [[450, 0]]
+    expect figures(grand.take_stock("May", [line(suds, 98)]), expected) == [[100, 0]]
+    expect suds.reverse(mistaken).status() == 201
+    expect suds.approve(1).text_at("code") == "out_of_date"
+    expect suds.stock_of(suds) == [400, 0, 0, 0]
+    expect figures(grand.approve(2), outcome) == [[2, 0, 0]]
+
+    // Nor does a repeat date one, or a reversal of other linen.
+    expect figures(suds.take_stock("June", [line(suds, 400)]), expected) == [[400, 0]]
+    towels = Party { ..copy suds, item_type: new_item_type("Towel") }
+    for entry in [mistaken, towels.issue(9, "PO-3")] { expect suds.reverse(entry).status() == 201 }
+    expect suds.approve(3).text_at("status") == "approved"
+  })
+}
+
+test "a reversal that began before a count, and was saved after it, puts it out of date" {
+  with_rented_sheets((grand, suds) => {
+    mistaken = grand.condemn("C-1", suds, 40, "clean")
+    (_, reversal, counted) = tasks.all(
+      () => helpers.lock_stock(2500ms),
+      () => {
+        wait(1s)
+        grand.reverse(mistaken)
+      },
+      () => {
+        wait(2s)
+        grand.take_stock("May", [line(suds, 100)])
+      },
+    )
+
+    expect reversal.status() == 201 and figures(counted, expected) == [[60, 0]]
+    expect grand.approve(counted.int_at("id")).text_at("code") == "out_of_date"
+  })
+}
+
+test "an approval that's waiting for a lock doesn't write off an issue that's reversed meanwhile" {
+  with_rented_sheets((_, suds) => {
+    mistaken = suds.issue(50, "PO-2")
+    _ = suds.take_stock("May", [line(suds, 400)])
+    (_, approval, reversal) = tasks.all(
+      () => helpers.hold("select 1 from stocktake for update", 2500ms),
+      () => {
+        wait(1s)
+        suds.approve(1)
+      },
+      () => {
+        wait(2s)
+        suds.reverse(mistaken)
+      },
+    )
+
+    expect reversal.status() == 201 and approval.text_at("code") == "out_of_date"
+    expect suds.stock_of(suds) == [400, 0, 0, 0]
+  })
+}
+
 // ## Deliveries that are corrected after a count
 
 // The laundry has sent another 100 sheets, which leaves it 300. The scene gets that delivery's id.
