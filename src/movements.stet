@@ -116,29 +116,39 @@ fn record(member: Member, edit tx: Tx, entry: Entry, move: Move) -> Created<Move
   claim before Books.add_issued { move is :issue }
   claim never uses Db.write except [Books.add_issued, Books.save_stock, log_entry]
 
-  // Linen moves only if the site has no entry under this reference, and then it has one.
+  // Linen moves only if the site has no entry under this reference, or the latest is a reversal.
+  // Then it has a new one.
   claim before books.update {
     not books.update called
-      and last find_entry(_, _, site_id, reference) returned none
+      and last find_entries(_, _, site_id, reference) returned found
       and site_id == entry.site_id
       and reference == entry.reference
+      and (found.is_empty() or found[found.size - 1].kind is :reversal)
   }
 
   claim if succeeds {
-    not books.update called or log_entry(_, _, entry, move) returned _
+    not books.update called or log_entry(_, _, entry, move, _) returned _
   }
 
-  // A repeat writes nothing, and is answered with the first entry.
-  claim before log_entry { last find_entry returned none }
-  claim every find_entry returned found {
-    if found is some(first) and first.is_for(entry, move) { succeeds and result.value == first }
+  // A repeat writes nothing, and is answered with the first entry, even if that has been reversed.
+  claim before log_entry { books.update returned _ }
+  claim every find_entries returned found {
+    if found.first_where(movement => movement.is_for(entry, move)) is some(first) {
+      not books.update called and succeeds and result.value == first
+    }
   }
 
   site = directory.find_own_site(member, edit tx, entry.site_id)
-  earlier = find_entry(member, edit tx, entry.site_id, entry.reference)
-  if earlier is some(movement) {
-    if not movement.is_for(entry, move) { fail inventory.reference_reused() }
-    return Created(movement)
+  earlier = find_entries(member, edit tx, entry.site_id, entry.reference)
+
+  // This comes first, or a late retry of a reversed entry would make the mistake again.
+  if earlier.first_where(movement => movement.is_for(entry, move)) is some(first) {
+    return Created(first)
+  }
+
+  latest = earlier.last()
+  if latest is some(movement) and movement.kind is not :reversal {
+    fail inventory.reference_reused()
   }
 
   directory.check_item_type(edit tx, entry.item_type_id)
@@ -148,25 +158,28 @@ fn record(member: Member, edit tx: Tx, entry: Entry, move: Move) -> Created<Move
     linen.move(edit same, member, shelf, move, entry.pieces)
   })
 
-  Created(log_entry(member, edit tx, entry, move))
+  Created(log_entry(member, edit tx, entry, move, freed_by: latest?.id.value))
 }
 
-// A stocktake's entries show its reference, but don't use it up.
-fn find_entry(member: Member, edit tx: Tx, site_id: Int, reference: Str) -> Movement? {
-  tx.one<Movement>("""
+// Returns them oldest first, so each reversal follows its entry. A stocktake's entries show its
+// reference, but don't use it up.
+fn find_entries(member: Member, edit tx: Tx, site_id: Int, reference: Str) -> List<Movement> {
+  entries = tx.all<Movement>("""
     select * from {access.own_movements(member)}
     where site_id = {site_id} and reference = {reference} and stocktake_id is null
-      and reverses is null
     """)
+
+  entries.sorted_by(movement => movement.id.value)
 }
 
-fn log_entry(member: Member, edit tx: Tx, entry: Entry, move: Move) -> Movement {
+// `freed_by` is the reversal that freed the reference, if the site has used it before.
+fn log_entry(member: Member, edit tx: Tx, entry: Entry, move: Move, freed_by: Int?) -> Movement {
   (kind, condition) = columns_of(move)
   row.required(tx.execute_one<Movement>("""
-    insert into {access.own_movements(member)}
-      (reference, site_id, holder_id, owner_id, item_type_id, kind, condition, pieces, account_id)
+    insert into {access.own_movements(member)} (reference, site_id, holder_id, owner_id,
+      item_type_id, kind, condition, pieces, account_id, freed_by)
     values ({entry.reference}, {entry.site_id}, {member.organization_id}, {entry.owner_id},
-      {entry.item_type_id}, {kind}, {condition}, {entry.pieces}, {member.account_id})
+      {entry.item_type_id}, {kind}, {condition}, {entry.pieces}, {member.account_id}, {freed_by})
     returning *
     """))
 }

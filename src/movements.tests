@@ -208,8 +208,11 @@ test "any of the site's managers reverses a condemnation, back to the pile that 
     reversal = night.reverse(grand.condemn("C-1", suds, 40, "soiled"))
     expect reversal.int_at("account_id") == night.manager.get("/me").int_at("id")
     expect reversal.text_at("condition") == "soiled" and grand.stock_of(suds) == [40, 60, 0, 0]
-    expect listed(suds.clerk, "kind") == `"issue" "use" "condemnation" "reversal"`
-    expect suds.balance() == [500, 440, 60, 0, 0]
+
+    expect grand.condemn("C-1", suds, 4, "soiled").status() == 201
+    expect grand.stock_of(suds) == [40, 56, 0, 4]
+    expect listed(suds.clerk, "kind") == `"issue" "use" "condemnation" "reversal" "condemnation"`
+    expect suds.balance() == [500, 440, 56, 0, 0]
   })
 }
 
@@ -310,5 +313,50 @@ test "when a reversal races a delivery for the same pieces, one of them is refus
     )
 
     expect (statuses, suds.stock_of(suds)[0]) is ((201, 409), 400) | ((409, 201), 30)
+  })
+}
+
+test "a reversal frees its reference, and the next entry uses it up again" {
+  with_rented_sheets((_, suds) => {
+    mistaken = suds.issue(5000, "PO-2")
+    reversal = suds.reverse(mistaken)
+    fifty = suds.issue(50, "PO-2")
+    expect fifty.status() == 201 and fifty.int_at("id") == 4 and suds.stock_of(suds)[0] == 450
+    expect suds.reverse(mistaken).body == reversal.body
+    expect suds.issue(60, "PO-2").text_at("code") == "reference_reused"
+    expect suds.reverse(fifty).status() == 201 and suds.issue(60, "PO-2").status() == 201
+    expect suds.stock_of(suds)[0] == 460 and suds.balance()[0] == 560
+  })
+}
+
+test "a late copy of a reversed entry is a repeat, and leaves the reference free" {
+  with_rented_sheets((_, suds) => {
+    (path, condition): (Str, Str?) = if each(true, false) {
+      ("/issues", none)
+    } else {
+      ("/condemnations", "clean")
+    }
+
+    (wrong, right) = (suds.entry("a", suds, 40, condition), suds.entry("a", suds, 4, condition))
+    mistaken = suds.manager.post(path, wrong)
+    _ = suds.reverse(mistaken)
+    late = suds.manager.post(path, wrong)
+    expect late.status() == 201 and late.body == mistaken.body
+    expect suds.stock_of(suds) == [400, 0, 0, 0]
+
+    corrected = suds.manager.post(path, right)
+    expect suds.manager.post(path, wrong).body == mistaken.body
+    expect suds.manager.post(path, right).body == corrected.body
+    expect suds.stock_of(suds) == if path == "/issues" { [404, 0, 0, 0] } else { [396, 0, 0, 4] }
+  })
+}
+
+test "when entries of different linen race for a freed reference, one of them gets it" {
+  with_rented_sheets((_, suds) => {
+    _ = suds.reverse(suds.issue(5000, "PO-2"))
+    items = [helpers.sheet, helpers.new_item_type("Towel"), helpers.new_item_type("Robe")]
+    statuses =
+      tasks.map(items, item_type => Party { ..copy suds, item_type }.issue(50, "PO-2").status())
+    expect statuses.sorted() == [201, 409, 409] and suds.balance()[0] == 550
   })
 }
