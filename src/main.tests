@@ -38,6 +38,8 @@ type Step =
   | count(delivery: Pick, by_sender: Bool, Figure)
   | accept(delivery: Pick, by_sender: Bool)
   | resend(Pick)
+  | undo(entry: Pick)
+  | retype(entry: Pick, Chore, Few)
   | take_stock(Site, Sightings)
   | approve(stocktake: Pick)
   | reject(stocktake: Pick)
@@ -60,7 +62,8 @@ data Trip {
   receiver: List<Int>,
 }
 
-data Entry { id: Int, owner: Who, site: Site }
+type Deed = chore(Chore) | reversal(Int)
+data Entry { id: Int, reference: Text, site: Site, linen: Linen, deed: Deed, number: Int }
 data Line { linen: Linen, clean: Int, soiled: Int, expected: List<Int>, outcome: List<Int> = [] }
 
 data Stocktake {
@@ -136,7 +139,7 @@ fn World.post(edit self, client: TestClient, path: Str, body: Str, status: Int) 
   reply
 }
 
-fn World.do_chore(edit self, site: Site, linen: Linen, chore: Chore, number: Int) {
+fn World.do_chore(edit self, site: Site, linen: Linen, chore: Chore, number: Int, reference: Str) {
   party = @staff(site, linen.item)
   (path, client, from, to, condition): (Str, TestClient, Str, Str, Str?) = match chore {
     :issue => ("/issues", party.manager, "shop", "clean", none)
@@ -147,20 +150,71 @@ fn World.do_chore(edit self, site: Site, linen: Linen, chore: Chore, number: Int
     :find(pile) => ("/finds", party.manager, "lost", pile.name, pile.name)
   }
 
-  var status = 201
-  if chore is not :issue {
-    if not @carry(linen, :at(site, from), :at(site, to), number) { status = 409 }
-  } else if linen.owner == site.holder {
-    @pieces.grow_by(number, Piece { linen, spot: :at(site, to) })
-  } else {
-    status = 403
+  body = party.entry(reference, @parties[Int(linen.owner)], number, condition)
+  earlier = @entries.filter(it => it.site == site and it.reference == reference)
+  for entry in earlier {
+    if entry.linen == linen and entry.deed == :chore(chore) and entry.number == number {
+      expect @post(client, path, body, 201).int_at("id") == entry.id
+      return
+    }
   }
 
-  body = party.entry("entry {@taken.size}", @parties[Int(linen.owner)], number, condition)
+  var status = 201
+  if chore is :issue and linen.owner != site.holder {
+    status = 403
+  } else if earlier.any(it => it.deed is :chore(_) and @reversal_of(it) is none) {
+    status = 409
+  } else if chore is :issue {
+    @pieces.grow_by(number, Piece { linen, spot: :at(site, to) })
+  } else if not @carry(linen, :at(site, from), :at(site, to), number) {
+    status = 409
+  }
+
   reply = @post(client, path, body, status)
   if status == 201 {
-    @entries.push(Entry { id: reply.int_at("id"), owner: linen.owner, site })
+    @entries.push(Entry {
+      id: reply.int_at("id"),
+      reference,
+      site,
+      linen,
+      deed: :chore(chore),
+      number,
+    })
+
     if chore is :lose(_) | :find(_) { @outdate(site, linen) }
+  }
+}
+
+fn World.reversal_of(self, entry: Entry) -> Int? {
+  @entries.first_where(it => it.deed == :reversal(entry.id))?.id
+}
+
+// Returns the code that it's refused with, if it is.
+fn World.put_back(edit self, entry: Entry) -> Text? {
+  (from, to): (Str, Str) = match entry.deed {
+    :chore(:issue) => ("clean", "shop")
+    :chore(:condemn(pile)) => ("condemned", pile.name)
+    else => return "not_reversible"
+  }
+
+  if not @carry(entry.linen, :at(entry.site, from), :at(entry.site, to), entry.number) {
+    return "not_enough_stock"
+  }
+
+  @pieces.retain(piece => piece.spot is not :at(_, "shop"))
+  none
+}
+
+fn World.undo(edit self, entry: Entry) {
+  (manager, path) = (@staff(entry.site, :sheet).manager, "/movements/{entry.id}/reversal")
+  if @reversal_of(entry) is some(id) {
+    expect @post(manager, path, "\{}", 201).int_at("id") == id
+  } else if @put_back(entry) is some(code) {
+    expect @post(manager, path, "\{}", 409).text_at("code") == code
+  } else {
+    id = @post(manager, path, "\{}", 201).int_at("id")
+    @entries.push(Entry { ..copy entry, id, deed: :reversal(entry.id) })
+    @outdate(entry.site, entry.linen)
   }
 }
 
@@ -340,7 +394,12 @@ fn World.take_step(edit self, step: Step) {
   match step {
     :chore(site, is_rented, item, chore, number) => {
       linen = Linen { owner: if is_rented { :suds } else { site.holder }, item }
-      @do_chore(site, linen, chore, number)
+      @do_chore(site, linen, chore, number, "entry {@taken.size}")
+    }
+    :undo(back) => @undo(@entries[@entries.size - 1 - back])
+    :retype(back, chore, number) => {
+      entry = @entries[@entries.size - 1 - back]
+      @do_chore(entry.site, entry.linen, chore, number, entry.reference)
     }
     :send(hotel, laundry, to_hotel, is_rented, item, pile, number) => {
       linen = Linen { owner: if is_rented { :suds } else { hotel.holder }, item }
@@ -397,7 +456,7 @@ fn World.check_balance(self, owner: Who) {
   reply = party.manager.get("/owners/{party.id}/balance")
   @check_figures(reply, "total", owner, Item.all)
 
-  issued = Item.all.filter(item => @pieces.any(piece => piece.linen == Linen { owner, item }))
+  issued = Item.all.filter(item => @entries.any(entry => entry.linen == Linen { owner, item }))
   expect column(reply, "item_type_id") == issued.map(item => @item_ids[Int(item)])
   for at, item in issued { @check_figures(reply, "items.{at}", owner, [item]) }
 }
@@ -412,8 +471,10 @@ fn World.check_lists(self, who: Who) {
   log = clerk.get("/movements")
   listed = List.filled_by(log.int_at("items.size"), at => "items.{at}")
   direct = listed.filter(entry => log.json_at("{entry}.stocktake_id") == "null")
-  expect direct.map(entry => log.int_at("{entry}.id"))
-    == @entries.filter(entry => who == entry.owner or who == entry.site.holder).map(it => it.id)
+  expect direct.map(entry => (log.int_at("{entry}.id"), log.json_at("{entry}.reverses")))
+    == @entries.filter(it => who == it.linen.owner or who == it.site.holder).map(it => {
+      (it.id, if it.deed is :reversal(id) { "{id}" } else { "null" })
+    })
 
   fields = ["stocktake_id", "site_id", "owner_id", "item_type_id", "pieces"]
   expect listed.filter(entry => not direct.has(entry)).map(entry => {
@@ -574,6 +635,40 @@ test "the server agrees with the model as stocktakes lose linen and find it agai
   ])
 }
 
+// These keep to the latest entries, so that several happen under one reference.
+type Latest = Pick where it <= 2
+
+type Mend =
+  | undo(Latest)
+  | retype(Latest, Chore, Few)
+  | resend(Latest)
+  | take_stock(Figure)
+  | approve
+
+type Mending = List<Mend> where it.size <= 10
+
+fn Mend.step(self) -> Step {
+  match self {
+    :undo(back) => :undo(back)
+    :retype(back, chore, number) => :retype(back, chore, number)
+    :resend(back) => :resend(back)
+    :take_stock(clean) => :take_stock(:grand_annex, [saw(:suds, :sheet, clean, 0)])
+    :approve => :approve(0)
+  }
+}
+
+test "the server agrees with the model as entries are reversed and typed again" (mending: Mending) {
+  set_time_limit(5m)
+  mistakes: List<Step> = [
+    :chore(:grand_annex, true, :sheet, :use, 1),
+    :chore(:grand_annex, true, :sheet, :condemn(:soiled), 1),
+    :chore(:grand_annex, false, :sheet, :issue, 3),
+    :undo(0),
+  ]
+
+  play(mistakes + mending.map(it => it.step()))
+}
+
 // A figure for one of the last two deliveries, or another delivery of the same linen.
 type Haggle = count(is_earlier: Bool, by_sender: Bool, Figure) | send(to_hotel: Bool)
 type Haggling = List<Haggle> where it.size <= 5
@@ -614,6 +709,18 @@ test "whatever fails, an issue that's sent until it's answered is made once" {
     expect hotel.stock_of(hotel) == [100, 0, 0, 0]
     expect hotel.manager.get("/owners/{hotel.id}/balance").int_at("total.issued") == 100
     expect hotel.manager.get("/movements").int_at("items.size") == 1
+  })
+}
+
+test "whatever fails, a reversal that's sent until it's answered is made once" {
+  set_time_limit(5m)
+  with_server(() => {
+    (hotel, _) = hotel_and_laundry()
+    (_, mistaken) = (hotel.issue(100), hotel.issue(40, "mistaken"))
+    _ = simulate(() => hotel.reverse(mistaken))
+    expect hotel.reverse(mistaken).status() == 201
+    expect hotel.balance() == [100, 100, 0, 0, 0]
+    expect hotel.manager.get("/movements").int_at("items.size") == 3
   })
 }
 

@@ -64,6 +64,9 @@ fn pry(prier: Party, other: Party, owner: Party) {
     _ = prier.clerk.post("/deliveries", from.docket("secret", to, owner, 1))
     _ = prier.clerk.post("/stocktakes", from.count_sheet("secret", [line(owner, 1)]))
   }
+
+  // These are the three issues, and the entries that a secret may have made.
+  for id in [1, 2, 3, 10, 11] { _ = prier.manager.post("/movements/{id}/reversal", "\{}") }
 }
 
 test "a hotel can't tell what its laundry has on its shelves" {
