@@ -197,6 +197,40 @@ fn reverse_entry(manager: Manager, edit tx: Tx, id: Int, _: NoFields) -> Created
   // It writes no delivery, so what's provisional stays as it is.
   claim never uses Db.write except [Books.remove_issued, Books.save_stock, log_reversal]
 
+  // Linen moves only if the entry has no reversal, and then it has one.
+  claim before books.update {
+    not books.update called and find_reversal(_, _, id) returned none
+  }
+
+  claim if succeeds {
+    not books.update called
+      or (last find_movement returned found and log_reversal(_, _, found) returned _)
+  }
+
+  // A repeat writes nothing, and is answered with the first reversal.
+  claim before log_reversal { books.update returned _ }
+  claim every find_reversal returned found {
+    if found is some(first) { succeeds and result.value == first }
+  }
+
+  // All of an issue or a condemnation is undone, at its own site.
+  claim before Books.move(_, _, _, shelf, move, pieces) {
+    not Books.move called
+      and last find_movement(_, _, asked) returned found
+      and asked == id
+      and shelf.site_id == found.site_id
+      and pieces == found.pieces
+      and ((found.kind is :issue and move is :issue_reversal)
+        or (found.kind is :condemnation and move == :condemnation_reversal(found.condition)))
+  }
+
+  // No other site's stock changes, and nothing that's lost.
+  claim before Books.save_stock(_, _, _, saved, before, after) {
+    last find_movement returned found
+      and saved.site_id == found.site_id
+      and after.lost == before.lost
+  }
+
   member = manager.member
   mistaken = find_movement(member, edit tx, id)
   site = directory.find_own_site(member, edit tx, mistaken.site_id)
