@@ -360,3 +360,22 @@ test "when entries of different linen race for a freed reference, one of them ge
     expect statuses.sorted() == [201, 409, 409] and suds.balance()[0] == 550
   })
 }
+
+test "an issue from before there were reversals can be reversed, and its reference used again" {
+  stored_issue: Sql = """
+    insert into movement
+      (reference, site_id, holder_id, owner_id, item_type_id, kind, condition, pieces, account_id)
+    values ('PO-1', 1, 1, 1, 1, 'issue', 'clean', 100, 1)
+    """
+
+  older = Migrations.steps[..47]  // The last release without them had these.
+  test_db.run(main.main, older, inserts: [stored_loss, stored_issue], () => {
+    hotel = helpers.new_staff(1, 1, "Grand")
+    repeat = hotel.issue(100, "PO-1")
+    expect repeat.int_at("id") == 2 and repeat.json_at("reverses") == "null"
+    expect hotel.reverse(repeat).text_at("code") == "not_enough_stock"
+    _ = hotel.manager.post("/finds", hotel.entry("never lost", hotel, 10, "clean"))
+    expect hotel.reverse(repeat).status() == 201 and hotel.issue(90, "PO-1").status() == 201
+    expect hotel.balance() == [90, 90, 0, 0, 0]
+  })
+}

@@ -1,7 +1,7 @@
 #!/usr/bin/env python3
 """Runs two copies of the built server on one database, and has many hotels settle disputes over
 one laundry's sheets at the same time. Then a site approves the largest stocktake while its work goes
-on. Every request is sent to both copies at once."""
+on, and another reverses the largest entries. Every request is sent to both copies at once."""
 import json
 import os
 import secrets
@@ -149,6 +149,26 @@ def largest_stocktake():
     ), total
 
 
+def largest_reversals():
+    """All of these are under one reference, and each mistake is sent again once it's reversed."""
+    hotel = new_party("Savoy", "hotel")
+    manager = hotel["manager"]
+    entry = {
+        "reference": "\N{BASKET}" * 100, "site_id": hotel["site"], "owner_id": hotel["id"],
+        "item_type_id": call(ADMIN, "/item-types", {"name": "Robe"})["id"], "pieces": MOST_PIECES,
+    }
+    call_both(manager, "/issues", {**entry, "reference": "rightly"})
+    for path, body in [("/issues", entry), ("/condemnations", {**entry, "condition": "clean"})]:
+        mistaken = call_both(manager, path, body)
+        reversal = call_both(manager, f"/movements/{mistaken['id']}/reversal", {})
+        assert reversal["reverses"] == mistaken["id"], reversal
+        assert call_both(manager, path, body) == mistaken
+
+    call_both(manager, "/issues", {**entry, "pieces": 50})
+    total = check_balance(hotel)
+    assert total["issued"] == total["clean"] == MOST_PIECES + 50, total
+
+
 servers = [
     subprocess.Popen(
         [os.environ["PROGRAM"]], env={**os.environ, "PORT": str(port), "ADMIN_TOKEN": ADMIN}
@@ -160,6 +180,7 @@ try:
         wait_until_up(port)
     busy_day()
     largest_stocktake()
+    largest_reversals()
 finally:
     for server in servers:
         server.terminate()
