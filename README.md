@@ -17,7 +17,7 @@ That serves http://127.0.0.1:8080 from a development database, or from the one t
 names. `HOST` and `PORT` change the address, and `HOSTS` lists the names that it answers to.
 
 To upgrade, stop the older build first. One that's still serving may store a stocktake without its
-deliveries, and no correction would then put that out of date.
+deliveries, and no correction would then put that out of date. Nor can it read a reversal.
 
 ## An example
 The admin sets up a laundry and a hotel, on an empty database:
@@ -62,6 +62,7 @@ laundry's books, where its manager may record them as lost:
 | `POST /uses`, `/washes` | clerk | An entry. Makes clean pieces soiled, or soiled ones clean |
 | `POST /losses`, `/condemnations` | manager | An entry, and `condition` (`clean` or `soiled`) |
 | `POST /finds` | manager | The same. Moves pieces from the site's lost to its clean or soiled |
+| `POST /movements/:id/reversal` | the site's manager | `{}`. Undoes a whole issue or condemnation |
 | `GET /stock`, `/movements` | clerk, manager | Optional `owner_id`, `item_type_id`, `site_id` |
 | `POST /deliveries` | the sender's clerk | `reference`, `from_site_id`, `to_site_id`, `owner_id`, `item_type_id`, `condition`, `pieces` |
 | `POST /deliveries/:id/counts` | either side's clerk | `pieces`, `revision` (1 if it's left out) |
@@ -77,6 +78,12 @@ laundry's books, where its manager may record them as lost:
   `pieces`, from 1 to 1,000,000.
 - **A reference** is the caller's name for an entry, a delivery or a stocktake, such as a docket
   number. Sending the same one again, at any time, returns that record and moves nothing.
+- **A reversal** takes an issue's pieces off the site's clean stock and off what's issued, or moves
+  a condemnation's back to the condition that they came from. It's an entry of the kind `reversal`,
+  with the mistaken entry's reference and figures, and that entry's id as `reverses`, which is null
+  in all others. Asking again returns the same reversal. It frees the reference for one new entry.
+  But an exact copy of a reversed entry is still a repeat, so to enter just the same again, use
+  another reference.
 - **Counts and corrections.** Each side numbers its own counts, and sending a delivery is the
   sender's revision 1. To propose a correction, or to accept the other side's figure, enter that
   figure as your next revision. A delivery is `awaiting_count` or `disputed`, and so provisional,
@@ -90,22 +97,22 @@ laundry's books, where its manager may record them as lost:
   short and the other over, that's a use or a wash. What's still short is `lost`. What's still over
   is `found`, clean first, as far as the site has lost any, and the rest is `unexplained` and isn't
   added. Each move is an entry with a `stocktake_id`. An approval is `out_of_date` if, since the
-  count, the site has recorded a loss or a find, or approved another stocktake, for any line's
-  linen. It also is if, for any of that linen, the site has changed its figure for an incoming
-  delivery that it had counted before the stocktake, or a delivery that it had sent before the
-  stocktake has taken more from its stock or put some back. Changing the figure back doesn't help,
-  so reject the stocktake and count again.
-- **A stocktake has two limits.** An approval is final, so a delivery that's corrected afterwards
-  can still take a difference twice, until a find or the next stocktake puts it right. And a load
-  that the site hasn't yet counted isn't expected, so the clerk must count that delivery first, or
-  leave its pieces out.
+  count, the site has recorded a loss, a find or a reversal, or approved another stocktake, for any
+  line's linen. It also is if, for any of that linen, the site has changed its figure for an
+  incoming delivery that it had counted before the stocktake, or a delivery that it had sent before
+  the stocktake has taken more from its stock or put some back. Changing the figure back doesn't
+  help, so reject the stocktake and count again.
+- **A stocktake has two limits.** An approval is final, so a delivery that's corrected afterwards,
+  or an entry that's reversed, can still take a difference twice, until a find or the next stocktake
+  puts it right. And a load that the site hasn't yet counted isn't expected, so the clerk must count
+  that delivery first, or leave its pieces out.
 - **A balance** has `issued`, `clean`, `soiled`, `lost`, `condemned` and `provisional`, for each
   item type and in total. `disputed` is the part of `provisional` whose counts differ, in
   `disputed_deliveries` deliveries, and `disputed_difference` is how far apart those counts are.
 - **A list** has up to 100 `items`. If it has a `next`, pass that as `after` for more.
 - **A refusal** has an `error`. A 409's `code` is `not_enough_stock`, `reference_reused`,
   `revision_used`, `revision_skipped`, `already_settled`, `not_set_aside`, `already_decided`,
-  `out_of_date` or `name_taken`.
+  `out_of_date`, `not_reversible` or `name_taken`.
 
 ## How it's checked
 The numbers are those of the rules in NOTES.md.
@@ -113,7 +120,8 @@ The numbers are those of the rules in NOTES.md.
 **Proved of the functions that decide each change** (src/stock.stet, src/tally.stet and
 src/correction.stet):
 - An entry takes just the pieces that it names from one pile and adds them to the next, or for an
-  issue adds them to the clean. It's short of stock exactly when the pieces aren't there.
+  issue adds them to the clean, and for its reversal takes them off. It's short of stock exactly
+  when the pieces aren't there.
 - A count never changes the other side's figure, and hands nothing over until both figures match.
   Then the receiver gets that many, the sender keeps the rest, and no later count changes anything.
 - A revision that a side has already entered changes nothing, and one that skips a number is
@@ -125,29 +133,36 @@ src/correction.stet):
 
 **Proved of the routes** (src/main.stet, src/books.stet and the handlers). Only the functions that
 main.stet lists can write to the database or move linen. A route that's added to the second list
-has to prove these too, except for 2, 4, 8 and 9, where it needs claims of its own:
+has to prove these too, except for 2, 4, 8, 9, 12 and 13, where it needs claims of its own:
 1. What a request adds to an owner's stock and provisional pieces of an item type equals what it
-   takes from them, plus what it issues. So linen that added up still does.
+   takes from them, plus what it issues, less any issue that it reverses. So linen that added up
+   still does.
 2. A delivery is saved as settled only once the receiver's site has been given the agreed number,
    a count gives it none before the figures match, and a settled delivery is never saved again.
 3. A side's figure is changed, or a count recorded for it, only for a clerk of that side.
-4. Stock moves only if the lookup found no entry or delivery under that site's reference, the
-   count's revision is its side's next, or the stocktake is open. The same request stores what uses
-   that up.
-5. Linen is written off or found only for a manager, and is issued only for a manager of its owner.
-   That the site is their own is only tested.
+4. Stock moves only if the lookup found no entry or delivery under that site's reference, or found a
+   reversal last, if the count's revision is its side's next, if the stocktake is open, or if no
+   reversal of the entry was found. The same request stores what uses that up. An entry that matches
+   any found under its reference, even a reversed one, moves nothing.
+5. Linen is written off or brought back only for a manager, and what's issued changes only for a
+   manager of its owner. That the site is their own is only tested.
 6. A receiver's count never takes from the sender's stock, and adding to the other side's stock is
    never refused for what's in it. The rest of this rule is only tested.
 
 And of the rules for stocktakes:
 - Rule 8: only an open stocktake is decided, and only for a manager of its site. An approval applies
   each line that it read once, and succeeds only if all of them do. It moves nothing unless the
-  versions that it read for its linen are those stored at the count. That a loss, a find or another
-  approval changes a version is only tested.
+  versions that it read for its linen are those stored at the count. That a loss, a find, a reversal
+  or another approval changes a version is only tested.
 - Rule 9: a count or a decision calls nothing that writes what's issued or a delivery, and nor does
   a find.
 - Rule 11: an approval moves nothing unless its search for corrected deliveries found none. That the
   search finds just the right ones is only tested.
+
+And of those for reversals:
+- Rule 12: a reversal moves linen only to undo all of the issue or condemnation that it read.
+- Rule 13: it saves stock only at that entry's site, leaves what's lost there as it was, and calls
+  nothing that writes a delivery.
 
 **Where the proofs stop.** They know which functions a request calls and with what values, but not
 what the SQL in those does. So they trust that each statement reads or writes the row and the
@@ -163,13 +178,16 @@ request named, or whose entries moved another number of pieces. The tests cover 
   A side's revision never goes back.
 - An entry names one of the site's own staff, in the role that may make it. A stocktake's entry
   names the manager who approved it, and none of its moves is listed twice.
+- A reversal has the reference, site, linen, condition and pieces of the issue or condemnation that
+  it names, and no entry has two.
 - A stocktake is counted by one of the site's clerks, and decided once by one of its managers. It's
   approved only if every line has its outcome. No line is deleted, or edited but to add that. Of
   two lines counted at the same version of the same linen, only one is approved. What it stored of
   its deliveries is never edited or deleted.
 - No entry, count or delivery is deleted. No entry, count or settled delivery is edited, and nor is
-  what a delivery says was sent. A site can't use a reference for two deliveries, two stocktakes, or
-  two entries that aren't a stocktake's.
+  what a delivery says was sent. A site can't use a reference for two deliveries or two stocktakes. Apart
+  from reversals and a stocktake's entries, it has at most one entry under a reference that isn't
+  reversed.
 
 A member's token and role are checked again as each request's transaction begins (src/access.stet).
 
