@@ -1,7 +1,7 @@
 import keys
 import tasks
 import server/db { Schema }
-import server/scenarios { TestClient, wait }
+import server/scenarios { TestClient }
 import server/test_db
 import ./database { Migrations }
 import ./main
