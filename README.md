@@ -117,60 +117,57 @@ laundry's books, where its manager may record them as lost:
 ## How it's checked
 The numbers are those of the rules in NOTES.md.
 
-**Proved of the functions that decide each change** (src/stock.stet, src/tally.stet and
-src/correction.stet):
-- An entry takes just the pieces that it names from one pile and adds them to the next, or for an
-  issue adds them to the clean, and for its reversal takes them off. It's short of stock exactly
-  when the pieces aren't there.
-- A count never changes the other side's figure, and hands nothing over until both figures match.
-  Then the receiver gets that many, the sender keeps the rest, and no later count changes anything.
+**Proved of the arithmetic** (src/stock.stet, src/tally.stet and src/correction.stet):
+- An entry moves just the pieces that it names, from one pile to the next. An issue adds them to the
+  clean, and its reversal takes them off. An entry is short of stock exactly when they aren't there.
+- A side's count of a delivery never changes the other side's figure, and hands nothing over until
+  both figures match. Then the receiver gets that many, the sender keeps the rest, and no later
+  count changes anything.
 - A revision that a side has already entered changes nothing, and one that skips a number is
   refused. Until the delivery settles, the next one is taken, apart from the `not_set_aside` case
   in NOTES.md. The route may still refuse a sender that's short of stock.
-- A line's moves change each pile by its difference, apart from what's unexplained. They lose only
-  what's missing from both piles together, and find what's over, clean first, up to what the site
-  has lost. They're refused exactly when a pile would go below zero.
+- Approving a stocktake's line changes each pile by its difference, apart from what's unexplained.
+  It loses only what's missing from both piles together, and finds what's over, clean first, up to
+  what the site has lost. It's short of stock exactly when a pile would go below zero.
 
-**Proved of the routes** (src/main.stet, src/books.stet and the handlers). Only the functions that
-main.stet lists can write to the database or move linen. A route that's added to the second list
-has to prove these too, except for 2, 4, 8, 9, 12 and 13, where it needs claims of its own:
-1. What a request adds to an owner's stock and provisional pieces of an item type equals what it
-   takes from them, plus what it issues, less any issue that it reverses. So linen that added up
-   still does.
-2. A delivery is saved as settled only once the receiver's site has been given the agreed number,
-   a count gives it none before the figures match, and a settled delivery is never saved again.
-3. A side's figure is changed, or a count recorded for it, only for a clerk of that side.
-4. Stock moves only if the lookup found no entry or delivery under that site's reference, or found a
-   reversal last, if the count's revision is its side's next, if the stocktake is open, or if no
-   reversal of the entry was found. The same request stores what uses that up. An entry that matches
-   any found under its reference, even a reversed one, moves nothing.
-5. Linen is written off or brought back only for a manager, and what's issued changes only for a
-   manager of its owner. That the site is their own is only tested.
-6. A receiver's count never takes from the sender's stock, and adding to the other side's stock is
-   never refused for what's in it. The rest of this rule is only tested.
+**Proved of the routes** (src/main.stet, src/books.stet and the handlers). Each line gives the part
+of its rule that's proved. The gaps that they share come after the list.
+- **Rule 1.** Linen that added up before a request still does after it. Only an issue adds to an
+  owner's pieces, and only reversing one takes any away.
+- **Rule 2.** A delivery hands over nothing until both figures match, and is settled only once it
+  has handed over that many. After that it never changes.
+- **Rule 3.** Only a side's own clerk enters or changes its figure.
+- **Rule 4.** Linen moves only for a reference that's new or that a reversal has freed, a side's next
+  revision, an open stocktake, or an entry's first reversal. The same request uses that up. An entry
+  that's recognized as a repeat moves nothing, even if the first has been reversed. Recognizing it
+  is only tested.
+- **Rule 5.** Only a manager writes linen off or brings it back, and only its owner's manager changes
+  what's issued. That the site is their own is only tested.
+- **Rule 6.** A receiver's count never takes from the sender's stock, and adding to the other side's
+  stock is never refused for what's in it. Who sees what is only tested, here and in rule 10.
+- **Rule 8.** Only a manager of its site decides a stocktake, and only while it's open. An approval
+  applies every line once, or fails. It moves nothing if it finds a loss, a find, a reversal or
+  another approval since the count. Finding those is only tested.
+- **Rule 9.** No stocktake or find changes what's issued, or any delivery.
+- **Rule 11.** An approval moves nothing if it finds a delivery that has been corrected since the
+  count. Finding those is only tested.
+- **Rule 12.** A reversal moves linen only for an issue or a condemnation that has no reversal yet.
+  That it undoes the whole entry is only tested.
+- **Rule 13.** A reversal changes stock only at its entry's site, and changes no delivery and
+  nothing that's lost.
 
-And of the rules for stocktakes:
-- Rule 8: only an open stocktake is decided, and only for a manager of its site. An approval applies
-  each line that it read once, and succeeds only if all of them do. It moves nothing unless the
-  versions that it read for its linen are those stored at the count. That a loss, a find, a reversal
-  or another approval changes a version is only tested.
-- Rule 9: a count or a decision calls nothing that writes what's issued or a delivery, and nor does
-  a find.
-- Rule 11: an approval moves nothing unless its search for corrected deliveries found none. That the
-  search finds just the right ones is only tested.
-
-And of those for reversals:
-- Rule 12: a reversal moves linen only to undo all of the issue or condemnation that it read.
-- Rule 13: it saves stock only at that entry's site, leaves what's lost there as it was, and calls
-  nothing that writes a delivery.
-
-**Where the proofs stop.** They know which functions a request calls and with what values, but not
-what the SQL in those does. So they trust that each statement reads or writes the row and the
-figures that it's given, that a listed writer touches nothing else, and that Postgres runs
-transactions as if one at a time. They trust sign-in to find the right account, and say nothing of
-migrations, other programs or a reply's JSON. A server that refused everything would meet the
-routes' claims. So would one whose entries and new deliveries used another site or pile than the
-request named, or whose entries moved another number of pieces. The tests cover those.
+**Where the proofs stop.**
+- **That the right pieces reach the right place is only tested.** An entry, a delivery or an approval
+  could use the wrong site or pile, and a reversal the wrong pile. An entry, a reversal or an
+  approval could move the wrong number, or none. The proofs would hold, as long as the linen added up.
+- **That a good request is taken is only tested.** A server that refused everything would meet the
+  routes' claims.
+- **The proofs don't see into SQL.** They trust that each statement reads or writes just the row and
+  the figures that it's given, and that Postgres runs transactions as if one at a time. They trust
+  sign-in to find the right account, and say nothing of migrations, other programs or a reply's JSON.
+- **New code gets only some of these proofs.** src/main.stet lists the functions that may write or
+  move linen. A new one that moves linen has to prove rules 1, 3, 5 and 6 as above, and needs claims
+  of its own for the others.
 
 **Checked at run time** by the database, before every commit (src/database.stet):
 - Each owner's pieces of each item type add up to what it issued, and no stock is below zero.
