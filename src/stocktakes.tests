@@ -310,6 +310,13 @@ test "an approval can lose more pieces than an entry may name" {
 
 // ## Counts that are out of date
 
+// This approves it if it isn't.
+fn is_out_of_date(party: Party, stocktake: Int) -> Bool {
+  reply = party.approve(stocktake)
+  expect reply.status() == 200 or (reply.status() == 409 and reply.text_at("code") == "out_of_date")
+  reply.status() != 200
+}
+
 test "pieces that two stocktakes miss, or a stocktake and a manager, are written off once" {
   with_rented_sheets((grand, suds) => {
     for name in ["first", "second"] { _ = grand.take_stock(name, [line(suds, 90)]) }
@@ -474,6 +481,48 @@ test "an approval that's waiting for a lock doesn't write off an issue that's re
 
     expect reversal.status() == 201 and approval.text_at("code") == "out_of_date"
     expect suds.stock_of(suds) == [400, 0, 0, 0]
+  })
+}
+
+test "a condemnation puts its site's count out of date" {
+  with_rented_sheets((grand, suds) => {
+    expect figures(grand.take_stock("May", [line(suds, 96)]), expected) == [[100, 0]]
+    _ = grand.condemn("C-1", suds, 4, "clean")
+    expect is_out_of_date(grand, 1) and grand.stock_of(suds) == [96, 0, 0, 4]
+
+    expect figures(grand.take_stock("June", [line(suds, 96)]), expected) == [[96, 0]]
+    expect figures(grand.approve(2), outcome) == [[0, 0, 0]]
+  })
+}
+
+test "an issue puts its site's count out of date" {
+  with_rented_sheets((_, suds) => {
+    expect figures(suds.take_stock("May", [line(suds, 400)]), expected) == [[400, 0]]
+    _ = suds.issue(50, "PO-2")
+    expect is_out_of_date(suds, 1) and suds.stock_of(suds) == [450, 0, 0, 0]
+
+    expect figures(suds.take_stock("June", [line(suds, 400)]), expected) == [[450, 0]]
+    expect suds.approve(2).status() == 200 and suds.stock_of(suds) == [400, 0, 50, 0]
+  })
+}
+
+test "a count stands if a condemnation or an issue is a repeat, refused, or of other stock" {
+  with_rented_sheets((grand, suds) => {
+    towels = Party { ..copy grand, item_type: new_item_type("Towel") }
+    _ = grand.condemn("C-1", suds, 4, "clean")
+    expect figures(grand.take_stock("May", [line(suds, 94)]), expected) == [[96, 0]]
+    expect grand.condemn("C-2", suds, 500, "clean").text_at("code") == "not_enough_stock"
+    taken = [
+      grand.condemn("C-1", suds, 4, "clean"),
+      towels.issue(20),
+      grand.clerk.post("/uses", grand.entry("used", suds, 10)),
+      grand.clerk.post("/deliveries", grand.docket("back", suds, suds, 20)),
+      suds.issue(50, "PO-2"),
+      suds.condemn("C-1", suds, 5, "clean"),
+    ]
+
+    expect taken.all(reply => reply.status() == 201)
+    expect grand.approve(1).status() == 200 and grand.stock_of(suds) == [64, 10, 2, 4]
   })
 }
 
@@ -759,12 +808,6 @@ fn with_stored_delivery(counts: [StoredCount], set_aside: Int, scene: fn(Party, 
   test_db.run(main.main, older, inserts: [rows], () => {
     scene(helpers.new_staff(1, 1, "Grand"), helpers.new_staff(2, 2, "Suds"))
   })
-}
-
-fn is_out_of_date(party: Party, stocktake: Int) -> Bool {
-  reply = party.approve(stocktake)
-  expect reply.status() == 200 or reply.text_at("code") == "out_of_date"
-  reply.status() != 200
 }
 
 test "a delivery that was corrected before the upgrade dates the stocktakes that it may have followed" {
