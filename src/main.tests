@@ -181,7 +181,7 @@ fn World.do_chore(edit self, site: Site, linen: Linen, chore: Chore, number: Int
       number,
     })
 
-    if chore is :lose(_) | :find(_) { @outdate(site, linen) }
+    if chore is :issue | :lose(_) | :condemn(_) | :find(_) { @outdate(site, linen) }
   }
 }
 

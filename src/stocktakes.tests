@@ -2,10 +2,11 @@ import keys
 import sql
 import tasks
 import server/db { Schema }
-import server/scenarios { TestClient, wait }
+import server/scenarios { Reply, TestClient, wait }
 import server/test_db
 import ./database { Migrations }
 import ./main
+import ./stock { Move, Stock }
 import ./helpers { Party, figures, line, new_item_type, new_party, with_rented_sheets }
 
 with scenarios
@@ -526,6 +527,61 @@ test "a count stands if a condemnation or an issue is a repeat, refused, or of o
   })
 }
 
+type Missing = Int where 0 <= it <= 2
+type LateMoves = List<Move> where it.size <= 3
+
+// Enters that move of 4 of the party's own sheets. A reversal is of the entry that has its
+// reference.
+fn enter(party: Party, move: Move, reference: Str) -> Reply {
+  (staff, path, condition): (TestClient, Str, Str?) = match move {
+    :issue => (party.manager, "/issues", none)
+    :use => (party.clerk, "/uses", none)
+    :wash => (party.clerk, "/washes", none)
+    :loss(pile) => (party.manager, "/losses", pile.name)
+    :condemnation(pile) => (party.manager, "/condemnations", pile.name)
+    :find(pile) => (party.manager, "/finds", pile.name)
+    :issue_reversal => return party.reverse(enter(party, :issue, reference))
+    :condemnation_reversal(pile) =>
+      return party.reverse(enter(party, :condemnation(pile), reference))
+  }
+
+  staff.post(path, party.entry(reference, party, 4, condition))
+}
+
+fn books_of(party: Party) -> Stock {
+  piles = party.stock_of(party)
+  Stock { clean: piles[0], soiled: piles[1], lost: piles[2], condemned: piles[3] }
+}
+
+// This knows nothing of what dates a count. It only knows that those moves really happened before
+// the clerk counted, and that they were entered afterwards.
+test "whatever is entered late, an approval loses only what's missing, and finds nothing" (
+  late: LateMoves,
+  missing: Missing,
+) {
+  set_time_limit(5m)
+  with_rented_sheets((_, suds) => {
+    _ = suds.clerk.post("/uses", suds.entry("used", suds, 100))
+    _ = suds.manager.post("/losses", suds.entry("gone", suds, 20, "clean"))
+    for at, move in late {
+      if move is :issue_reversal { _ = enter(suds, :issue, "{at}") }
+      if move is :condemnation_reversal(pile) { _ = enter(suds, :condemnation(pile), "{at}") }
+    }
+
+    var real = books_of(suds)
+    for move in late { real = real.after(move, 4) }
+    _ = suds.take_stock("May", [line(suds, real.clean - missing, real.soiled)])
+    for at, move in late { expect enter(suds, move, "{at}").status() == 201 }
+
+    if is_out_of_date(suds, 1) {
+      expect not late.is_empty() and books_of(suds) == real
+    } else {
+      expect books_of(suds).lost == real.lost + missing
+      expect figures(suds.clerk.get("/stocktakes/1"), outcome) == [[missing, 0, 0]]
+    }
+  })
+}
+
 // ## Deliveries that are corrected after a count
 
 // The laundry has sent another 100 sheets, which leaves it 300. The scene gets that delivery's id.
@@ -655,7 +711,6 @@ test "a corrected figure that began before a count, and was saved after it, puts
 type AboutAHundred = Int where 98 <= it <= 102
 type Guess { by_sender: Bool, pieces: AboutAHundred }
 type Guesses = List<Guess> where it.size <= 3
-type Missing = Int where 0 <= it <= 2
 
 // The figures that each side has entered for a delivery.
 data Dispute { id: Int, sender: List<Int> = [100], receiver: List<Int> = [] }
