@@ -20,8 +20,10 @@
 7. **A token ends when the admin is told that it has.** Once it's revoked or replaced, nothing more
    is saved with it, and no read begins with it, even for a request that had already been sent.
 8. **An approval takes effect whole and once, or not at all,** and no missing piece is written off
-   twice. So a stocktake can't be approved if, since its count, the site has recorded a loss, a find
-   or a reversal, or approved another stocktake, for any of its linen.
+   twice, however busy the service is. It never loses or finds pieces that a manager's entry since
+   the count accounts for. So a stocktake can't be approved if, since its count, the site has
+   recorded an issue, a condemnation, a loss, a find or a reversal, or approved another stocktake,
+   for any of its linen.
 9. **No stocktake or find changes what's issued or what's provisional.**
 10. **A stocktake shows me no other owner's linen,** unless the site is mine.
 11. **An approval never loses or finds pieces that a delivery corrected since the count has already
@@ -73,6 +75,9 @@
   It's also out of date if a correction of rule 11's kind began in the minute before its count, or
   if its site had a figure above what it sent and entered that again before the upgrade. What's
   stored can't tell whether those moved anything after the count.
+- A stocktake from a build in which an issue or a condemnation dated no count is out of date if one
+  began after the count, or in the minute before it, since that may have been saved afterwards. The
+  exception is one that came before a loss, a find or a reversal that the count saw.
 - An approval takes only from the site's stock. If what's short or soiled came in a delivery that's
   still disputed, it may be `not_enough_stock` until that settles.
 - A loss that an approval makes is one entry, even if it's of more than 1,000,000 pieces.

@@ -97,15 +97,20 @@ laundry's books, where its manager may record them as lost:
   short and the other over, that's a use or a wash. What's still short is `lost`. What's still over
   is `found`, clean first, as far as the site has lost any, and the rest is `unexplained` and isn't
   added. Each move is an entry with a `stocktake_id`. An approval is `out_of_date` if, since the
-  count, the site has recorded a loss, a find or a reversal, or approved another stocktake, for any
-  line's linen. It also is if, for any of that linen, the site has changed its figure for an
+  count, the site has recorded an issue, a condemnation, a loss, a find or a reversal, or approved
+  another stocktake, for any line's linen. It also is if, for any of that linen, the site has changed its figure for an
   incoming delivery that it had counted before the stocktake, or a delivery that it had sent before
   the stocktake has taken more from its stock or put some back. Changing the figure back doesn't
   help, so reject the stocktake and count again.
-- **A stocktake has two limits.** An approval is final, so a delivery that's corrected afterwards,
-  or an entry that's reversed, can still take a difference twice, until a find or the next stocktake
-  puts it right. And a load that the site hasn't yet counted isn't expected, so the clerk must count
-  that delivery first, or leave its pieces out.
+- **A stocktake has three limits.**
+  - A new delivery doesn't put it out of date, since daily work must go on. So a forgotten docket
+    that's entered after the count is taken twice: once as sent, and once as lost. If you enter one,
+    reject the stocktake and count again.
+  - An approval is final, so a delivery that's corrected afterwards, or an entry that's made or
+    reversed afterwards, can still take a difference twice, until a find or the next stocktake puts
+    it right.
+  - A load that the site hasn't yet counted isn't expected, so the clerk must count that delivery
+    first, or leave its pieces out.
 - **A balance** has `issued`, `clean`, `soiled`, `lost`, `condemned` and `provisional`, for each
   item type and in total. `disputed` is the part of `provisional` whose counts differ, in
   `disputed_deliveries` deliveries, and `disputed_difference` is how far apart those counts are.
@@ -146,8 +151,8 @@ of its rule that's proved. The gaps that they share come after the list.
 - **Rule 6.** A receiver's count never takes from the sender's stock, and adding to the other side's
   stock is never refused for what's in it. Who sees what is only tested, here and in rule 10.
 - **Rule 8.** Only a manager of its site decides a stocktake, and only while it's open. An approval
-  applies every line once, or fails. It moves nothing if it finds a loss, a find, a reversal or
-  another approval since the count. Finding those is only tested.
+  applies every line once, or fails. It moves nothing if it finds a manager's entry or another
+  approval since the count. Finding those is only tested.
 - **Rule 9.** No stocktake or find changes what's issued, or any delivery.
 - **Rule 11.** An approval moves nothing if it finds a delivery that has been corrected since the
   count. Finding those is only tested.

@@ -553,5 +553,48 @@ pub Migrations is db.Schema {
         """,
     ),
     db.step("drop_loss_or_find", "drop index concurrently if exists loss_or_find"),
+
+    // So do an issue and a condemnation.
+    db.step(
+      "index_managers_entry",
+      """
+        create index concurrently if not exists dating_entry
+        on movement (site_id, owner_id, item_type_id, id) where kind not in ('use', 'wash')
+        """,
+    ),
+    db.step(
+      "drop_loss_find_or_reversal",
+      "drop index concurrently if exists loss_find_or_reversal",
+    ),
+
+    // An open line's version left those two out, so it takes in any that's known to have come
+    // before the count: one that began a minute earlier, as above. Any other with a higher id puts
+    // it out of date. An older build would misread these versions, so it mustn't start.
+    db_rules.drop("line_is_applied_once").block_rollback(),
+    db.step(
+      "update_open_versions",
+      """
+        update stocktake_line line
+        set last_entry_id = greatest(line.last_entry_id, (
+          select max(movement.id) from movement
+          where movement.site_id = line.site_id and movement.owner_id = line.owner_id
+            and movement.item_type_id = line.item_type_id and kind in ('issue', 'condemnation')
+            and recorded_at < counted_at - interval '1 minute'
+        ))
+        from stocktake where stocktake.id = line.stocktake_id and stocktake.status = 'open'
+        """,
+    ),
+    db_rules.on_update(
+      "each_line_is_applied_once",
+      "stocktake_line",
+      """
+        old.lost is null
+          and (new.stocktake_id, new.owner_id, new.item_type_id, new.clean, new.soiled,
+            new.expected_clean, new.expected_soiled, new.last_entry_id, new.approvals)
+          = (old.stocktake_id, old.owner_id, old.item_type_id, old.clean, old.soiled,
+            old.expected_clean, old.expected_soiled, old.last_entry_id, old.approvals)
+          and exists (select 1 from stocktake where id = new.stocktake_id and status = 'approved')
+        """,
+    ),
   ]
 }

@@ -67,7 +67,7 @@ data WithLines is Json { stocktake: Flat<Stocktake>, lines: List<Line> }
 
 // ## Versions
 
-// This changes whenever a site records a loss, a find or a reversal of some linen, or approves a
+// This changes whenever a site records any entry of some linen but a use or a wash, or approves a
 // stocktake of it. A time wouldn't do, since a loss can begin before a count and be saved after it.
 // The ids are in order, because each of these entries first locks the same row of stock.
 data Version is Row { last_entry_id: Int, approvals: Int }
@@ -77,7 +77,7 @@ fn current_versions(member: Member, edit tx: Tx, site_id: Int, lines: [Line]) ->
   tx.all<Version>("""
     select (
       select coalesce(max(id), 0) from {access.own_movements(member)}
-      where site_id = {site_id} and kind in ('loss', 'find', 'reversal')
+      where site_id = {site_id} and kind not in ('use', 'wash')
         and owner_id = linen.owner_id and item_type_id = linen.item_type_id
     ) as last_entry_id, (
       select coalesce(max(approvals) + 1, 0) from {access.own_lines(member)}
@@ -323,7 +323,7 @@ fn decide(manager: Manager, edit tx: Tx, id: Int, decision: Decision) -> WithLin
     versions = current_versions(member, edit tx, stocktake.site_id, lines)
     if versions != counted_versions(member, edit tx, id) {
       fail error.conflict(
-        "Since the count, some of that linen has had a loss, a find, a reversal or another approval.",
+        "Since the count, some of that linen has had a manager's entry or another approval.",
         code: "out_of_date",
       )
     }

@@ -379,9 +379,8 @@ test "no other work puts a count out of date" {
 
     _ = (grand.manager.post("/losses", earlier), grand.approve(1))
     _ = grand.reject(grand.take_stock("June", [line(suds, 0)]).int_at("id"))
-    _ = grand.manager.post("/condemnations", grand.entry("worn", suds, 3, "clean"))
     expect figures(grand.approve(id), outcome) == [[8, 0, 0]]
-    expect grand.stock_of(suds) == [107, 0, 10, 3]
+    expect grand.stock_of(suds) == [110, 0, 10, 0]
   })
 }
 
@@ -407,22 +406,23 @@ test "when an approval races a rejection, one of them stands" {
   })
 }
 
-test "a loss that began before a count, and was saved after it, puts it out of date" {
-  with_rented_sheets((grand, suds) => {
-    (_, lost, counted) = tasks.all(
+test "a manager's entry that began before a count, and was saved after it, puts it out of date" {
+  move = each(Move.loss(:clean), Move.condemnation(:clean), Move.issue)
+  with_rented_sheets((_, suds) => {
+    (_, entered, counted) = tasks.all(
       () => helpers.lock_stock(2500ms),
       () => {
         wait(1s)
-        grand.manager.post("/losses", grand.entry("by hand", suds, 10, "clean"))
+        enter(suds, move, "by hand")
       },
       () => {
         wait(2s)
-        grand.take_stock("May", [line(suds, 90)])
+        suds.take_stock("May", [line(suds, 390)])
       },
     )
 
-    expect lost.status() == 201 and figures(counted, expected) == [[100, 0]]
-    expect grand.approve(counted.int_at("id")).text_at("code") == "out_of_date"
+    expect entered.status() == 201 and figures(counted, expected) == [[400, 0]]
+    expect suds.approve(counted.int_at("id")).text_at("code") == "out_of_date"
   })
 }
 
@@ -910,4 +910,70 @@ test "a delivery that's corrected after the upgrade dates a stocktake from befor
       expect is_out_of_date(suds, 2) == (set_aside != 10)
     },
   )
+}
+
+// ## Stocktakes that were open before an issue or a condemnation could date them
+
+// The laundry's stocktake counted 98 sheets, against 100. Each entry has a kind, a site, and how
+// many seconds after the count it began. The count saw the first `seen` of them.
+fn with_stored_entries(entries: [(Text, Int, Int)], seen: Int, scene: fn(Party)) {
+  last_loss = entries[..seen].find_last_where(entry => entry.0 == "loss").map(at => at + 1) else 0
+  rows: Sql = """
+    with organizations as (
+      insert into organization (name, kind) values ('Suds', 'laundry')
+    ), sites as (
+      insert into site (organization_id, name) values (1, 'Plant'), (1, 'Annex')
+    ), accounts as (
+      insert into account (organization_id, name, role) values (1, 'Lee', 'clerk'), (1, 'Mo', 'manager')
+    ), item_types as (
+      insert into item_type (name) values ('Sheet')
+    ), circulations as (
+      insert into circulation values (1, 1, 100)
+    ), stocks as (
+      insert into stock values (1, 1, 1, 1, 100, 0, 0, 0)
+    ), stocktakes as (
+      insert into stocktake (reference, site_id, holder_id, counted_by) values ('May', 1, 1, 1)
+    ), lines as (
+      insert into stocktake_line values (1, 1, 1, 1, 1, 98, 0, 100, 0, {last_loss}, 0)
+    )
+    insert into movement (reference, site_id, holder_id, owner_id, item_type_id, kind, condition,
+      pieces, account_id, recorded_at)
+    select position::text, site_id, 1, 1, 1, kind, 'clean', 1, 2, now() + seconds * interval '1 second'
+    from unnest(
+      {entries.map(it => copy it.0)}::text[], {entries.map(it => it.1)}::bigint[],
+      {entries.map(it => it.2)}::bigint[]
+    ) with ordinality entered (kind, site_id, seconds, position)
+    order by position
+    """
+
+  test_db.run(main.main, Migrations.steps[..58], inserts: [rows], () => {
+    scene(helpers.new_staff(1, 1, "Suds"))
+  })
+}
+
+test "an issue or a condemnation from before the upgrade dates a stocktake that it may have followed" {
+  // The entries, how many the count saw, and whether it's out of date.
+  cases: List<(List<(Text, Int, Int)>, Int, Bool)> = [
+    ([("issue", 1, -900), ("condemnation", 1, -61)], 2, false),
+    ([("loss", 1, -900), ("issue", 1, -61), ("issue", 2, 1)], 2, false),
+    ([("issue", 1, -900), ("issue", 1, 1)], 1, true),
+    ([("issue", 1, -900), ("condemnation", 1, 1)], 1, true),
+    ([("issue", 1, -900), ("loss", 1, 1)], 1, true),
+
+    // This may have been saved on either side of the count, unless the count saw a later loss.
+    ([("condemnation", 1, -30)], 1, true),
+    ([("issue", 1, -900), ("condemnation", 1, -30), ("loss", 1, -20)], 3, false),
+  ]
+
+  (entries, seen, is_dated) = cases[each(0..cases.size)]
+  with_stored_entries(entries, seen, suds => {
+    expect is_out_of_date(suds, 1) == is_dated
+    expect suds.stock_of(suds) == if is_dated { [100, 0, 0, 0] } else { [98, 0, 2, 0] }
+  })
+}
+
+test "an issue that's made after the upgrade dates a stocktake from before it" {
+  with_stored_entries([("issue", 1, -900)], 1, suds => {
+    expect suds.issue(1).status() == 201 and is_out_of_date(suds, 1)
+  })
 }
