@@ -631,6 +631,63 @@ test "a receiver that accepts a corrected figure puts the sender's stocktake out
   })
 }
 
+test "pieces that a sender has said it never sent are expected, and come back once" {
+  with_delivery((grand, suds, delivery) => {
+    _ = suds.manager.post("/losses", suds.entry("gone", suds, 20, "clean"))
+    _ = suds.count(delivery, 90, 2)
+    expect figures(suds.take_stock("May", [line(suds, 290)]), expected) == [[290, 0]]
+    expect figures(suds.approve(1), outcome) == [[0, 0, 0]]
+    expect suds.stock_of(suds) == [280, 0, 20, 0] and suds.balance()[4] == 100
+
+    _ = grand.count(delivery, 90)
+    expect suds.stock_of(suds) == [290, 0, 20, 0]
+  })
+}
+
+test "what a sender never sent is expected at its own site, in the delivery's condition" {
+  with_rented_sheets((grand, suds) => {
+    _ = grand.clerk.post("/uses", grand.entry("used", suds, 60))
+    id = grand.clerk.post("/deliveries", grand.docket("back", suds, suds, 60, "soiled"))
+      .int_at("id")
+    _ = (suds.count(id, 45), grand.count(id, 50, 2))
+    expect figures(suds.take_stock("May", [line(suds, 400, 45)]), expected) == [[400, 45]]
+    expect figures(grand.take_stock("May", [line(suds, 38, 10)]), expected) == [[40, 10]]
+    annex = Party { ..copy grand, site: helpers.new_site(grand.id, "Annex") }
+    expect figures(annex.take_stock("May", [line(suds, 0)]), expected) == [[0, 0]]
+    expect grand.approve(2).status() == 200 and moves_of(grand.clerk, 2) == ["loss 2 clean"]
+
+    _ = suds.count(id, 50, 2)
+    expect grand.stock_of(suds) == [38, 10, 2, 0]
+  })
+}
+
+test "a sender's lower figure puts its stocktake out of date, unless it's the same one again" {
+  with_delivery((grand, suds, delivery) => {
+    expect figures(suds.take_stock("first", [line(suds, 310)]), expected) == [[300, 0]]
+    _ = suds.count(delivery, 90, 2)
+    expect is_out_of_date(suds, 1)
+
+    expect figures(suds.take_stock("second", [line(suds, 310)]), expected) == [[310, 0]]
+    _ = (suds.count(delivery, 100, 3), suds.count(delivery, 90, 4))
+    expect is_out_of_date(suds, 2)
+
+    expect figures(suds.take_stock("third", [line(suds, 308)]), expected) == [[310, 0]]
+    expect suds.count(delivery, 90, 5).status() == 200 and grand.count(delivery, 85).status() == 200
+    expect suds.approve(3).status() == 200 and suds.stock_of(suds) == [298, 0, 2, 0]
+  })
+}
+
+test "a higher figure takes nothing off what a lower one adds, and settling that dates a count" {
+  with_delivery((grand, suds, delivery) => {
+    _ = (suds.count(delivery, 90, 2), suds.count(suds.send(grand, 50, "third"), 55, 2))
+    expect suds.stock_of(suds) == [245, 0, 0, 0]
+    expect figures(suds.take_stock("May", [line(suds, 255)]), expected) == [[255, 0]]
+    _ = grand.count(delivery, 90)
+    expect is_out_of_date(suds, 1) and suds.stock_of(suds) == [255, 0, 0, 0]
+    expect figures(suds.take_stock("June", [line(suds, 255)]), expected) == [[255, 0]]
+  })
+}
+
 test "a figure that's entered again, and then accepted, isn't a corrected one" {
   with_delivery((grand, suds, delivery) => {
     _ = (grand.count(delivery, 95), grand.take_stock("May", [line(suds, 193)]))
@@ -782,7 +839,7 @@ test "a delivery that's corrected as the sender's stocktake is approved is never
 }
 
 test "an approval that's waiting for a lock is refused if a delivery is corrected meanwhile" {
-  (is_sender, on_shelves, figure) = each((false, 193, 93), (true, 290, 110))
+  (is_sender, on_shelves, figure) = each((false, 193, 93), (true, 290, 110), (true, 310, 90))
   with_delivery((grand, suds, delivery) => {
     party = if is_sender { suds } else { grand }
     _ = (grand.count(delivery, 95), party.take_stock("May", [line(suds, on_shelves)]))
@@ -800,7 +857,7 @@ test "an approval that's waiting for a lock is refused if a delivery is correcte
 
     expect corrected.status() == 200
     expect approval.status() == 409 and approval.text_at("code") == "out_of_date"
-    expect party.stock_of(suds) == [if is_sender { 290 } else { 100 }, 0, 0, 0]
+    expect party.stock_of(suds) == [if is_sender { min(on_shelves, 300) } else { 100 }, 0, 0, 0]
   })
 }
 
