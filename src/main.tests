@@ -269,16 +269,24 @@ fn World.count(edit self, at: Int, by_sender: Bool, figure: Int) {
   if not is_taken { return }
 
   is_recounted = trip.receiver.last() != @trips[at].receiver.last()
+  is_restated = trip.sender.last() != @trips[at].sender.last()
   is_reloaded = @number_at(trip.linen, home) != kept
   @trips[at] = trip
   for edit stocktake in @stocktakes {
     then = stocktake.trips.get(at) else continue
     if not stocktake.lines.any(it => it.linen == trip.linen) { continue }
     if (stocktake.site == trip.to and not then.receiver.is_empty() and is_recounted)
-        or (stocktake.site == trip.from and is_reloaded) {
+        or (stocktake.site == trip.from and (is_restated or is_reloaded)) {
       stocktake.is_out_of_date = true
     }
   }
+}
+
+// How many of its pieces that site has said are on its shelves, though they aren't in its stock.
+fn Trip.said_to_be_at(self, site: Site) -> Int {
+  if @is_agreed() { return 0 }
+  if site == @to { return @receiver.last() else 0 }
+  if site == @from { max(@sender[0] - @sender[@sender.size - 1], 0) } else { 0 }
 }
 
 fn World.take_stock(edit self, site: Site, sightings: [Sighting]) {
@@ -288,13 +296,8 @@ fn World.take_stock(edit self, site: Site, sightings: [Sighting]) {
     expected = Pile.all.map(pile => {
       @number_at(linen, :at(site, pile.name))
         + @trips
-          .filter(
-            trip => trip.is_disputed()
-              and trip.to == site
-              and trip.linen == linen
-              and trip.pile == pile
-          )
-          .sum(trip => trip.receiver[trip.receiver.size - 1])
+          .filter(trip => trip.linen == linen and trip.pile == pile)
+          .sum(trip => trip.said_to_be_at(site))
     })
 
     lines.push(Line { linen, clean: seen.clean, soiled: seen.soiled, expected })

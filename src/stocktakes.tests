@@ -774,13 +774,19 @@ data Dispute { id: Int, sender: List<Int> = [100], receiver: List<Int> = [] }
 
 fn Dispute.is_settled(self) -> Bool { @sender.last() == @receiver.last() }
 
+// Returns the figure's revision, or none if it comes too late.
+fn Dispute.note(edit self, guess: Guess) -> Int? {
+  if @is_settled() { return none }
+  edit said = if guess.by_sender { @sender } else { @receiver }
+  said.push(guess.pieces)
+  said.size
+}
+
 fn Dispute.enter(edit self, sender: Party, receiver: Party, guesses: [Guess]) {
   for guess in guesses {
-    if @is_settled() { return }
-    edit said = if guess.by_sender { @sender } else { @receiver }
-    said.push(guess.pieces)
+    revision = @note(guess) else return
     party = if guess.by_sender { sender } else { receiver }
-    expect party.count(@id, guess.pieces, said.size).status() == 200
+    expect party.count(@id, guess.pieces, revision).status() == 200
   }
 }
 
@@ -824,6 +830,41 @@ test "however a delivery is corrected, an approval leaves the books with what's 
         expect party.stock_of(suds) == [on_shelves + missing, 0, 10, 0]
       }
     }
+  })
+}
+
+// Here the approval comes while the delivery may still be open. The site's own figure is the true
+// one by then, and the other side accepts it afterwards.
+test "an approval never loses or finds pieces that the site's own figure accounts for" (
+  is_sender: Bool,
+  before: Guesses,
+  after: Guesses,
+  missing: Missing,
+) {
+  set_time_limit(5m)
+  var planned = Dispute { id: 0 }
+  for guess in before + after { _ = planned.note(guess) }
+  traveled = (if is_sender { planned.sender.last() } else { planned.receiver.last() }) else 100
+
+  with_delivery((grand, suds, id) => {
+    party = if is_sender { suds } else { grand }
+    _ = party.manager.post("/losses", party.entry("gone", suds, 10, "clean"))
+    var dispute = Dispute { id }
+    dispute.enter(suds, grand, before)
+    on_shelves = (if is_sender { 390 - traveled } else { 90 + traveled }) - missing
+    left_out = if not is_sender and dispute.receiver.is_empty() { traveled } else { 0 }
+    _ = party.take_stock("May", [line(suds, on_shelves - left_out)])
+    dispute.enter(suds, grand, after)
+    is_refused = is_out_of_date(party, 1)
+    expect not is_refused or not after.is_empty()
+
+    dispute.enter(suds, grand, [true, false].map(by_sender => Guess {
+      by_sender,
+      pieces: traveled,
+    }))
+
+    written_off = if is_refused { 0 } else { missing }
+    expect party.stock_of(suds) == [on_shelves + missing - written_off, 0, 10 + written_off, 0]
   })
 }
 
