@@ -26,10 +26,11 @@
    for any of its linen.
 9. **No stocktake or find changes what's issued or what's provisional.**
 10. **A stocktake shows me no other owner's linen,** unless the site is mine.
-11. **An approval never loses or finds pieces that a delivery corrected since the count has already
-    accounted for,** and a refused approval changes nothing. So a stocktake is out of date for good
-    if, for any of its linen, since its count:
-    - the site has entered a different figure for an incoming delivery that it had already counted
+11. **An approval never loses or finds pieces that the site's own figure for an earlier delivery
+    accounts for,** or that one corrected since the count does, and a refused approval changes
+    nothing. So a line expects what the site has said of each unsettled delivery, and a stocktake is
+    out of date for good if, for any of its linen, since its count:
+    - the site has entered a different figure for a delivery that it had already sent or counted
     - or a delivery that it had already sent has taken more from its stock, or put some back.
 12. **An entry has at most one reversal,** and both stay on record as they were made. Only a manager
     of its site reverses it, and only if it's an issue or a condemnation.
@@ -78,6 +79,9 @@
 - A stocktake from a build in which an issue or a condemnation dated no count is out of date if one
   began after the count, or in the minute before it, since that may have been saved afterwards. The
   exception is one that came before a loss, a find or a reversal that the count saw.
+- A stocktake from a build that didn't expect a sender's unsent pieces keeps its expected figures,
+  and is out of date if there were any at its count.
 - An approval takes only from the site's stock. If what's short or soiled came in a delivery that's
-  still disputed, it may be `not_enough_stock` until that settles.
+  still disputed, it may be `not_enough_stock` until that settles. So it may if those pieces are
+  the unsent part of a delivery, and settling that one puts the stocktake out of date.
 - A loss that an approval makes is one entry, even if it's of more than 1,000,000 pieces.

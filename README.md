@@ -16,8 +16,8 @@ It needs Postgres 14 or later, and creates its own tables. Any number of copies 
 That serves http://127.0.0.1:8080 from a development database, or from the one that `DATABASE_URL`
 names. `HOST` and `PORT` change the address, and `HOSTS` lists the names that it answers to.
 
-To upgrade, stop the older build first. One that's still serving may store a stocktake without its
-deliveries, and no correction would then put that out of date. Nor can it read a reversal.
+To upgrade, stop the older build first. One that's still serving may store or approve a stocktake by
+its older rules, and so take pieces twice. Some can't read a reversal.
 
 ## An example
 The admin sets up a laundry and a hotel, on an empty database:
@@ -91,16 +91,18 @@ laundry's books, where its manager may record them as lost:
   figure is above what it sent, the extra is `set_aside` from its stock, and is provisional too.
 - **A stocktake's line** has `owner_id`, `item_type_id`, and the `clean` and `soiled` counted, from
   0 to 1,000,000. It gains `expected_clean` and `expected_soiled`: the site's stock at that moment,
-  plus its own latest figure for each disputed delivery that's coming to it. Nothing moves while the
-  stocktake is `open`, or if it's `rejected`. Another owner sees only its own lines.
+  plus its own latest figure for each disputed delivery that's coming to it. For each unsettled
+  delivery that it has sent, it also expects the amount by which its own latest figure is below what
+  it dispatched. Nothing moves while the stocktake is `open`, or if it's `rejected`. Another owner
+  sees only its own lines.
 - **An approval** applies each line's differences to the stock as it then is. Where one pile is
   short and the other over, that's a use or a wash. What's still short is `lost`. What's still over
   is `found`, clean first, as far as the site has lost any, and the rest is `unexplained` and isn't
   added. Each move is an entry with a `stocktake_id`. An approval is `out_of_date` if, since the
   count, the site has recorded an issue, a condemnation, a loss, a find or a reversal, or approved
-  another stocktake, for any line's linen. It also is if, for any of that linen, the site has changed its figure for an
-  incoming delivery that it had counted before the stocktake, or a delivery that it had sent before
-  the stocktake has taken more from its stock or put some back. Changing the figure back doesn't
+  another stocktake, for any line's linen. It also is if, for any of that linen, the site has
+  changed its figure for a delivery that it had sent or counted before the stocktake, or one that it
+  had sent has since taken more from its stock or put some back. Changing the figure back doesn't
   help, so reject the stocktake and count again.
 - **A stocktake has three limits.**
   - A new delivery doesn't put it out of date, since daily work must go on. So a forgotten docket

@@ -596,5 +596,22 @@ pub Migrations is db.Schema {
           and exists (select 1 from stocktake where id = new.stocktake_id and status = 'approved')
         """,
     ),
+
+    // An open stocktake expected nothing of a sender's lower figure, just as if that had still been
+    // its first. So the lower one counts as a later figure, which puts it out of date. An older
+    // build would store more of those, so it mustn't start.
+    db_rules.drop("assumption_is_final").block_rollback(),
+    db.step(
+      "date_lowered_figures",
+      """
+        update stocktake_delivery assumed set revision = 1
+        from stocktake, delivery, delivery_count figure
+        where stocktake.id = assumed.stocktake_id and stocktake.status = 'open'
+          and delivery.id = assumed.delivery_id and assumed.side = 'sender'
+          and figure.delivery_id = assumed.delivery_id and figure.side = assumed.side
+          and figure.revision = assumed.revision and figure.pieces < delivery.dispatched
+        """,
+    ),
+    db_rules.on_update("each_assumption_is_final", "stocktake_delivery", "false"),
   ]
 }

@@ -120,8 +120,8 @@ fn current_assumptions(member: Member, edit tx: Tx, id: Int) -> List<Assumption>
     """)
 }
 
-// This looks at every later figure, since one may have been changed back. A sender's figure that's
-// below what it sent puts nothing back in its stock until the delivery settles.
+// This looks at every later figure, since one may have been changed back. Even the same figure
+// takes more from a sender's stock, if it was stored before extra pieces were set aside.
 fn has_corrected_delivery(member: Member, edit tx: Tx, id: Int) -> Bool {
   tx.one<Int>("""
     select delivery.id
@@ -130,11 +130,11 @@ fn has_corrected_delivery(member: Member, edit tx: Tx, id: Int) -> Bool {
     where assumed.stocktake_id = {id} and (
       (delivery.status = 'settled' and delivery.sender_pieces <> assumed.pieces)
       or exists (
-        select 1 from {access.own_counts(member)} later
-        where later.delivery_id = assumed.delivery_id and later.side = assumed.side
-          and later.revision > assumed.revision
-          and assumed.pieces <> case later.side
-            when 'sender' then greatest(later.pieces, delivery.dispatched) else later.pieces end
+        select 1 from {access.own_counts(member)} earlier
+        join {access.own_counts(member)} later using (delivery_id, side)
+        where earlier.delivery_id = assumed.delivery_id and earlier.side = assumed.side
+          and earlier.revision = assumed.revision and later.revision > assumed.revision
+          and (later.pieces <> earlier.pieces or later.pieces > assumed.pieces)
       )
     )
     limit 1
@@ -143,15 +143,11 @@ fn has_corrected_delivery(member: Member, edit tx: Tx, id: Int) -> Bool {
 }
 
 // A transaction doesn't see a figure that's saved after it began. If there is one, this makes it
-// start again. An approval does it last, so that a new figure waits only for the commit. What the
-// site sent needs no lock, since correcting that writes the same row of stock as a loss or a find.
-fn lock_incoming(member: Member, edit tx: Tx, id: Int) {
+// start again. An approval does it last, so that a new figure waits only for the commit.
+fn lock_deliveries(member: Member, edit tx: Tx, id: Int) {
   _ = tx.all<Int>("""
     select id from {access.own_deliveries(member)}
-    where id in (
-      select delivery_id from {access.own_assumptions(member)}
-      where stocktake_id = {id} and side = 'receiver'
-    )
+    where id in (select delivery_id from {access.own_assumptions(member)} where stocktake_id = {id})
     for share
     """)
 }
@@ -197,12 +193,13 @@ fn find_by_reference(member: Member, edit tx: Tx, site_id: Int, reference: Str) 
     """)
 }
 
-// A disputed delivery is in nobody's stock, but what the site counted of it is on its shelves.
+// An unsettled delivery is in nobody's stock. But by the site's own latest figure, its shelves have
+// what it counted of one that's coming, and what it never sent of one that's going.
 fn with_expected(member: Member, edit tx: Tx, site_id: Int, counted: [Counted]) -> List<Line> {
   tx.all<Line>("""
     select counted.*,
-      coalesce(stock.clean, 0) + coalesce(disputed.clean, 0) as expected_clean,
-      coalesce(stock.soiled, 0) + coalesce(disputed.soiled, 0) as expected_soiled,
+      coalesce(stock.clean, 0) + coalesce(unsettled.clean, 0) as expected_clean,
+      coalesce(stock.soiled, 0) + coalesce(unsettled.soiled, 0) as expected_soiled,
       null::bigint as lost, null::bigint as found, null::bigint as unexplained
     from unnest(
       {counted.map(line => line.owner_id)}::bigint[], {counted.map(line => line.item_type_id)}::bigint[],
@@ -211,12 +208,16 @@ fn with_expected(member: Member, edit tx: Tx, site_id: Int, counted: [Counted]) 
     left join {access.held_stock(member)} on stock.site_id = {site_id}
       and stock.owner_id = counted.owner_id and stock.item_type_id = counted.item_type_id
     cross join lateral (
-      select sum(receiver_pieces) filter (where condition = 'clean')::bigint as clean,
-        sum(receiver_pieces) filter (where condition = 'soiled')::bigint as soiled
-      from {access.own_deliveries(member)}
-      where to_site_id = {site_id} and status = 'disputed'
-        and delivery.owner_id = counted.owner_id and delivery.item_type_id = counted.item_type_id
-    ) disputed
+      select sum(pieces) filter (where condition = 'clean')::bigint as clean,
+        sum(pieces) filter (where condition = 'soiled')::bigint as soiled
+      from (
+        select condition, case when to_site_id = {site_id} then receiver_pieces
+          else greatest(dispatched - sender_pieces, 0) end as pieces
+        from {access.own_deliveries(member)}
+        where {site_id} in (from_site_id, to_site_id) and status <> 'settled'
+          and delivery.owner_id = counted.owner_id and delivery.item_type_id = counted.item_type_id
+      ) on_shelves
+    ) unsettled
     order by counted.owner_id, counted.item_type_id
     """)
 }
@@ -336,7 +337,7 @@ fn decide(manager: Manager, edit tx: Tx, id: Int, decision: Decision) -> WithLin
     }
 
     for line in lines { apply_line(manager, edit tx, stocktake, line) }
-    lock_incoming(member, edit tx, id)
+    lock_deliveries(member, edit tx, id)
   }
 
   with_lines(member, edit tx, decided)

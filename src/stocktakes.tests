@@ -624,7 +624,7 @@ test "a receiver that accepts a corrected figure puts the sender's stocktake out
   with_delivery((grand, suds, delivery) => {
     _ = suds.manager.post("/losses", suds.entry("gone", suds, 30, "clean"))
     _ = (grand.count(delivery, 95), suds.count(delivery, 97, 2))
-    expect figures(suds.take_stock("May", [line(suds, 273)]), expected) == [[270, 0]]
+    expect figures(suds.take_stock("May", [line(suds, 273)]), expected) == [[273, 0]]
     _ = grand.count(delivery, 97, 2)
     expect suds.approve(1).status() == 409 and suds.approve(1).text_at("code") == "out_of_date"
     expect suds.stock_of(suds) == [273, 0, 30, 0]
@@ -917,8 +917,14 @@ fn got(pieces: Int, seconds: Int) -> StoredCount {
 }
 
 // The laundry has sent the hotel 100 sheets. Stocktake 1 is the hotel's, and 2 is the laundry's.
-// Neither found a difference.
-fn with_stored_delivery(counts: [StoredCount], set_aside: Int, scene: fn(Party, Party)) {
+// Neither found a difference. If the build stored it, `assumed` is the laundry's revision as it
+// counted.
+fn with_stored_delivery(
+  counts: [StoredCount],
+  set_aside: Int,
+  assumed: Int? = none,
+  scene: fn(Party, Party),
+) {
   senders = counts.filter(it => it.side == "sender").map(it => it.pieces)
   receivers = counts.filter(it => it.side == "receiver").map(it => it.pieces)
   rows: Sql = """
@@ -957,13 +963,20 @@ fn with_stored_delivery(counts: [StoredCount], set_aside: Int, scene: fn(Party, 
     ) entered (side, pieces, seconds)
     """
 
-  older = Migrations.steps[..43]  // The last release that stored no assumptions had these.
-  test_db.run(main.main, older, inserts: [rows], () => {
+  var inserts: List<Sql> = [rows]
+  if assumed is some(revision) {
+    inserts.push("insert into stocktake_delivery values (2, 1, 'sender', {revision}, 100)")
+  }
+
+  // The last release that stored no assumptions had 43, and the last that expected too few had 58.
+  older = Migrations.steps[..if assumed is none { 43 } else { 58 }]
+  test_db.run(main.main, older, inserts: inserts, () => {
     scene(helpers.new_staff(1, 1, "Grand"), helpers.new_staff(2, 2, "Suds"))
   })
 }
 
 test "a delivery that was corrected before the upgrade dates the stocktakes that it may have followed" {
+  set_time_limit(5m)
   dispatch = sent(100, -900)
 
   // The counts, what's set aside, and whether the hotel's and the laundry's are out of date.
@@ -975,7 +988,9 @@ test "a delivery that was corrected before the upgrade dates the stocktakes that
     ([dispatch, got(95, -700), sent(97, -600), got(97, 1)], 0, (true, true)),
     ([dispatch, got(95, -1), got(95, 1), sent(95, 2)], 0, (false, true)),
     ([dispatch, got(95, 1), got(100, 2)], 0, (false, false)),
-    ([dispatch, got(95, -1), sent(97, 1)], 0, (false, false)),
+    ([dispatch, got(95, -1), sent(97, 1)], 0, (false, true)),
+    ([dispatch, sent(97, -600)], 0, (false, true)),
+    ([dispatch, sent(97, -600), sent(100, -61)], 0, (false, false)),
     ([sent(100, 1), sent(110, 2)], 10, (false, false)),
     ([dispatch, got(100, -1)], 0, (false, false)),
     ([dispatch, got(95, -700), got(93, -61), sent(110, -61)], 10, (false, false)),
@@ -1008,6 +1023,23 @@ test "a delivery that's corrected after the upgrade dates a stocktake from befor
       expect is_out_of_date(suds, 2) == (set_aside != 10)
     },
   )
+}
+
+test "a stocktake from before lower figures were expected stands only if it had none to expect" {
+  // The sender's later figures, its revision at the count, and whether that's out of date.
+  cases: List<(List<StoredCount>, Int, Bool)> = [
+    ([sent(90, -600)], 2, true),
+    ([sent(90, -600), sent(100, 1)], 2, true),
+    ([sent(90, 1), sent(100, 2)], 1, true),
+    ([sent(90, -2), sent(100, -1)], 3, false),
+    ([sent(100, -1), sent(100, 1)], 2, false),
+  ]
+
+  (later, revision, is_dated) = cases[each(0..cases.size)]
+  with_stored_delivery([sent(100, -900)] + later, 0, assumed: revision, (grand, suds) => {
+    expect figures(suds.clerk.get("/stocktakes/2"), expected) == [[0, 0]]
+    expect is_out_of_date(suds, 2) == is_dated and not is_out_of_date(grand, 1)
+  })
 }
 
 // ## Stocktakes that were open before an issue or a condemnation could date them
