@@ -167,6 +167,9 @@ fn count(clerk: Clerk, edit tx: Tx, new: NewStocktake) -> Created<WithLines> {
       and reference == new.reference
   }
 
+  // However many lines there are, it sends only a few statements.
+  claim Db.read.calls.size <= 20 and Db.write.calls.size <= 10
+
   counted = new.lines.sorted_by(line => (line.owner_id, line.item_type_id))
   if Set.of(counted.map(line => (line.owner_id, line.item_type_id))).size != counted.size {
     fail error.bad_request("Two lines name the same owner's item.")
@@ -309,6 +312,9 @@ fn decide(manager: Manager, edit tx: Tx, id: Int, decision: Decision) -> WithLin
     not save_decision(_, _, id, :approved) called
       or (last lines_of returned lines and apply_line.calls.size == lines.size)
   }
+
+  // However many lines there are, it sends only a few statements.
+  claim Db.read.calls.size <= 20 and Db.write.calls.size <= 10
 
   member = manager.member
   stocktake = find_stocktake(member, edit tx, id)
