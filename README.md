@@ -154,7 +154,9 @@ of its rule that's proved. The gaps that they share come after the list.
   stock is never refused for what's in it. Who sees what is only tested, here and in rule 10.
 - **Rule 8.** Only a manager of its site decides a stocktake, and only while it's open. An approval
   applies every line once, or fails. It moves nothing if it finds a manager's entry or another
-  approval since the count. Finding those is only tested.
+  approval since the count. Finding those is only tested. Counting or deciding a stocktake makes at
+  most 30 reads and writes in each try, however many lines it has. How long they take, and that an
+  approval is taken while people work, is only tested.
 - **Rule 9.** No stocktake or find changes what's issued, or any delivery.
 - **Rule 11.** An approval moves nothing if it finds a delivery that has been corrected since the
   count. Finding those is only tested.
@@ -210,3 +212,5 @@ and who sees what, including rule 10. The tests:
   decision waits for a lock
 - try each route as each kind of caller, inject crashes and lost replies, and race two copies of the
   built program, which includes approving 500 lines while the site goes on working
+- approve 500 lines with the database 5 ms away, while the site or a hotel uses that linen twice a
+  second, and expect every request to be taken the first time

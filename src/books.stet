@@ -2,9 +2,10 @@
 //
 // A route changes one owner's pieces of one item type inside `update`. Each write here says how
 // many pieces it picks up or puts down, and the route has to prove that it ends with none in hand.
+// An approval changes many at once, in `correct_all`, which proves that each keeps its total.
 // The proof can't see what SQL does, so keep each statement beside the line that accounts for it.
 import error
-import sql
+import sql { Row }
 import server/db { Tx }
 import server/row
 import ./access { Clerk, Manager, Member, Stocks }
@@ -126,27 +127,6 @@ pub fn Books.adjust(
   @save_stock(edit tx, rows, shelf, before, after)
 }
 
-// Applies a stocktake's difference to the stock as it now is, and returns the moves that it took.
-pub fn Books.correct(
-  edit self,
-  edit tx: Tx,
-  manager: Manager,
-  shelf: Shelf,
-  difference: Difference,
-) -> Correction {
-  proved require shelf.holder_id == manager.member.organization_id
-
-  claim if succeeds { @in_hand.pieces == old @in_hand.pieces }
-
-  rows = access.held_stock(manager.member)
-  before = @load_stock(edit tx, rows, shelf)
-  (made, after) = correction.correct(before, difference) catch _ { fail not_enough_stock() }
-
-  // Linen that was never issued can't have a row.
-  if after != before { @save_stock(edit tx, rows, shelf, before, after) }
-  made
-}
-
 fn not_enough_stock() -> error.Error {
   error.conflict("The site hasn't that many of those pieces.", code: "not_enough_stock")
 }
@@ -178,6 +158,117 @@ fn Books.save_stock(
     """)
 
   @in_hand = proof_only(InHand { pieces: @in_hand.pieces + before.total() - after.total() })
+}
+
+// ## Stocktakes
+// Each step here is one statement for all of the lines. Any other move of the same linen that's
+// saved meanwhile starts an approval again, and a slow one would never finish.
+
+// What a stocktake's line is over or short by.
+pub data Discrepancy { owner_id: Int, item_type_id: Int, difference: Difference }
+
+// The moves that put it right, and the shelf's stock of that linen on either side of them.
+pub data Corrected {
+  owner_id: Int,
+  item_type_id: Int,
+  made: Correction,
+  before: Stock,
+  after: Stock,
+}
+
+// Applies each difference to the stock as it now is, or else none of them.
+pub fn correct_all(
+  edit tx: Tx,
+  manager: Manager,
+  shelf: Shelf,
+  lines: [Discrepancy],
+) -> List<Corrected> {
+  proved require shelf.holder_id == manager.member.organization_id
+
+  // Each line's own difference is applied, once, to the row that was just read for its linen.
+  claim before save_shelf(_, _, saved, corrected) {
+    not save_shelf called
+      and last load_shelf(_, _, read_from, asked) returned stocks
+      and read_from == shelf
+      and saved == shelf
+      and asked == lines
+      and corrected.size == lines.size
+      and every at in 0..lines.size { is_outcome(corrected[at], lines[at], stocks.get(at)) }
+  }
+
+  claim if succeeds { save_shelf(_, _, _, result) returned _ }
+
+  rows = access.held_stock(manager.member)
+  stocks = load_shelf(edit tx, rows, shelf, lines)
+  var corrected = List<Corrected>()
+  for at, line in lines {
+    before = stocks[at]
+    (made, after) = correction.correct(before, line.difference) catch _ { fail not_enough_stock() }
+    corrected.push(Corrected {
+      owner_id: line.owner_id,
+      item_type_id: line.item_type_id,
+      made,
+      before,
+      after,
+    })
+  }
+
+  save_shelf(edit tx, rows, shelf, corrected)
+  corrected
+}
+
+// What's in use changes by the line's difference, apart from what's unexplained.
+spec fn is_outcome(outcome: Corrected, line: Discrepancy, stored: Stock?) -> Bool {
+  (before, after) = (outcome.before, outcome.after)
+  outcome.owner_id == line.owner_id
+    and outcome.item_type_id == line.item_type_id
+    and stored == before
+    and after.clean + after.soiled + outcome.made.unexplained
+      == before.clean + before.soiled + line.difference.clean + line.difference.soiled
+}
+
+// Returns one for each line, in the lines' order. Linen that has no row yet is empty.
+fn load_shelf(edit tx: Tx, rows: StockRows, shelf: Shelf, lines: [Discrepancy]) -> List<Stock> {
+  tx.all<Stock>("""
+    select coalesce(clean, 0) as clean, coalesce(soiled, 0) as soiled, coalesce(lost, 0) as lost,
+      coalesce(condemned, 0) as condemned
+    from unnest(
+      {lines.map(line => line.owner_id)}::bigint[], {lines.map(line => line.item_type_id)}::bigint[]
+    ) with ordinality linen (owner_id, item_type_id, position)
+    left join {rows} on stock.site_id = {shelf.site_id}
+      and stock.owner_id = linen.owner_id and stock.item_type_id = linen.item_type_id
+    order by position
+    """)
+}
+
+data StockRow is Row {
+  owner_id: Int,
+  item_type_id: Int,
+  site_id: Int,
+  holder_id: Int,
+  stock: Stock,
+}
+
+fn save_shelf(edit tx: Tx, rows: StockRows, shelf: Shelf, lines: [Corrected]) {
+  // No piece has appeared or vanished.
+  proved require every line in lines { line.after.total() == line.before.total() }
+
+  // Linen that was never issued can't have a row.
+  changed = lines.filter(line => line.after != line.before).map(line => StockRow {
+    owner_id: line.owner_id,
+    item_type_id: line.item_type_id,
+    site_id: shelf.site_id,
+    holder_id: shelf.holder_id,
+    stock: line.after,
+  })
+
+  saved = tx.insert_all(rows, changed, on_conflict: """
+    (owner_id, item_type_id, site_id) do update
+    set clean = excluded.clean, soiled = excluded.soiled, lost = excluded.lost,
+      condemned = excluded.condemned
+    """)
+
+  if saved != changed.size { panic("a site's stock is all held by its own organization") }
 }
 
 // ## Deliveries

@@ -24,20 +24,22 @@ import ./directory
 // A proof knows which functions are called, and with what. It doesn't know what their SQL does.
 
 // Only these write to the database. Those that change how many pieces are anywhere need the Books,
-// and so can only be called in `books.update`, which proves that linen adds up.
+// and so can only be called in `books.update`, which proves that linen adds up. The exception is
+// `save_shelf`, which proves that itself.
 claim never uses Db.write except [
   Books.add_issued,
   Books.remove_issued,
   Books.save_stock,
   Books.add_delivery,
   Books.save_tally,
+  books.save_shelf,
   movements.log_entry,
   movements.log_reversal,
-  movements.log_correction,
+  movements.log_corrections,
   deliveries.log_count,
   stocktakes.add_stocktake,
   stocktakes.save_decision,
-  stocktakes.save_outcome,
+  stocktakes.save_outcomes,
   directory.add_organization,
   directory.add_site,
   directory.add_item_type,
@@ -47,14 +49,12 @@ claim never uses Db.write except [
 ]
 
 // The Books account for a write by the row that it replaces, so that has to be the one just read.
-claim before Books.save_stock(_, _, _, shelf, before, _) inside Books.move,
-  Books.adjust,
-  Books.correct {
-    not Books.save_stock called
-      and any Books.load_stock(_, _, _, read_from) returned found {
-        read_from == shelf and found == before
-      }
-  }
+claim before Books.save_stock(_, _, _, shelf, before, _) inside Books.move, Books.adjust {
+  not Books.save_stock called
+    and any Books.load_stock(_, _, _, read_from) returned found {
+      read_from == shelf and found == before
+    }
+}
 
 claim before Books.save_tally(_, _, _, delivery, _) inside deliveries.enter_count {
   not Books.save_tally called and last deliveries.find_delivery returned found and found == delivery
@@ -69,8 +69,10 @@ claim never uses books.update except [
   movements.reverse_entry,
   deliveries.dispatch,
   deliveries.enter_count,
-  stocktakes.decide,
 ]
+
+claim never uses books.correct_all except [stocktakes.decide]
+claim never uses books.save_shelf except [books.correct_all]
 
 // A count is only recorded for the clerk's own side.
 claim before deliveries.log_count(clerk, _, id, side, _) inside deliveries.dispatch,
@@ -89,7 +91,8 @@ claim before deliveries.log_count(clerk, _, id, side, _) inside deliveries.dispa
 // Only a count reaches stock that the caller may not see, and only the Books load what's on a
 // shelf.
 claim never uses access.stock_of_both_sides except [deliveries.enter_count]
-claim never uses Books.load_stock except [Books.move, Books.adjust, Books.correct]
+claim never uses Books.load_stock except [Books.move, Books.adjust]
+claim never uses books.load_shelf except [books.correct_all]
 
 // ## The server
 

@@ -10,8 +10,7 @@ import server/row
 import server/row_ids { Id }
 import server/verbs { Verbs }
 import ./access { Clerk, Manager, Member, Movements }
-import ./books { Books, Shelf }
-import ./correction { Correction }
+import ./books { Books, Corrected, Shelf }
 import ./directory { Name, Paging }
 import ./inventory { Filter, NoFields }
 import ./stock { Condition, Move, Pieces }
@@ -274,27 +273,41 @@ fn log_reversal(member: Member, edit tx: Tx, mistaken: Movement) -> Movement {
     """))
 }
 
-// The stocktake's line that a correction is for.
-pub data Source {
-  stocktake_id: Int,
-  reference: Text,
-  site_id: Int,
+// The stocktake that a correction is for.
+pub data Source is Row { stocktake_id: Int, reference: Text, site_id: Int }
+
+data StocktakeEntry is Row {
+  source: Source,
+  holder_id: Int,
   owner_id: Int,
   item_type_id: Int,
+  kind: Kind,
+  condition: Condition,
+  pieces: Int,
+  account_id: Int,
 }
 
-pub fn log_correction(manager: Manager, edit tx: Tx, source: Source, made: Correction) {
+pub fn log_corrections(manager: Manager, edit tx: Tx, source: Source, lines: [Corrected]) {
   member = manager.member
-  for (move, pieces) in made.moves() {
-    if pieces == 0 { continue }
-    (kind, condition) = columns_of(move)
-    tx.must_change("""
-      insert into {access.own_movements(member)} (stocktake_id, reference, site_id, holder_id,
-        owner_id, item_type_id, kind, condition, pieces, account_id)
-      values ({source.stocktake_id}, {source.reference}, {source.site_id}, {member.organization_id},
-        {source.owner_id}, {source.item_type_id}, {kind}, {condition}, {pieces}, {member.account_id})
-      """)
+  var entries = List<StocktakeEntry>()
+  for line in lines {
+    for (move, pieces) in line.made.moves() {
+      if pieces == 0 { continue }
+      (kind, condition) = columns_of(move)
+      entries.push(StocktakeEntry {
+        source,
+        holder_id: member.organization_id,
+        owner_id: line.owner_id,
+        item_type_id: line.item_type_id,
+        kind,
+        condition,
+        pieces,
+        account_id: member.account_id,
+      })
+    }
   }
+
+  _ = tx.insert_all(access.own_movements(member), entries)
 }
 
 fn list_movements(member: Member, edit tx: Tx, filter: Filter, paging: Paging) -> Page<Movement> {

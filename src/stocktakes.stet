@@ -9,8 +9,8 @@ import server/row
 import server/row_ids { Id }
 import server/verbs { Verbs }
 import ./access { Clerk, Manager, Member, Stocktakes }
-import ./books { Books, Shelf }
-import ./correction { Correction, Difference }
+import ./books { Corrected, Discrepancy, Shelf }
+import ./correction { Difference }
 import ./directory { Name, Paging }
 import ./inventory { NoFields }
 import ./movements { Source }
@@ -59,8 +59,9 @@ fn Line.counted(self) -> Counted {
   Counted { owner_id: @owner_id, item_type_id: @item_type_id, clean: @clean, soiled: @soiled }
 }
 
-fn Line.difference(self) -> Difference {
-  Difference { clean: @clean - @expected_clean, soiled: @soiled - @expected_soiled }
+fn Line.discrepancy(self) -> Discrepancy {
+  difference = Difference { clean: @clean - @expected_clean, soiled: @soiled - @expected_soiled }
+  Discrepancy { owner_id: @owner_id, item_type_id: @item_type_id, difference }
 }
 
 data WithLines is Json { stocktake: Flat<Stocktake>, lines: List<Line> }
@@ -273,9 +274,9 @@ fn decide(manager: Manager, edit tx: Tx, id: Int, decision: Decision) -> WithLin
   // It changes neither what's issued nor what's provisional.
   claim never uses Db.write except [
     save_decision,
-    Books.save_stock,
-    movements.log_correction,
-    save_outcome,
+    books.save_shelf,
+    movements.log_corrections,
+    save_outcomes,
   ]
 
   // Only an open stocktake is decided, and only for a manager of its site.
@@ -290,27 +291,29 @@ fn decide(manager: Manager, edit tx: Tx, id: Int, decision: Decision) -> WithLin
   }
 
   // Linen moves only once this request has saved it as approved, so a repeat moves nothing.
-  claim before books.update { save_decision(_, _, id, :approved) returned _ }
+  claim before books.correct_all { save_decision(_, _, id, :approved) returned _ }
 
   // Nor does any move unless every line's version is what it was at the count.
-  claim before books.update {
+  claim before books.correct_all {
     last current_versions returned now and counted_versions(_, _, id) returned now
   }
 
   // Nor if a delivery that the count rested on has been corrected since.
-  claim before books.update { has_corrected_delivery(_, _, id) returned false }
+  claim before books.correct_all { has_corrected_delivery(_, _, id) returned false }
 
   // An approval applies each line once, and doesn't succeed without all of them.
-  claim before apply_line(_, _, _, line) {
-    last lines_of(_, _, asked) returned lines
+  claim before apply_lines(_, _, applied_to, applied) {
+    not apply_lines called
+      and last lines_of(_, _, asked) returned lines
       and asked == id
-      and lines.get(apply_line.calls.size) == line
+      and applied == lines
+      and last find_stocktake returned found
+      and applied_to == found
   }
 
-  claim if succeeds { apply_line never failed }
+  claim if succeeds { apply_lines never failed }
   claim before with_lines {
-    not save_decision(_, _, id, :approved) called
-      or (last lines_of returned lines and apply_line.calls.size == lines.size)
+    not save_decision(_, _, id, :approved) called or apply_lines returned _
   }
 
   // However many lines there are, it sends only a few statements.
@@ -342,44 +345,52 @@ fn decide(manager: Manager, edit tx: Tx, id: Int, decision: Decision) -> WithLin
       )
     }
 
-    for line in lines { apply_line(manager, edit tx, stocktake, line) }
+    apply_lines(manager, edit tx, stocktake, lines)
     lock_deliveries(member, edit tx, id)
   }
 
   with_lines(member, edit tx, decided)
 }
 
-fn apply_line(manager: Manager, edit tx: Tx, stocktake: Stocktake, line: Line) {
-  // What's applied at the stocktake's site is what was counted less what was expected.
-  claim before Books.correct(_, _, _, shelf, difference) {
-    shelf.site_id == stocktake.site_id
-      and difference.clean == line.clean - line.expected_clean
-      and difference.soiled == line.soiled - line.expected_soiled
+fn apply_lines(manager: Manager, edit tx: Tx, stocktake: Stocktake, lines: [Line]) {
+  // What's applied at the stocktake's site, for each line, is what was counted less what was
+  // expected.
+  claim before books.correct_all(_, _, shelf, applied) {
+    not books.correct_all called
+      and shelf.site_id == stocktake.site_id
+      and applied.size == lines.size
+      and every at, line in lines {
+        applied[at].owner_id == line.owner_id
+          and applied[at].item_type_id == line.item_type_id
+          and applied[at].difference.clean == line.clean - line.expected_clean
+          and applied[at].difference.soiled == line.soiled - line.expected_soiled
+      }
   }
 
-  shelf = Shelf { site_id: stocktake.site_id, holder_id: manager.member.organization_id }
-  made = books.update(edit tx, line.owner_id, line.item_type_id, (same, linen) => {
-    linen.correct(edit same, manager, shelf, line.difference())
-  })
+  claim if succeeds { books.correct_all returned _ }
 
-  source = Source {
-    stocktake_id: stocktake.id.value,
-    reference: stocktake.reference,
-    site_id: stocktake.site_id,
-    owner_id: line.owner_id,
-    item_type_id: line.item_type_id,
-  }
-
-  movements.log_correction(manager, edit tx, source, made)
-  save_outcome(manager, edit tx, source, made)
+  (id, site_id) = (stocktake.id.value, stocktake.site_id)
+  shelf = Shelf { site_id, holder_id: manager.member.organization_id }
+  corrected = books.correct_all(edit tx, manager, shelf, lines.map(line => line.discrepancy()))
+  source = Source { stocktake_id: id, reference: stocktake.reference, site_id }
+  movements.log_corrections(manager, edit tx, source, corrected)
+  save_outcomes(manager, edit tx, id, corrected)
 }
 
-fn save_outcome(manager: Manager, edit tx: Tx, line: Source, made: Correction) {
+// The database refuses an approval that leaves any line without its outcome.
+fn save_outcomes(manager: Manager, edit tx: Tx, id: Int, lines: [Corrected]) {
   tx.must_change("""
     update {access.own_lines(manager.member)}
-    set lost = {made.lost()}, found = {made.found()}, unexplained = {made.unexplained}
-    where stocktake_id = {line.stocktake_id}
-      and owner_id = {line.owner_id} and item_type_id = {line.item_type_id}
+    set (lost, found, unexplained) = (
+      select made.lost, made.found, made.unexplained
+      from unnest(
+        {lines.map(line => line.owner_id)}::bigint[], {lines.map(line => line.item_type_id)}::bigint[],
+        {lines.map(line => line.made.lost())}::bigint[], {lines.map(line => line.made.found())}::bigint[],
+        {lines.map(line => line.made.unexplained)}::bigint[]
+      ) made (owner_id, item_type_id, lost, found, unexplained)
+      where made.owner_id = stocktake_line.owner_id and made.item_type_id = stocktake_line.item_type_id
+    )
+    where stocktake_id = {id}
     """)
 }
 
