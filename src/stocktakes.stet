@@ -130,12 +130,16 @@ fn has_corrected_delivery(member: Member, edit tx: Tx, id: Int) -> Bool {
     join {access.own_deliveries(member)} on delivery.id = assumed.delivery_id
     where assumed.stocktake_id = {id} and (
       (delivery.status = 'settled' and delivery.sender_pieces <> assumed.pieces)
-      or exists (
-        select 1 from {access.own_counts(member)} earlier
-        join {access.own_counts(member)} later using (delivery_id, side)
-        where earlier.delivery_id = assumed.delivery_id and earlier.side = assumed.side
-          and earlier.revision = assumed.revision and later.revision > assumed.revision
-          and (later.pieces <> earlier.pieces or later.pieces > assumed.pieces)
+      or (
+        assumed.revision < case assumed.side
+          when 'sender' then delivery.sender_revision else delivery.receiver_revision end
+        and exists (
+          select 1 from {access.own_counts(member)} earlier
+          join {access.own_counts(member)} later using (delivery_id, side)
+          where earlier.delivery_id = assumed.delivery_id and earlier.side = assumed.side
+            and earlier.revision = assumed.revision and later.revision > assumed.revision
+            and (later.pieces <> earlier.pieces or later.pieces > assumed.pieces)
+        )
       )
     )
     limit 1
