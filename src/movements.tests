@@ -1,7 +1,7 @@
 import keys
 import tasks
 import server/db { Schema }
-import server/scenarios { TestClient }
+import server/scenarios { Reply, TestClient }
 import server/test_db
 import ./database { Migrations }
 import ./main
@@ -329,7 +329,31 @@ test "a reversal frees its reference, and the next entry uses it up again" {
   })
 }
 
-test "a late copy of a reversed entry is a repeat, and leaves the reference free" {
+fn is_already_reversed(reply: Reply) -> Bool {
+  reply.status() == 409
+    and reply.text_at("code") == "already_reversed"
+    and reply.text_at("error").contains("another reference")
+}
+
+test "a reversed issue can only be entered again under another reference" {
+  with_rented_sheets((_, suds) => {
+    mistaken = suds.issue(5000, "PO-2")
+    reversal = suds.reverse(mistaken)
+    expect is_already_reversed(suds.issue(5000, "PO-2")) and suds.stock_of(suds)[0] == 400
+
+    fifty = suds.issue(50, "PO-2")
+    expect fifty.status() == 201 and is_already_reversed(suds.issue(5000, "PO-2"))
+    repeat = suds.issue(50, "PO-2")
+    expect repeat.status() == 201 and repeat.body == fifty.body
+    expect suds.issue(60, "PO-2").text_at("code") == "reference_reused"
+
+    again = suds.reverse(mistaken)
+    expect again.status() == 201 and again.body == reversal.body and suds.stock_of(suds)[0] == 450
+    expect suds.issue(5000, "PO-3").status() == 201 and suds.stock_of(suds)[0] == 5450
+  })
+}
+
+test "a late copy of a reversed entry is refused, and leaves the reference free" {
   with_rented_sheets((_, suds) => {
     (path, condition): (Str, Str?) = if each(true, false) {
       ("/issues", none)
@@ -340,12 +364,11 @@ test "a late copy of a reversed entry is a repeat, and leaves the reference free
     (wrong, right) = (suds.entry("a", suds, 40, condition), suds.entry("a", suds, 4, condition))
     mistaken = suds.manager.post(path, wrong)
     _ = suds.reverse(mistaken)
-    late = suds.manager.post(path, wrong)
-    expect late.status() == 201 and late.body == mistaken.body
+    expect is_already_reversed(suds.manager.post(path, wrong))
     expect suds.stock_of(suds) == [400, 0, 0, 0]
 
     corrected = suds.manager.post(path, right)
-    expect suds.manager.post(path, wrong).body == mistaken.body
+    expect is_already_reversed(suds.manager.post(path, wrong))
     expect suds.manager.post(path, right).body == corrected.body
     expect suds.stock_of(suds) == if path == "/issues" { [404, 0, 0, 0] } else { [396, 0, 0, 4] }
   })

@@ -111,7 +111,7 @@ def largest_reversals():
         mistaken = call_both(manager, path, body)
         reversal = call_both(manager, f"/movements/{mistaken['id']}/reversal", {})
         assert reversal["reverses"] == mistaken["id"], reversal
-        assert call_both(manager, path, body) == mistaken
+        assert call_both(manager, path, body, refused=409)["code"] == "already_reversed"
 
     call_both(manager, "/issues", {**entry, "pieces": 50})
     total = check_balance(hotel)

@@ -15,7 +15,8 @@ PORTS = [int(os.environ["PORT"]), int(os.environ["PORT"]) + 1]
 opener = urllib.request.build_opener(urllib.request.ProxyHandler({}))
 
 
-def call(token, path, body=None, port=PORTS[0]):
+def call(token, path, body=None, port=PORTS[0], refused=None):
+    """Fails unless the request is taken, or else is `refused` with that status."""
     request = urllib.request.Request(
         f"http://127.0.0.1:{port}{path}",
         data=None if body is None else json.dumps(body, indent=8).encode(),
@@ -23,14 +24,16 @@ def call(token, path, body=None, port=PORTS[0]):
     )
     try:
         with opener.open(request, timeout=60) as reply:
+            assert refused is None, f"{path} got {reply.status}"
             return json.load(reply)
     except urllib.error.HTTPError as error:
-        raise AssertionError(f"{path} got {error.code}: {error.read()}")
+        assert error.code == refused, f"{path} got {error.code}: {error.read()}"
+        return json.load(error)
 
 
-def call_both(token, path, body):
+def call_both(token, path, body, refused=None):
     with ThreadPoolExecutor(2) as pool:
-        first, second = pool.map(lambda port: call(token, path, body, port), PORTS)
+        first, second = pool.map(lambda port: call(token, path, body, port, refused), PORTS)
     assert first == second, (first, second)
     return first
 
