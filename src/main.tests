@@ -78,7 +78,7 @@ data Stocktake {
 // An entry that an approval made, such as "loss clean".
 data Correction { stocktake: Int, site: Site, linen: Linen, name: Text, pieces: Int }
 
-data Request { client: TestClient, path: Text, body: Text }
+data Request { client: TestClient, path: Text, body: Text, entry: Entry? = none }
 
 data World {
   parties: List<Party>,
@@ -154,8 +154,7 @@ fn World.do_chore(edit self, site: Site, linen: Linen, chore: Chore, number: Int
   earlier = @entries.filter(it => it.site == site and it.reference == reference)
   for entry in earlier {
     if entry.linen == linen and entry.deed == :chore(chore) and entry.number == number {
-      expect @post(client, path, body, 201).int_at("id") == entry.id
-      return
+      return @resend(Request { client, path, body, entry })
     }
   }
 
@@ -172,16 +171,20 @@ fn World.do_chore(edit self, site: Site, linen: Linen, chore: Chore, number: Int
 
   reply = @post(client, path, body, status)
   if status == 201 {
-    @entries.push(Entry {
-      id: reply.int_at("id"),
-      reference,
-      site,
-      linen,
-      deed: :chore(chore),
-      number,
-    })
-
+    entry = Entry { id: reply.int_at("id"), reference, site, linen, deed: :chore(chore), number }
+    @entries.push(entry)
+    @taken[@taken.size - 1].entry = entry
     if chore is :issue | :lose(_) | :condemn(_) | :find(_) { @outdate(site, linen) }
+  }
+}
+
+fn World.resend(self, request: Request) {
+  reply = request.client.post(request.path, request.body)
+  match request.entry {
+    none => expect reply.status() is 200 | 201
+    some(entry) if @reversal_of(entry) is none =>
+      expect reply.status() == 201 and reply.int_at("id") == entry.id
+    some(_) => expect reply.status() == 409 and reply.text_at("code") == "already_reversed"
   }
 }
 
@@ -415,10 +418,7 @@ fn World.take_step(edit self, step: Step) {
       other = if by_sender { @trips[at].receiver.last() } else { @trips[at].sender.last() }
       if other is some(figure) { @count(at, by_sender, figure) }
     }
-    :resend(back) => {
-      request = @taken[@taken.size - 1 - back]
-      expect request.client.post(request.path, request.body).status() is 200 | 201
-    }
+    :resend(back) => @resend(@taken[@taken.size - 1 - back])
     :take_stock(site, sightings) => @take_stock(site, sightings)
     :approve(pick) => @decide(pick, "approval", "approved")
     :reject(pick) => @decide(pick, "rejection", "rejected")

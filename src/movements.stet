@@ -129,6 +129,14 @@ fn record(member: Member, edit tx: Tx, entry: Entry, move: Move) -> Created<Move
     not books.update called or log_entry(_, _, entry, move, _) returned _
   }
 
+  // An entry that's answered as taken is on the books. It's new, or it has no reversal.
+  claim if succeeds {
+    log_entry returned result.value
+      or (last find_entries returned found
+        and found.has(result.value)
+        and every other in found { other.reverses != result.value.id.value })
+  }
+
   // A repeat writes nothing, and is answered with the first entry, even if that has been reversed.
   claim before log_entry { books.update returned _ }
   claim every find_entries returned found {
