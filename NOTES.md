@@ -1,11 +1,11 @@
 # Notes
 
 ## Open questions
-- **Should an exact copy of a reversed entry be taken as a new one?** The ticket for reversals says
-  that the next entry under a freed reference is new. But a copy can't be told from a late retry of
-  the mistake, which would then move its stock a second time. So rule 4 wins: the copy gets 201 with
-  the reversed entry, and moves nothing. The cost is that a manager who reverses a correct entry has
-  to enter it again under another reference.
+- **Should a reversed entry be `already_reversed` even under its first `Idempotency-Key`?** Every
+  route answers a request under a key that it has had in the last day with the first reply, which
+  here is 201. That's kept, since such a key says that it's a retry, and nothing moves. But a client
+  that makes its keys from references would show a manager that 201. With a new key, or none, it's
+  409.
 
 ## Rules that must always hold
 1. **My linen adds up.** For each owner and item type, the clean, soiled, lost, condemned and

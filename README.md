@@ -77,13 +77,14 @@ laundry's books, where its manager may record them as lost:
 - **An entry** has `reference`, `site_id` (one of the caller's own), `owner_id`, `item_type_id` and
   `pieces`, from 1 to 1,000,000.
 - **A reference** is the caller's name for an entry, a delivery or a stocktake, such as a docket
-  number. Sending the same one again, at any time, returns that record and moves nothing.
+  number. Sending the same one again, at any time, moves nothing, and returns that record unless it
+  has been reversed.
 - **A reversal** takes an issue's pieces off the site's clean stock and off what's issued, or moves
   a condemnation's back to the condition that they came from. It's an entry of the kind `reversal`,
   with the mistaken entry's reference and figures, and that entry's id as `reverses`, which is null
   in all others. Asking again returns the same reversal. It frees the reference for one new entry.
-  But an exact copy of a reversed entry is still a repeat, so to enter just the same again, use
-  another reference.
+  But an exact copy of a reversed entry moves nothing and is `already_reversed`, since it may be a
+  late retry. To enter just the same again, use another reference.
 - **Counts and corrections.** Each side numbers its own counts, and sending a delivery is the
   sender's revision 1. To propose a correction, or to accept the other side's figure, enter that
   figure as your next revision. A delivery is `awaiting_count` or `disputed`, and so provisional,
@@ -119,7 +120,7 @@ laundry's books, where its manager may record them as lost:
 - **A list** has up to 100 `items`. If it has a `next`, pass that as `after` for more.
 - **A refusal** has an `error`. A 409's `code` is `not_enough_stock`, `reference_reused`,
   `revision_used`, `revision_skipped`, `already_settled`, `not_set_aside`, `already_decided`,
-  `out_of_date`, `not_reversible` or `name_taken`.
+  `out_of_date`, `not_reversible`, `already_reversed` or `name_taken`.
 
 ## How it's checked
 The numbers are those of the rules in NOTES.md.
@@ -146,8 +147,9 @@ of its rule that's proved. The gaps that they share come after the list.
 - **Rule 3.** Only a side's own clerk enters or changes its figure.
 - **Rule 4.** Linen moves only for a reference that's new or that a reversal has freed, a side's next
   revision, an open stocktake, or an entry's first reversal. The same request uses that up. An entry
-  that's recognized as a repeat moves nothing, even if the first has been reversed. Recognizing it
-  is only tested.
+  that's recognized as a repeat moves nothing. It's answered with the first, or refused if that has
+  a reversal among the entries that were found under its reference. Finding those, recognizing a
+  repeat and the refusal's code are only tested.
 - **Rule 5.** Only a manager writes linen off or brings it back, and only its owner's manager changes
   what's issued. That the site is their own is only tested.
 - **Rule 6.** A receiver's count never takes from the sender's stock, and adding to the other side's

@@ -137,11 +137,16 @@ fn record(member: Member, edit tx: Tx, entry: Entry, move: Move) -> Created<Move
         and every other in found { other.reverses != result.value.id.value })
   }
 
-  // A repeat writes nothing, and is answered with the first entry, even if that has been reversed.
+  // A repeat writes nothing, and is answered with the first entry, unless that has been reversed.
   claim before log_entry { books.update returned _ }
   claim every find_entries returned found {
     if found.first_where(movement => movement.is_for(entry, move)) is some(first) {
-      not books.update called and succeeds and result.value == first
+      not books.update called
+        and if found.any(other => other.reverses == first.id.value) {
+          fails
+        } else {
+          succeeds and result.value == first
+        }
     }
   }
 
@@ -150,6 +155,13 @@ fn record(member: Member, edit tx: Tx, entry: Entry, move: Move) -> Created<Move
 
   // This comes first, or a late retry of a reversed entry would make the mistake again.
   if earlier.first_where(movement => movement.is_for(entry, move)) is some(first) {
+    if earlier.any(movement => movement.reverses == first.id.value) {
+      fail error.conflict(
+        "That entry has been reversed. To make it again, use another reference.",
+        code: "already_reversed",
+      )
+    }
+
     return Created(first)
   }
 

@@ -374,6 +374,20 @@ test "a late copy of a reversed entry is refused, and leaves the reference free"
   })
 }
 
+test "a reversed entry's first reply is only repeated under its own idempotency key" {
+  with_rented_sheets((_, suds) => {
+    keyed = ["first", "second"].map(key => Party {
+      ..copy suds,
+      manager: suds.manager.with_header("idempotency-key", key),
+    })
+
+    mistaken = keyed[0].issue(50, "PO-2")
+    _ = suds.reverse(mistaken)
+    expect keyed[0].issue(50, "PO-2").body == mistaken.body
+    expect is_already_reversed(keyed[1].issue(50, "PO-2")) and suds.stock_of(suds)[0] == 400
+  })
+}
+
 test "when entries of different linen race for a freed reference, one of them gets it" {
   with_rented_sheets((_, suds) => {
     _ = suds.reverse(suds.issue(5000, "PO-2"))
