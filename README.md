@@ -114,6 +114,9 @@ laundry's books, where its manager may record them as lost:
     it right.
   - A load that the site hasn't yet counted isn't expected, so the clerk must count that delivery
     first, or leave its pieces out.
+- **An approval under load.** If other work on the same linen keeps starting it again, other writes
+  wait for up to 2 s while it runs alone. That's enough unless one try takes longer. With 500 lines
+  and the database 5 ms away, a try takes about 0.3 s, or 1 s with 100,000 unsettled deliveries.
 - **A balance** has `issued`, `clean`, `soiled`, `lost`, `condemned` and `provisional`, for each
   item type and in total. `disputed` is the part of `provisional` whose counts differ, in
   `disputed_deliveries` deliveries, and `disputed_difference` is how far apart those counts are.
@@ -205,7 +208,10 @@ and who sees what, including rule 10. The tests:
 - compare replies, lists, stocktakes and whole balances with a model that follows each piece, over
   two hotels and their laundry, five sites and two item types
 - draw both sides' figures for a delivery, before and after a stocktake at each end, and expect an
-  approval to leave the books with what's really on the shelves, or else to change nothing
+  approval to leave the books with what's really on the shelves, or else to change nothing, whether
+  it comes before the delivery settles or after
+- draw entries of every kind that are made after a count, and expect an approval to lose only
+  what's really missing, or else to change nothing
 - upgrade a database that has open stocktakes, and correct a delivery while a stocktake is being
   counted or approved
 - play scenes with a secret and without it, and expect the same replies for a hotel's laundry, a
