@@ -67,7 +67,8 @@ fn pry(prier: Party, other: Party, owner: Party) {
 
   // These are the three issues, and the entries that a secret may have made.
   for id in [1, 2, 3, 10, 11] { _ = prier.manager.post("/movements/{id}/reversal", "\{}") }
-  _ = prier.reverse(prier.issue(1, "mistake"))
+  mistake = "mistake {other.id}"
+  _ = (prier.reverse(prier.issue(1, mistake)), prier.issue(1, mistake))
 }
 
 test "a hotel can't tell what its laundry has on its shelves" {
