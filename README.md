@@ -79,6 +79,8 @@ laundry's books, where its manager may record them as lost:
 - **A reference** is the caller's name for an entry, a delivery or a stocktake, such as a docket
   number. Sending the same one again, at any time, moves nothing, and returns that record unless it
   has been reversed.
+- **An `Idempotency-Key` header** is optional. For a day, a retry under an entry's first key gets
+  its first reply and moves nothing, even if the entry has since been reversed.
 - **A reversal** takes an issue's pieces off the site's clean stock and off what's issued, or moves
   a condemnation's back to the condition that they came from. It's an entry of the kind `reversal`,
   with the mistaken entry's reference and figures, and that entry's id as `reverses`, which is null
@@ -156,19 +158,17 @@ of its rule that's proved. The gaps that they share come after the list.
 - **Rule 5.** Only a manager writes linen off or brings it back, and only its owner's manager changes
   what's issued. That the site is their own is only tested.
 - **Rule 6.** A receiver's count never takes from the sender's stock, and adding to the other side's
-  stock is never refused for what's in it. Who sees what is only tested, here and in rule 10.
+  stock is never refused for what's in it. Who sees what is only tested.
 - **Rule 8.** Only a manager of its site decides a stocktake, and only while it's open. An approval
   applies every line once, or fails. It moves nothing if it finds a manager's entry or another
-  approval since the count. Finding those is only tested. Counting or deciding a stocktake makes at
-  most 30 reads and writes in each try, however many lines it has. How long they take, and that an
-  approval is taken while people work, is only tested.
+  approval since the count, or a delivery that has been corrected since. Finding those is only
+  tested. Counting or deciding a stocktake makes at most 30 reads and writes in each try, however
+  many lines it has. How long they take, and that an approval is taken while people work, is only
+  tested.
 - **Rule 9.** No stocktake or find changes what's issued, or any delivery.
-- **Rule 11.** An approval moves nothing if it finds a delivery that has been corrected since the
-  count. Finding those is only tested.
-- **Rule 12.** A reversal moves linen only for an issue or a condemnation that has no reversal yet.
-  That it undoes the whole entry is only tested.
-- **Rule 13.** A reversal changes stock only at its entry's site, and changes no delivery and
-  nothing that's lost.
+- **Rule 10.** A reversal moves linen only for an issue or a condemnation that has no reversal yet.
+  It changes stock only at its entry's site, and changes no delivery and nothing that's lost. That
+  it undoes the whole entry is only tested.
 
 **Where the proofs stop.**
 - **That the right pieces reach the right place is only tested.** An entry, a delivery or an approval
@@ -204,7 +204,7 @@ A member's token and role are checked again as each request's transaction begins
 
 **Only tested:** sign-in, every SQL statement, the balance's figures, what a line expects, that an
 approval lists the moves that it made, telling a true repeat from a reused reference or revision,
-and who sees what, including rule 10. The tests:
+and who sees what. The tests:
 - compare replies, lists, stocktakes and whole balances with a model that follows each piece, over
   two hotels and their laundry, five sites and two item types
 - draw both sides' figures for a delivery, before and after a stocktake at each end, and expect an
