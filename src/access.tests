@@ -33,12 +33,12 @@ fn set_up_pair(name: Str) -> Customer {
   (hotel, laundry) = (new_party("{name} hotel", "hotel"), new_party("{name} laundry", "laundry"))
   _ = hotel.issue(60, "{name} purchase")
   _ = hotel.reverse(hotel.issue(600, "{name} mistake"))
-  _ = hotel.clerk.post("/uses", hotel.entry("{name} use", hotel, 25))
-  _ = hotel.clerk.post("/washes", hotel.entry("{name} wash", hotel, 1))
+  _ = hotel.use("{name} use", hotel, 25)
+  _ = hotel.wash("{name} wash", hotel, 1)
   for pile in ["clean", "soiled"] {
-    _ = hotel.manager.post("/losses", hotel.entry("{name} lost {pile}", hotel, 3, pile))
-    _ = hotel.manager.post("/finds", hotel.entry("{name} found {pile}", hotel, 1, pile))
-    _ = hotel.manager.post("/condemnations", hotel.entry("{name} worn {pile}", hotel, 1, pile))
+    _ = hotel.lose("{name} lost {pile}", hotel, 3, pile)
+    _ = hotel.find("{name} found {pile}", hotel, 1, pile)
+    _ = hotel.condemn("{name} worn {pile}", hotel, 1, pile)
     _ = hotel.clerk.post("/deliveries", hotel.docket("{name} {pile}", laundry, hotel, 2, pile))
   }
 

@@ -91,8 +91,8 @@ test "no linen moves once a revocation is answered, even for a request that was 
   )
   with_server(() => {
     (hotel, laundry) = hotel_and_laundry()
-    _ = (hotel.issue(100), hotel.clerk.post("/uses", hotel.entry("used", hotel, 10)))
-    _ = hotel.manager.post("/losses", hotel.entry("lost", hotel, 1, "clean"))
+    _ = (hotel.issue(100), hotel.use("used", hotel, 10))
+    _ = hotel.lose("lost", hotel, 1, "clean")
     id = hotel.send(laundry, 10)
     mistaken = hotel.issue(1, "mistaken").int_at("id")
     (member, path, body): (TestClient, Text, Text) = match route {

@@ -13,9 +13,9 @@ test "a balance covers every site and delivery, and says what's tied up in dispu
     _ = hotel.send(laundry, 7)
 
     _ = hotel.count(laundry.send(hotel, 300, "settled"), 300)
-    _ = hotel.clerk.post("/uses", hotel.entry("a", laundry, 120))
-    _ = hotel.manager.post("/losses", hotel.entry("b", laundry, 4, "soiled"))
-    _ = laundry.manager.post("/condemnations", laundry.entry("c", laundry, 9, "clean"))
+    _ = hotel.use("a", laundry, 120)
+    _ = hotel.lose("b", laundry, 4, "soiled")
+    _ = laundry.condemn("c", laundry, 9, "clean")
     _ = laundry.send(hotel, 50, "uncounted")
     _ = hotel.count(laundry.send(hotel, 200, "short"), 190)
     _ = plaza.count(laundry.send(plaza, 100, "over"), 103)

@@ -5,7 +5,7 @@ import server/scenarios { day, kill, start, wait }
 import server/test_db
 import ./database { Migrations }
 import ./main
-import ./helpers { hotel_and_laundry, new_party, with_server }
+import ./helpers { hotel_and_laundry, new_party, summaries, with_server }
 
 with scenarios
 with Keys, keys.KeyChecks = helpers.fake_keys()
@@ -80,8 +80,8 @@ test "rented linen goes round, and each matching count settles its delivery" {
     out = laundry.send(hotel, 60)
     expect hotel.clerk.post("/deliveries/{out}/counts", `{"pieces":60}`).text_at("status")
       == "settled"
-    _ = hotel.clerk.post("/uses", hotel.entry("a", laundry, 50))
-    _ = hotel.manager.post("/losses", hotel.entry("b", laundry, 2, "soiled"))
+    _ = hotel.use("a", laundry, 50)
+    _ = hotel.lose("b", laundry, 2, "soiled")
     back = hotel.clerk.post("/deliveries", hotel.docket("c", laundry, laundry, 48, "soiled"))
     expect laundry.count(back.int_at("id"), 48).text_at("status") == "settled"
     expect hotel.stock_of(laundry) == [10, 0, 2, 0] and laundry.stock_of(laundry) == [40, 48, 0, 0]
@@ -108,11 +108,8 @@ test "a dispute moves nothing until both sides accept one figure, and is then fi
     expect hotel.stock_of(hotel) == [3, 0, 0, 0] and laundry.stock_of(hotel) == [97, 0, 0, 0]
 
     log = hotel.manager.get("/deliveries/{id}/counts")
-    said = List.filled_by(log.int_at("items.size"), at => {
-      "{log.text_at("items.{at}.side")} {log.int_at("items.{at}.pieces")}"
-    })
-
-    expect said == ["sender 100", "receiver 95", "sender 97", "receiver 97"]
+    expect summaries(log, ["side", "pieces"])
+      == ["sender 100", "receiver 95", "sender 97", "receiver 97"]
   })
 }
 
@@ -160,7 +157,7 @@ test "a sender's higher figure sets the extra aside, so the receiver can always 
     expect hotel.manager.get("/owners/{hotel.id}/balance").int_at("total.provisional") == 108
 
     expect hotel.count(id, 105, 3).int_at("set_aside") == 5
-    expect hotel.clerk.post("/uses", hotel.entry("the rest", hotel, 5)).status() == 201
+    expect hotel.use("the rest", hotel, 5).status() == 201
     expect laundry.count(id, 105).text_at("status") == "settled"
     expect hotel.stock_of(hotel) == [0, 5, 0, 0] and laundry.stock_of(hotel) == [105, 0, 0, 0]
   })
@@ -240,7 +237,7 @@ test "when a higher figure and a use race for the last pieces, only one gets the
     id = hotel.send(laundry, 100)
     (raised, used, accepted) = tasks.all(
       () => hotel.count(id, 105, 2).status(),
-      () => hotel.clerk.post("/uses", hotel.entry("the rest", hotel, 5)).status(),
+      () => hotel.use("the rest", hotel, 5).status(),
       () => laundry.count(id, 105).status(),
     )
 

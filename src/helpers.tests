@@ -26,6 +26,21 @@ pub fn with_token(name: Str, token: Str) -> TestClient {
 
 pub fn admin() -> TestClient { with_token("admin", admin_token) }
 
+// Where each of a list's items is in its reply, such as "items.0".
+pub fn item_paths(list: Reply) -> List<Text> {
+  List.filled_by(list.int_at("items.size"), at => "items.{at}")
+}
+
+// That number from each of a list's items.
+pub fn column(list: Reply, name: Str) -> List<Int> {
+  item_paths(list).map(item => list.int_at("{item}.{name}"))
+}
+
+// Those fields of each of a list's items, with spaces between them, such as "loss 8 clean".
+pub fn summaries(list: Reply, names: [Text]) -> List<Text> {
+  item_paths(list).map(item => names.map(name => list.text_at("{item}.{name}")).join(" "))
+}
+
 pub fn new_organization(name: Str, kind: Str) -> Int {
   body = json.object().put("name", name).put("kind", kind).finish()
   admin().post("/organizations", body).int_at("id")
@@ -100,6 +115,22 @@ pub fn Party.issue(self, pieces: Int, reference: Str = "purchase") -> Reply {
   @manager.post("/issues", @entry(reference, self, pieces))
 }
 
+pub fn Party.use(self, reference: Str, owner: Party, pieces: Int) -> Reply {
+  @clerk.post("/uses", @entry(reference, owner, pieces))
+}
+
+pub fn Party.wash(self, reference: Str, owner: Party, pieces: Int) -> Reply {
+  @clerk.post("/washes", @entry(reference, owner, pieces))
+}
+
+pub fn Party.lose(self, reference: Str, owner: Party, pieces: Int, condition: Str) -> Reply {
+  @manager.post("/losses", @entry(reference, owner, pieces, condition))
+}
+
+pub fn Party.find(self, reference: Str, owner: Party, pieces: Int, condition: Str) -> Reply {
+  @manager.post("/finds", @entry(reference, owner, pieces, condition))
+}
+
 pub fn Party.condemn(self, reference: Str, owner: Party, pieces: Int, condition: Str) -> Reply {
   @manager.post("/condemnations", @entry(reference, owner, pieces, condition))
 }
@@ -141,13 +172,13 @@ pub fn Party.send(self, to: Party, pieces: Int, reference: Str = "docket") -> In
   @clerk.post("/deliveries", @docket(reference, to, self, pieces)).int_at("id")
 }
 
-// The ticket's cases for finds and stocktakes start here. The laundry has issued 500 sheets, and
-// 100 of them are at the hotel, clean.
+// The laundry Suds has issued 500 sheets under PO-1, and delivered 100 of them clean to the hotel
+// Grand under D-1, settled. The scene gets Grand and then Suds.
 pub fn with_rented_sheets(scene: fn(Party, Party)) {
   with_server(() => {
     (hotel, laundry) = hotel_and_laundry()
-    _ = laundry.issue(500)
-    expect hotel.count(laundry.send(hotel, 100), 100).text_at("status") == "settled"
+    _ = laundry.issue(500, "PO-1")
+    expect hotel.count(laundry.send(hotel, 100, "D-1"), 100).text_at("status") == "settled"
     scene(hotel, laundry)
   })
 }

@@ -4,7 +4,9 @@ import keys
 import tasks
 import server/scenarios { Reply, TestClient }
 import server/test_db
-import ./helpers { Party, figures, hotel_and_laundry, line, new_party, with_server }
+import ./helpers {
+  Party, column, figures, item_paths, hotel_and_laundry, line, new_party, with_server,
+}
 
 with scenarios
 with Keys, keys.KeyChecks = helpers.fake_keys()
@@ -324,7 +326,8 @@ fn World.outdate(edit self, site: Site, linen: Linen) {
   }
 }
 
-// Takes the ticket's three steps a piece at a time. Returns none if a pile runs out.
+// Applies a line a piece at a time: uses or washes first, then losses, and then finds. Returns how
+// many were lost, found and unexplained, or none if a pile runs out.
 fn World.apply(edit self, stocktake: Stocktake, counted: Line) -> List<Int>? {
   (site, linen) = (stocktake.site, counted.linen)
   var clean = counted.clean - counted.expected[0], soiled = counted.soiled - counted.expected[1]
@@ -464,15 +467,11 @@ fn World.check_balance(self, owner: Who) {
   for at, item in issued { @check_figures(reply, "items.{at}", owner, [item]) }
 }
 
-fn column(reply: Reply, name: Str) -> List<Int> {
-  List.filled_by(reply.int_at("items.size"), at => reply.int_at("items.{at}.{name}"))
-}
-
 // Each organization's lists have all that's its own or at its sites, and nothing else.
 fn World.check_lists(self, who: Who) {
   clerk = @parties[Int(who)].clerk
   log = clerk.get("/movements")
-  listed = List.filled_by(log.int_at("items.size"), at => "items.{at}")
+  listed = item_paths(log)
   direct = listed.filter(entry => log.json_at("{entry}.stocktake_id") == "null")
   expect direct.map(entry => (log.int_at("{entry}.id"), log.json_at("{entry}.reverses")))
     == @entries.filter(it => who == it.linen.owner or who == it.site.holder).map(it => {
@@ -503,9 +502,9 @@ fn World.check_lists(self, who: Who) {
   }
 
   stock = clerk.get("/stock")
-  for at in 0..stock.int_at("items.size") {
-    key = ["owner_id", "item_type_id", "site_id"].map(name => stock.int_at("items.{at}.{name}"))
-    expect shelves.swap_remove(key) == piles.map(pile => stock.int_at("items.{at}.{pile}"))
+  for shelf in item_paths(stock) {
+    key = ["owner_id", "item_type_id", "site_id"].map(name => stock.int_at("{shelf}.{name}"))
+    expect shelves.swap_remove(key) == piles.map(pile => stock.int_at("{shelf}.{pile}"))
   }
 
   expect shelves.all((_, held) => held.sum() == 0)

@@ -1,11 +1,13 @@
 import keys
 import tasks
 import server/db { Schema }
-import server/scenarios { Reply, TestClient }
+import server/scenarios { Reply }
 import server/test_db
 import ./database { Migrations }
 import ./main
-import ./helpers { Party, hotel_and_laundry, with_rented_sheets, with_server }
+import ./helpers {
+  Party, hotel_and_laundry, item_paths, summaries, with_rented_sheets, with_server,
+}
 
 with scenarios
 with Keys, keys.KeyChecks = helpers.fake_keys()
@@ -50,16 +52,14 @@ test "clerks use and wash linen, and managers write it off" {
   with_server(() => {
     (hotel, _) = hotel_and_laundry()
     _ = hotel.issue(100)
-    expect hotel.clerk.post("/uses", hotel.entry("a", hotel, 60)).status() == 201
-    expect hotel.clerk.post("/washes", hotel.entry("b", hotel, 10)).status() == 201
-    expect hotel.manager.post("/losses", hotel.entry("c", hotel, 3, "clean")).status() == 201
-    expect hotel.manager.post("/condemnations", hotel.entry("d", hotel, 7, "soiled")).status()
-      == 201
+    expect hotel.use("a", hotel, 60).status() == 201
+    expect hotel.wash("b", hotel, 10).status() == 201
+    expect hotel.lose("c", hotel, 3, "clean").status() == 201
+    expect hotel.condemn("d", hotel, 7, "soiled").status() == 201
     expect hotel.stock_of(hotel) == [47, 43, 3, 7]
 
     log = hotel.manager.get("/movements")
-    kinds = List.filled_by(log.int_at("items.size"), at => log.text_at("items.{at}.kind"))
-    expect kinds == ["issue", "use", "wash", "loss", "condemnation"]
+    expect summaries(log, ["kind"]) == ["issue", "use", "wash", "loss", "condemnation"]
     expect log.int_at("items.4.account_id") == hotel.manager.get("/me").int_at("id")
   })
 }
@@ -90,16 +90,16 @@ test "only a site's own manager writes off what's there, and no more than that" 
 test "a repeated loss is answered even once the stock is gone, but no other entry can take its reference" {
   with_server(() => {
     (hotel, laundry) = hotel_and_laundry()
-    _ = (hotel.issue(10), helpers.new_item_type("Towel"))
-    loss = hotel.entry("a", hotel, 10, "clean")
-    expect hotel.manager.post("/losses", loss).body == hotel.manager.post("/losses", loss).body
-    for (path, body) in [
-      ("/condemnations", copy loss),
-      ("/losses", hotel.entry("a", hotel, 10, "soiled")),
-      ("/losses", hotel.entry("a", laundry, 10, "clean")),
-      ("/losses", loss.replace(`"item_type_id":1`, `"item_type_id":2`)),
+    towels = Party { ..copy hotel, item_type: helpers.new_item_type("Towel") }
+    _ = hotel.issue(10)
+    expect hotel.lose("a", hotel, 10, "clean").body == hotel.lose("a", hotel, 10, "clean").body
+    for other in [
+      hotel.condemn("a", hotel, 10, "clean"),
+      hotel.lose("a", hotel, 10, "soiled"),
+      hotel.lose("a", laundry, 10, "clean"),
+      towels.lose("a", hotel, 10, "clean"),
     ] {
-      expect hotel.manager.post(path, body).text_at("code") == "reference_reused"
+      expect other.text_at("code") == "reference_reused"
     }
 
     expect hotel.stock_of(hotel) == [0, 0, 10, 0]
@@ -110,8 +110,7 @@ test "when several entries race for the same pieces, only those that fit are rec
   with_server(() => {
     (hotel, _) = hotel_and_laundry()
     _ = hotel.issue(10)
-    statuses =
-      tasks.map_index(4, i => hotel.clerk.post("/uses", hotel.entry("{i}", hotel, 4)).status())
+    statuses = tasks.map_index(4, i => hotel.use("{i}", hotel, 4).status())
     expect statuses.sorted() == [201, 201, 409, 409]
     expect hotel.stock_of(hotel) == [2, 8, 0, 0]
   })
@@ -119,23 +118,20 @@ test "when several entries race for the same pieces, only those that fit are rec
 
 test "a site's manager finds rented linen again, once, and no more than the site has lost" {
   with_rented_sheets((grand, suds) => {
-    _ = grand.manager.post("/losses", grand.entry("gone", suds, 10, "clean"))
-    find = grand.entry("back", suds, 4, "soiled")
-    first = grand.manager.post("/finds", find)
+    _ = grand.lose("gone", suds, 10, "clean")
+    first = grand.find("back", suds, 4, "soiled")
     expect first.status() == 201
     expect first.text_at("kind") == "find" and first.text_at("condition") == "soiled"
-    expect grand.manager.post("/finds", find).body == first.body
-    expect grand.manager.post("/losses", find).text_at("code") == "reference_reused"
+    expect grand.find("back", suds, 4, "soiled").body == first.body
+    expect grand.lose("back", suds, 4, "soiled").text_at("code") == "reference_reused"
 
-    too_many = grand.entry("more", suds, 7, "clean")
-    expect grand.manager.post("/finds", too_many).text_at("code") == "not_enough_stock"
+    expect grand.find("more", suds, 7, "clean").text_at("code") == "not_enough_stock"
     for caller in [grand.clerk, suds.manager] {
       expect caller.post("/finds", grand.entry("more", suds, 1, "clean")).status() == 403
     }
 
     // What was lost at the hotel can't be found at the laundry.
-    elsewhere = suds.entry("more", suds, 1, "clean")
-    expect suds.manager.post("/finds", elsewhere).text_at("code") == "not_enough_stock"
+    expect suds.find("more", suds, 1, "clean").text_at("code") == "not_enough_stock"
     expect grand.stock_of(suds) == [90, 4, 6, 0]
     expect suds.balance() == [500, 490, 4, 6, 0]
   })
@@ -165,7 +161,7 @@ test "a loss from before there were stocktakes keeps its reference, and its piec
   older = Migrations.steps[..25]  // The last release without them had these.
   test_db.run(main.main, older, inserts: [stored_loss], () => {
     hotel = helpers.new_staff(1, 1, "Grand")
-    repeat = hotel.manager.post("/losses", hotel.entry("gone", hotel, 10, "clean"))
+    repeat = hotel.lose("gone", hotel, 10, "clean")
     expect repeat.int_at("id") == 1 and repeat.json_at("stocktake_id") == "null"
     _ = (hotel.take_stock("gone", [helpers.line(hotel, 94)]), hotel.approve(1))
     expect hotel.stock_of(hotel) == [94, 0, 6, 0]
@@ -173,12 +169,6 @@ test "a loss from before there were stocktakes keeps its reference, and its piec
 }
 
 // ## Reversals
-
-// That field of each entry that the client sees, as JSON.
-fn listed(client: TestClient, field: Str) -> Text {
-  log = client.get("/movements")
-  List.filled_by(log.int_at("items.size"), at => log.json_at("items.{at}.{field}")).join(" ")
-}
 
 test "a mistyped issue is reversed once, however old it is, and both entries are listed" {
   with_rented_sheets((_, suds) => {
@@ -195,7 +185,8 @@ test "a mistyped issue is reversed once, however old it is, and both entries are
     again = suds.reverse(mistaken)
     expect again.status() == 201 and again.body == reversal.body
     expect suds.balance() == [500, 500, 0, 0, 0]
-    expect listed(suds.clerk, "reverses") == "null null 2"
+    all = suds.clerk.get("/movements")
+    expect item_paths(all).map(entry => all.json_at("{entry}.reverses")) == ["null", "null", "2"]
     log = suds.clerk.get("/movements?site_id={suds.site}")
     expect log.json_at("items.1") == mistaken.body and log.json_at("items.2") == reversal.body
   })
@@ -203,7 +194,7 @@ test "a mistyped issue is reversed once, however old it is, and both entries are
 
 test "any of the site's managers reverses a condemnation, back to the pile that it came from" {
   with_rented_sheets((grand, suds) => {
-    _ = grand.clerk.post("/uses", grand.entry("used", suds, 60))
+    _ = grand.use("used", suds, 60)
     night = helpers.new_staff(grand.id, grand.site, "Night")
     reversal = night.reverse(grand.condemn("C-1", suds, 40, "soiled"))
     expect reversal.int_at("account_id") == night.manager.get("/me").int_at("id")
@@ -211,7 +202,8 @@ test "any of the site's managers reverses a condemnation, back to the pile that 
 
     expect grand.condemn("C-1", suds, 4, "soiled").status() == 201
     expect grand.stock_of(suds) == [40, 56, 0, 4]
-    expect listed(suds.clerk, "kind") == `"issue" "use" "condemnation" "reversal" "condemnation"`
+    expect summaries(suds.clerk.get("/movements"), ["kind"])
+      == ["issue", "use", "condemnation", "reversal", "condemnation"]
     expect suds.balance() == [500, 440, 56, 0, 0]
   })
 }
@@ -220,8 +212,8 @@ test "only the site's manager reverses an entry, and only those who see it learn
   with_rented_sheets((grand, suds) => {
     plaza = helpers.new_party("Plaza", "hotel")
     condemned = grand.condemn("C-1", suds, 40, "clean")
-    used = grand.clerk.post("/uses", grand.entry("used", suds, 1))
-    _ = grand.clerk.post("/washes", grand.entry("washed", suds, 1))
+    used = grand.use("used", suds, 1)
+    _ = grand.wash("washed", suds, 1)
     others = [Party { ..copy grand, manager: grand.clerk }, suds, plaza]
     for entry in [condemned, used] {
       expect others.map(party => party.reverse(entry).status()) == [403, 403, 404]
@@ -243,10 +235,10 @@ test "only the site's manager reverses an entry, and only those who see it learn
 test "no other kind of entry is reversed" {
   with_rented_sheets((grand, suds) => {
     entries = [
-      grand.clerk.post("/uses", grand.entry("a", suds, 10)),
-      grand.clerk.post("/washes", grand.entry("b", suds, 10)),
-      grand.manager.post("/losses", grand.entry("c", suds, 5, "clean")),
-      grand.manager.post("/finds", grand.entry("d", suds, 2, "clean")),
+      grand.use("a", suds, 10),
+      grand.wash("b", suds, 10),
+      grand.lose("c", suds, 5, "clean"),
+      grand.find("d", suds, 2, "clean"),
       grand.reverse(grand.condemn("e", suds, 1, "clean")),
     ]
 
@@ -274,14 +266,14 @@ test "an item whose only issue is reversed keeps its line in the balance" {
 test "an issue isn't reversed until its own site has that many clean pieces" {
   with_rented_sheets((grand, suds) => {
     mistaken = suds.issue(50, "PO-2")
-    _ = (suds.send(grand, 301, "on its way"), suds.clerk.post("/uses", suds.entry("a", suds, 50)))
-    _ = suds.manager.post("/losses", suds.entry("b", suds, 50, "clean"))
+    _ = (suds.send(grand, 301, "on its way"), suds.use("a", suds, 50))
+    _ = suds.lose("b", suds, 50, "clean")
     refused = suds.reverse(mistaken)
     expect refused.status() == 409 and refused.text_at("code") == "not_enough_stock"
     expect suds.balance() == [550, 149, 50, 50, 301]
     expect suds.issue(5, "PO-2").text_at("code") == "reference_reused"
 
-    _ = suds.clerk.post("/washes", suds.entry("c", suds, 1))
+    _ = suds.wash("c", suds, 1)
     reversal = suds.reverse(mistaken)
     expect reversal.status() == 201 and suds.reverse(mistaken).body == reversal.body
     expect suds.stock_of(suds) == [0, 49, 50, 0] and suds.balance() == [500, 100, 49, 50, 301]
@@ -411,7 +403,7 @@ test "an issue from before there were reversals can be reversed, and its referen
     repeat = hotel.issue(100, "PO-1")
     expect repeat.int_at("id") == 2 and repeat.json_at("reverses") == "null"
     expect hotel.reverse(repeat).text_at("code") == "not_enough_stock"
-    _ = hotel.manager.post("/finds", hotel.entry("never lost", hotel, 10, "clean"))
+    _ = hotel.find("never lost", hotel, 10, "clean")
     expect hotel.reverse(repeat).status() == 201 and hotel.issue(90, "PO-1").status() == 201
     expect hotel.balance() == [90, 90, 0, 0, 0]
   })

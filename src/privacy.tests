@@ -28,8 +28,8 @@ fn neighbors() -> (Party, Party, Party) {
   }
 
   for party in [grand, suds, plaza] {
-    _ = party.clerk.post("/uses", party.entry("used", party, 2))
-    _ = party.clerk.post("/washes", party.entry("washed", party, 1))
+    _ = party.use("used", party, 2)
+    _ = party.wash("washed", party, 1)
   }
 
   (grand, suds, plaza)
@@ -76,7 +76,7 @@ test "a hotel can't tell what its laundry has on its shelves" {
   two_worlds.run(play, worlds => {
     (grand, suds, plaza) = neighbors()
     _ = worlds.secretly(owner: suds.manager, outsiders: people_of([grand, plaza]), () => {
-      suds.manager.post("/losses", suds.entry("secret", suds, 19, "clean"))
+      suds.lose("secret", suds, 19, "clean")
     })
 
     skip_ids()
@@ -89,8 +89,8 @@ test "a laundry can't tell what a hotel has of its own linen, and nor can anothe
   two_worlds.run(play, worlds => {
     (grand, suds, plaza) = neighbors()
     _ = worlds.secretly(owner: grand.manager, outsiders: people_of([suds, plaza]), () => {
-      _ = grand.clerk.post("/uses", grand.entry("some", grand, 4))
-      grand.manager.post("/condemnations", grand.entry("secret", grand, 10, "clean"))
+      _ = grand.use("some", grand, 4)
+      grand.condemn("secret", grand, 10, "clean")
     })
 
     skip_ids()
@@ -104,7 +104,7 @@ test "a hotel can't tell what its laundry does with another hotel" {
     (grand, suds, plaza) = neighbors()
     _ = worlds.secretly(owner: grand.manager, outsiders: people_of([plaza]), () => {
       _ = grand.count(suds.send(grand, 12, "settled"), 12)
-      _ = grand.manager.post("/losses", grand.entry("secret", suds, 2, "clean"))
+      _ = grand.lose("secret", suds, 2, "clean")
       grand.count(suds.send(grand, 7, "secret"), 6)
     })
 
@@ -122,8 +122,8 @@ test "a receiver that accepts more than was sent learns nothing of the sender's 
     _ = worlds.secretly_either(
       owner: suds.manager,
       outsiders: people_of([grand, plaza]),
-      () => suds.clerk.post("/uses", suds.entry("secret", suds, 1)),
-      () => suds.clerk.post("/uses", suds.entry("secret", suds, suds.stock_of(suds)[0])),
+      () => suds.use("secret", suds, 1),
+      () => suds.use("secret", suds, suds.stock_of(suds)[0]),
     )
 
     _ = grand.count(id, 15)

@@ -27,7 +27,7 @@ test "a count moves nothing, and what it expects is fixed from then on" {
         + `"expected_soiled":0,"lost":null,"found":null,"unexplained":null}]}`
     expect grand.stock_of(suds) == [100, 0, 0, 0]
 
-    expect grand.clerk.post("/uses", grand.entry("May", suds, 50)).status() == 201
+    expect grand.use("May", suds, 50).status() == 201
     expect grand.manager.get("/stocktakes/1").body == counted.body
     expect grand.take_stock("May", [line(suds, 70, 22)]).body == counted.body
   })
@@ -38,7 +38,7 @@ test "a line expects the site's own latest figure for each disputed delivery tha
     clean = suds.send(grand, 100, "clean")
     _ = (grand.count(clean, 90), grand.count(clean, 95, 2), suds.count(clean, 99, 2))
     _ = grand.count(suds.send(grand, 10, "more"), 12)
-    _ = suds.clerk.post("/uses", suds.entry("used", suds, 8))
+    _ = suds.use("used", suds, 8)
     soiled = suds.clerk.post("/deliveries", suds.docket("soiled", grand, suds, 8, "soiled"))
     _ = grand.count(soiled.int_at("id"), 7)
 
@@ -107,9 +107,8 @@ test "the same lines in any order, even at the same time, are one stocktake" {
 
 // ## Looking
 
-fn listed(client: TestClient, query: Str = "") -> List<Int> {
-  page = client.get("/stocktakes{query}")
-  List.filled_by(page.int_at("items.size"), at => page.int_at("items.{at}.id"))
+fn stocktake_ids(client: TestClient, query: Str = "") -> List<Int> {
+  helpers.column(client.get("/stocktakes{query}"), "id")
 }
 
 test "an owner sees only the stocktakes and the lines that name its linen" {
@@ -119,15 +118,15 @@ test "an owner sees only the stocktakes and the lines that name its linen" {
     _ = grand.take_stock("towels", [line(grand, 45, 0, towel)])
     for staff in [grand.clerk, grand.manager] {
       expect figures(staff.get("/stocktakes/1"), ["owner_id"]) == [[grand.id], [suds.id]]
-      expect listed(staff) == [1, 2]
+      expect stocktake_ids(staff) == [1, 2]
     }
 
     for staff in [suds.clerk, suds.manager] {
       expect figures(staff.get("/stocktakes/1"), ["owner_id", "clean"]) == [[suds.id, 90]]
-      expect staff.get("/stocktakes/2").status() == 404 and listed(staff) == [1]
+      expect staff.get("/stocktakes/2").status() == 404 and stocktake_ids(staff) == [1]
     }
 
-    expect plaza.manager.get("/stocktakes/1").status() == 404 and listed(plaza.manager) == []
+    expect plaza.manager.get("/stocktakes/1").status() == 404 and stocktake_ids(plaza.manager) == []
     expect helpers.admin().get("/stocktakes/1").status() == 403
   })
 }
@@ -141,11 +140,11 @@ test "stocktakes are listed once each, without their lines, a page at a time" {
 
     first = suds.clerk.get("/stocktakes?limit=2")
     expect first.int_at("items.size") == 2 and not first.body.contains("lines")
-    expect listed(suds.clerk, "?after={first.text_at("next")}") == [3]
-    expect listed(suds.clerk, "?site_id={grand.site}") == [1, 3]
-    expect listed(grand.clerk, "?site_id={suds.site}") == []
-    expect listed(suds.clerk, "?status=open") == [1, 2, 3]
-    expect listed(suds.clerk, "?status=approved") == []
+    expect stocktake_ids(suds.clerk, "?after={first.text_at("next")}") == [3]
+    expect stocktake_ids(suds.clerk, "?site_id={grand.site}") == [1, 3]
+    expect stocktake_ids(grand.clerk, "?site_id={suds.site}") == []
+    expect stocktake_ids(suds.clerk, "?status=open") == [1, 2, 3]
+    expect stocktake_ids(suds.clerk, "?status=approved") == []
     expect suds.clerk.get("/stocktakes?status=lost").status() == 400
   })
 }
@@ -162,8 +161,8 @@ test "a rejection moves nothing, and a repeat gets the same" {
     expect grand.approve(1).text_at("code") == "already_decided"
     expect grand.take_stock("May", [line(suds, 90)]).body == rejected.body
     expect grand.stock_of(suds) == [100, 0, 0, 0]
-    expect listed(suds.clerk, "?status=rejected") == [1]
-      and listed(suds.clerk, "?status=open") == []
+    expect stocktake_ids(suds.clerk, "?status=rejected") == [1]
+      and stocktake_ids(suds.clerk, "?status=open") == []
   })
 }
 
@@ -189,15 +188,14 @@ test "only the site's manager decides, and only those who can see a stocktake le
       expect grand.manager.post("/stocktakes/1/{decision}", `{"lines":[]}`).status() == 400
     }
 
-    expect listed(grand.clerk, "?status=open") == [1, 2]
+    expect stocktake_ids(grand.clerk, "?status=open") == [1, 2]
   })
 }
 
 // The entries that a client sees of one stocktake.
 fn moves_of(client: TestClient, stocktake: Int) -> List<Text> {
   log = client.get("/movements")
-  List
-    .filled_by(log.int_at("items.size"), at => "items.{at}")
+  helpers.item_paths(log)
     .filter(entry => log.json_at("{entry}.stocktake_id") == "{stocktake}")
     .map(entry => {
       ["kind", "pieces", "condition"].map(name => log.text_at("{entry}.{name}")).join(" ")
@@ -207,7 +205,7 @@ fn moves_of(client: TestClient, stocktake: Int) -> List<Text> {
 test "an approval applies the differences to the stock as it then is, once" {
   with_rented_sheets((grand, suds) => {
     _ = grand.take_stock("May", [line(suds, 70, 22)])
-    used = grand.clerk.post("/uses", grand.entry("used", suds, 50))
+    used = grand.use("used", suds, 50)
     expect used.json_at("stocktake_id") == "null"
 
     approved = grand.approve(1)
@@ -233,12 +231,11 @@ test "a stocktake's entries use up no reference, and don't clash with one that's
     _ = (grand.take_stock("May", [line(suds, 90, 10)]), grand.approve(1))
 
     // This isn't a repeat, though it's just like the approval's own entry.
-    use = grand.entry("May", suds, 10)
-    first = grand.clerk.post("/uses", use)
-    expect first.status() == 201 and grand.clerk.post("/uses", use).body == first.body
+    first = grand.use("May", suds, 10)
+    expect first.status() == 201 and grand.use("May", suds, 10).body == first.body
     expect grand.stock_of(suds) == [80, 20, 0, 0]
 
-    _ = grand.clerk.post("/washes", grand.entry("June", suds, 1))
+    _ = grand.wash("June", suds, 1)
     _ = (grand.take_stock("June", [line(suds, 85, 12)]), grand.approve(2))
     expect moves_of(grand.clerk, 2) == ["wash 4 soiled", "loss 3 soiled"]
   })
@@ -246,7 +243,7 @@ test "a stocktake's entries use up no reference, and don't clash with one that's
 
 test "what's over is found as far as the site has lost any, and the rest isn't added" {
   with_rented_sheets((grand, suds) => {
-    _ = grand.manager.post("/losses", grand.entry("gone", suds, 7, "clean"))
+    _ = grand.lose("gone", suds, 7, "clean")
 
     // The hotel has never issued a sheet.
     counted = grand.take_stock("May", [line(suds, 98, 5), line(grand, 2, 4)])
@@ -278,7 +275,7 @@ test "if one line is short of stock, no line is applied" {
 
     refused = grand.approve(1)
     expect refused.status() == 409 and refused.text_at("code") == "not_enough_stock"
-    expect listed(grand.clerk, "?status=open") == [1] and moves_of(grand.clerk, 1) == []
+    expect stocktake_ids(grand.clerk, "?status=open") == [1] and moves_of(grand.clerk, 1) == []
     expect grand.clerk.get("/stocktakes/1").json_at("lines.0.lost") == "null"
     expect towels.stock_of(grand) == [50, 0, 0, 0]
 
@@ -324,10 +321,10 @@ test "pieces that two stocktakes miss, or a stocktake and a manager, are written
     expect figures(grand.approve(2), outcome) == [[10, 0, 0]]
     refused = grand.approve(1)
     expect refused.status() == 409 and refused.text_at("code") == "out_of_date"
-    expect listed(grand.clerk, "?status=open") == [1] and grand.reject(1).status() == 200
+    expect stocktake_ids(grand.clerk, "?status=open") == [1] and grand.reject(1).status() == 200
 
     expect figures(grand.take_stock("third", [line(suds, 85)]), expected) == [[90, 0]]
-    _ = grand.manager.post("/losses", grand.entry("by hand", suds, 5, "clean"))
+    _ = grand.lose("by hand", suds, 5, "clean")
     expect grand.approve(3).text_at("code") == "out_of_date"
     expect grand.approve(2).status() == 200
     expect grand.stock_of(suds) == [85, 0, 15, 0]
@@ -337,19 +334,17 @@ test "pieces that two stocktakes miss, or a stocktake and a manager, are written
 test "a find, or an approval that moved nothing, puts a count out of date, before any shortage" {
   since = each("find", "loss and find", "approval", "approval of new linen")
   with_rented_sheets((grand, suds) => {
-    _ = grand.manager.post("/losses", grand.entry("before", suds, 1, "clean"))
+    _ = grand.lose("before", suds, 1, "clean")
     towels = line(suds, 0, 0, new_item_type("Towel"))
     _ = grand.issue(5)
     _ = grand.take_stock("May", [line(grand, 0), line(suds, 90), towels])
-    _ = grand.clerk.post("/uses", grand.entry("used", grand, 5))
+    _ = grand.use("used", grand, 5)
     expect grand.approve(1).text_at("code") == "not_enough_stock"
 
-    if since == "loss and find" {
-      _ = grand.manager.post("/losses", grand.entry("loss", suds, 1, "clean"))
-    }
+    if since == "loss and find" { _ = grand.lose("loss", suds, 1, "clean") }
 
     if since.ends_with("find") {
-      _ = grand.manager.post("/finds", grand.entry("find", suds, 1, "clean"))
+      _ = grand.find("find", suds, 1, "clean")
     } else {
       _ = grand.take_stock("June", [if since == "approval" { line(suds, 99) } else { towels }])
       expect figures(grand.approve(2), outcome) == [[0, 0, 0]]
@@ -364,20 +359,19 @@ test "no other work puts a count out of date" {
     towels = Party { ..copy grand, item_type: new_item_type("Towel") }
     annex = Party { ..copy grand, site: helpers.new_site(grand.id, "Annex") }
     _ = (grand.issue(9), towels.issue(9, "towels"), annex.count(suds.send(annex, 9, "annex"), 9))
-    earlier = grand.entry("earlier", suds, 1, "clean")
-    _ = grand.manager.post("/losses", earlier)
+    _ = grand.lose("earlier", suds, 1, "clean")
     _ = (grand.take_stock("April", [line(suds, 98)]), grand.approve(1))
     id = grand.take_stock("May", [line(suds, 90)]).int_at("id")
 
     _ = grand.count(suds.send(grand, 20, "more"), 20)
     for (party, owner) in [(grand, grand), (towels, grand), (annex, suds), (suds, suds)] {
       name = "item {party.item_type}"
-      expect party.manager.post("/losses", party.entry(name, owner, 1, "clean")).status() == 201
+      expect party.lose(name, owner, 1, "clean").status() == 201
       other = party.take_stock(name, [line(owner, 1, 0, party.item_type)])
       expect party.approve(other.int_at("id")).status() == 200
     }
 
-    _ = (grand.manager.post("/losses", earlier), grand.approve(1))
+    _ = (grand.lose("earlier", suds, 1, "clean"), grand.approve(1))
     _ = grand.reject(grand.take_stock("June", [line(suds, 0)]).int_at("id"))
     expect figures(grand.approve(id), outcome) == [[8, 0, 0]]
     expect grand.stock_of(suds) == [110, 0, 10, 0]
@@ -516,7 +510,7 @@ test "a count stands if a condemnation or an issue is a repeat, refused, or of o
     taken = [
       grand.condemn("C-1", suds, 4, "clean"),
       towels.issue(20),
-      grand.clerk.post("/uses", grand.entry("used", suds, 10)),
+      grand.use("used", suds, 10),
       grand.clerk.post("/deliveries", grand.docket("back", suds, suds, 20)),
       suds.issue(50, "PO-2"),
       suds.condemn("C-1", suds, 5, "clean"),
@@ -533,19 +527,16 @@ type LateMoves = List<Move> where it.size <= 3
 // Enters that move of 4 of the party's own sheets. A reversal is of the entry that has its
 // reference.
 fn enter(party: Party, move: Move, reference: Str) -> Reply {
-  (staff, path, condition): (TestClient, Str, Str?) = match move {
-    :issue => (party.manager, "/issues", none)
-    :use => (party.clerk, "/uses", none)
-    :wash => (party.clerk, "/washes", none)
-    :loss(pile) => (party.manager, "/losses", pile.name)
-    :condemnation(pile) => (party.manager, "/condemnations", pile.name)
-    :find(pile) => (party.manager, "/finds", pile.name)
-    :issue_reversal => return party.reverse(enter(party, :issue, reference))
-    :condemnation_reversal(pile) =>
-      return party.reverse(enter(party, :condemnation(pile), reference))
+  match move {
+    :issue => party.issue(4, reference)
+    :use => party.use(reference, party, 4)
+    :wash => party.wash(reference, party, 4)
+    :loss(pile) => party.lose(reference, party, 4, pile.name)
+    :condemnation(pile) => party.condemn(reference, party, 4, pile.name)
+    :find(pile) => party.find(reference, party, 4, pile.name)
+    :issue_reversal => party.reverse(enter(party, :issue, reference))
+    :condemnation_reversal(pile) => party.reverse(enter(party, :condemnation(pile), reference))
   }
-
-  staff.post(path, party.entry(reference, party, 4, condition))
 }
 
 fn books_of(party: Party) -> Stock {
@@ -561,8 +552,8 @@ test "whatever is entered late, an approval loses only what's missing, and finds
 ) {
   set_time_limit(5m)
   with_rented_sheets((_, suds) => {
-    _ = suds.clerk.post("/uses", suds.entry("used", suds, 100))
-    _ = suds.manager.post("/losses", suds.entry("gone", suds, 20, "clean"))
+    _ = suds.use("used", suds, 100)
+    _ = suds.lose("gone", suds, 20, "clean")
     for at, move in late {
       if move is :issue_reversal { _ = enter(suds, :issue, "{at}") }
       if move is :condemnation_reversal(pile) { _ = enter(suds, :condemnation(pile), "{at}") }
@@ -598,7 +589,7 @@ test "a receiver's corrected figure puts its stocktake out of date" {
     expect grand.approve(1).status() == 409 and grand.approve(1).text_at("code") == "out_of_date"
 
     _ = suds.count(delivery, 93, 2)
-    _ = suds.manager.post("/losses", suds.entry("short", suds, 7, "clean"))
+    _ = suds.lose("short", suds, 7, "clean")
     expect grand.approve(1).text_at("code") == "out_of_date"
     expect grand.stock_of(suds) == [193, 0, 0, 0] and suds.balance() == [500, 493, 0, 7, 0]
     expect grand.clerk.get("/stocktakes/1").body == counted.body and moves_of(grand.clerk, 1) == []
@@ -622,7 +613,7 @@ test "a sender's corrected figure puts its stocktake out of date, even if it's c
 
 test "a receiver that accepts a corrected figure puts the sender's stocktake out of date" {
   with_delivery((grand, suds, delivery) => {
-    _ = suds.manager.post("/losses", suds.entry("gone", suds, 30, "clean"))
+    _ = suds.lose("gone", suds, 30, "clean")
     _ = (grand.count(delivery, 95), suds.count(delivery, 97, 2))
     expect figures(suds.take_stock("May", [line(suds, 273)]), expected) == [[273, 0]]
     _ = grand.count(delivery, 97, 2)
@@ -633,7 +624,7 @@ test "a receiver that accepts a corrected figure puts the sender's stocktake out
 
 test "pieces that a sender has said it never sent are expected, and come back once" {
   with_delivery((grand, suds, delivery) => {
-    _ = suds.manager.post("/losses", suds.entry("gone", suds, 20, "clean"))
+    _ = suds.lose("gone", suds, 20, "clean")
     _ = suds.count(delivery, 90, 2)
     expect figures(suds.take_stock("May", [line(suds, 290)]), expected) == [[290, 0]]
     expect figures(suds.approve(1), outcome) == [[0, 0, 0]]
@@ -646,7 +637,7 @@ test "pieces that a sender has said it never sent are expected, and come back on
 
 test "what a sender never sent is expected at its own site, in the delivery's condition" {
   with_rented_sheets((grand, suds) => {
-    _ = grand.clerk.post("/uses", grand.entry("used", suds, 60))
+    _ = grand.use("used", suds, 60)
     id = grand.clerk.post("/deliveries", grand.docket("back", suds, suds, 60, "soiled"))
       .int_at("id")
     _ = (suds.count(id, 45), grand.count(id, 50, 2))
@@ -808,9 +799,7 @@ test "however a delivery is corrected, an approval leaves the books with what's 
 
   with_delivery((grand, suds, id) => {
     // So that an approval could find pieces, as well as lose them.
-    for party in [grand, suds] {
-      _ = party.manager.post("/losses", party.entry("gone", suds, 10, "clean"))
-    }
+    for party in [grand, suds] { _ = party.lose("gone", suds, 10, "clean") }
 
     var dispute = Dispute { id }
     dispute.enter(suds, grand, before)
@@ -848,7 +837,7 @@ test "an approval never loses or finds pieces that the site's own figure account
 
   with_delivery((grand, suds, id) => {
     party = if is_sender { suds } else { grand }
-    _ = party.manager.post("/losses", party.entry("gone", suds, 10, "clean"))
+    _ = party.lose("gone", suds, 10, "clean")
     var dispute = Dispute { id }
     dispute.enter(suds, grand, before)
     on_shelves = (if is_sender { 390 - traveled } else { 90 + traveled }) - missing
