@@ -106,14 +106,10 @@ test "no linen moves once a revocation is answered, even for a request that was 
 
     token = token_path(member)
     before = test_db.rows("select * from stock")
-    (_, status, when_revoked) = tasks.all(
-      () => helpers.lock_stock(2500ms),
-      () => {
-        wait(1s)
-        member.post(path, body).status()
-      },
-      () => {
-        wait(2s)
+    (status, when_revoked) = helpers.while_locked(
+      helpers.stock_lock,
+      held_up: () => member.post(path, body).status(),
+      meanwhile: () => {
         expect admin().delete(token).status() == 204
         test_db.rows("select * from stock")
       },
@@ -138,14 +134,10 @@ test "no stocktake is counted or decided once a revocation is answered" {
 
     token = token_path(member)
     before = test_db.rows("select * from stocktake")
-    (_, status, when_revoked) = tasks.all(
-      () => helpers.hold("lock table stocktake in exclusive mode", 2500ms),
-      () => {
-        wait(1s)
-        member.post(path, body).status()
-      },
-      () => {
-        wait(2s)
+    (status, when_revoked) = helpers.while_locked(
+      "lock table stocktake in exclusive mode",
+      held_up: () => member.post(path, body).status(),
+      meanwhile: () => {
         expect admin().delete(token).status() == 204
         test_db.rows("select * from stocktake")
       },

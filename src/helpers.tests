@@ -3,6 +3,7 @@
 import json
 import keys { FakeKeys }
 import sql
+import tasks
 import server/db { Schema }
 import server/scenarios { Reply, TestClient, as_user, wait }
 import server/test_db
@@ -228,10 +229,36 @@ pub fn Party.reject(self, stocktake: Int) -> Reply {
   @manager.post("/stocktakes/{stocktake}/rejection", "\{}")
 }
 
-// Holds up every write to stock for that long.
-pub fn lock_stock(time: Duration) { hold("select 1 from stock for update", time) }
+// These hold up every write to stock, and every decision on a stocktake.
+pub const stock_lock: Sql = "select 1 from stock for update"
+pub const stocktake_lock: Sql = "select 1 from stocktake for update"
 
-pub fn hold(lock: Sql, time: Duration) {
+// Runs `meanwhile` while the request in `held_up` has begun, and is waiting for the lock.
+//
+// A statement takes none of a test's time, so the times only set the order. The lock is taken at
+// once, and `held_up` runs into it after a second. `meanwhile` starts a second later, and has half
+// a second to finish, or to start waiting too, before the lock is released.
+pub fn while_locked<A: Owned, B: Owned>(
+  lock: Sql,
+  held_up: concurrent fn() -> A,
+  meanwhile: concurrent fn() -> B,
+) -> (A, B) {
+  (_, first, second) = tasks.all(
+    () => hold(lock, 2500ms),
+    () => {
+      wait(1s)
+      held_up()
+    },
+    () => {
+      wait(2s)
+      meanwhile()
+    },
+  )
+
+  (first, second)
+}
+
+fn hold(lock: Sql, time: Duration) {
   with db.Pool = db.new_pool(), db.Db = test_db.of_scene() {
     db.transaction_no_retry(tx => {
       _ = tx.raw_rows(db.unchecked(lock))

@@ -403,16 +403,10 @@ test "when an approval races a rejection, one of them stands" {
 test "a manager's entry that began before a count, and was saved after it, puts it out of date" {
   move = each(Move.loss(:clean), Move.condemnation(:clean), Move.issue)
   with_rented_sheets((_, suds) => {
-    (_, entered, counted) = tasks.all(
-      () => helpers.lock_stock(2500ms),
-      () => {
-        wait(1s)
-        enter(suds, move, "by hand")
-      },
-      () => {
-        wait(2s)
-        suds.take_stock("May", [line(suds, 390)])
-      },
+    (entered, counted) = helpers.while_locked(
+      helpers.stock_lock,
+      held_up: () => enter(suds, move, "by hand"),
+      meanwhile: () => suds.take_stock("May", [line(suds, 390)]),
     )
 
     expect entered.status() == 201 and figures(counted, expected) == [[400, 0]]
@@ -441,16 +435,10 @@ test "a reversed issue puts its own site's count out of date, and no other site'
 test "a reversal that began before a count, and was saved after it, puts it out of date" {
   with_rented_sheets((grand, suds) => {
     mistaken = grand.condemn("C-1", suds, 40, "clean")
-    (_, reversal, counted) = tasks.all(
-      () => helpers.lock_stock(2500ms),
-      () => {
-        wait(1s)
-        grand.reverse(mistaken)
-      },
-      () => {
-        wait(2s)
-        grand.take_stock("May", [line(suds, 100)])
-      },
+    (reversal, counted) = helpers.while_locked(
+      helpers.stock_lock,
+      held_up: () => grand.reverse(mistaken),
+      meanwhile: () => grand.take_stock("May", [line(suds, 100)]),
     )
 
     expect reversal.status() == 201 and figures(counted, expected) == [[60, 0]]
@@ -462,16 +450,10 @@ test "an approval that's waiting for a lock doesn't write off an issue that's re
   with_rented_sheets((_, suds) => {
     mistaken = suds.issue(50, "PO-2")
     _ = suds.take_stock("May", [line(suds, 400)])
-    (_, approval, reversal) = tasks.all(
-      () => helpers.hold("select 1 from stocktake for update", 2500ms),
-      () => {
-        wait(1s)
-        suds.approve(1)
-      },
-      () => {
-        wait(2s)
-        suds.reverse(mistaken)
-      },
+    (approval, reversal) = helpers.while_locked(
+      helpers.stocktake_lock,
+      held_up: () => suds.approve(1),
+      meanwhile: () => suds.reverse(mistaken),
     )
 
     expect reversal.status() == 201 and approval.text_at("code") == "out_of_date"
@@ -736,15 +718,11 @@ test "a corrected figure that began before a count, and was saved after it, puts
   with_delivery((grand, suds, delivery) => {
     other = suds.send(grand, 10, "third")
     _ = (grand.count(delivery, 95), grand.count(other, 9))
-    (_, corrected, counted) = tasks.all(
-      () => helpers.hold("select 1 from delivery where id = {delivery} for update", 2500ms),
-      () => {
-        wait(1s)
-        grand.count(delivery, 93, 2)
-      },
-      () => {
+    (corrected, counted) = helpers.while_locked(
+      "select 1 from delivery where id = {delivery} for update",
+      held_up: () => grand.count(delivery, 93, 2),
+      meanwhile: () => {
         // So the stocktake sees a correction with a later id and time than the one that it misses.
-        wait(2s)
         _ = grand.count(other, 8, 2)
         grand.take_stock("May", [line(suds, 201)])
       },
@@ -873,16 +851,10 @@ test "an approval that's waiting for a lock is refused if a delivery is correcte
   with_delivery((grand, suds, delivery) => {
     party = if is_sender { suds } else { grand }
     _ = (grand.count(delivery, 95), party.take_stock("May", [line(suds, on_shelves)]))
-    (_, approval, corrected) = tasks.all(
-      () => helpers.hold("select 1 from stocktake for update", 2500ms),
-      () => {
-        wait(1s)
-        party.approve(1)
-      },
-      () => {
-        wait(2s)
-        party.count(delivery, figure, 2)
-      },
+    (approval, corrected) = helpers.while_locked(
+      helpers.stocktake_lock,
+      held_up: () => party.approve(1),
+      meanwhile: () => party.count(delivery, figure, 2),
     )
 
     expect corrected.status() == 200
