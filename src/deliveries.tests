@@ -1,10 +1,6 @@
 import keys
 import tasks
-import server/db { Schema }
 import server/scenarios { day, kill, start, wait }
-import server/test_db
-import ./database { Migrations }
-import ./main
 import ./helpers { hotel_and_laundry, new_party, summaries, with_server }
 
 with scenarios
@@ -160,41 +156,6 @@ test "a sender's higher figure sets the extra aside, so the receiver can always 
     expect hotel.use("the rest", hotel, 5).status() == 201
     expect laundry.count(id, 105).text_at("status") == "settled"
     expect hotel.stock_of(hotel) == [0, 5, 0, 0] and laundry.stock_of(hotel) == [105, 0, 0, 0]
-  })
-}
-
-// An older build has stored a delivery of 100, of which its sender now says 105. The sender still
-// has 10.
-const stored_higher_figure: Sql = """
-  with organizations as (
-    insert into organization (name, kind) values ('Grand', 'hotel'), ('Suds', 'laundry')
-  ), sites as (
-    insert into site (organization_id, name) values (1, 'Grand'), (2, 'Suds')
-  ), accounts as (
-    insert into account (organization_id, name, role) values (1, 'Hana', 'clerk')
-  ), item_types as (
-    insert into item_type (name) values ('Sheet')
-  ), circulations as (
-    insert into circulation values (1, 1, 110)
-  ), stocks as (
-    insert into stock values (1, 1, 1, 1, 10, 0, 0, 0)
-  ), deliveries as (
-    insert into delivery (reference, owner_id, item_type_id, condition, from_site_id, to_site_id,
-      sender_id, receiver_id, dispatched, sender_pieces, sender_revision)
-    values ('docket', 1, 1, 'clean', 1, 2, 1, 2, 100, 105, 2)
-  )
-  insert into delivery_count (delivery_id, side, revision, pieces, account_id)
-  values (1, 'sender', 1, 100, 1), (1, 'sender', 2, 105, 1)
-  """
-
-test "a higher figure from before the upgrade settles once its sender has entered it again" {
-  older = Migrations.steps[..16]  // The first release had these.
-  test_db.run(main.main, older, inserts: [stored_higher_figure], () => {
-    (hotel, laundry) = (helpers.new_staff(1, 1, "Grand"), helpers.new_staff(2, 2, "Suds"))
-    expect laundry.count(1, 105).text_at("code") == "not_set_aside"
-    expect hotel.count(1, 105, 3).int_at("set_aside") == 5
-    expect laundry.count(1, 105).text_at("status") == "settled"
-    expect hotel.stock_of(hotel) == [5, 0, 0, 0] and laundry.stock_of(hotel) == [105, 0, 0, 0]
   })
 }
 

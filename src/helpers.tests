@@ -214,6 +214,9 @@ pub fn Party.take_stock(self, reference: Str, lines: [Text]) -> Reply {
   @clerk.post("/stocktakes", @count_sheet(reference, lines))
 }
 
+pub const expected: List<Text> = ["expected_clean", "expected_soiled"]
+pub const outcome: List<Text> = ["lost", "found", "unexplained"]
+
 // Those fields of each of a stocktake's lines.
 pub fn figures(stocktake: Reply, names: [Text]) -> List<List<Int>> {
   List.filled_by(stocktake.int_at("lines.size"), at => {
@@ -227,6 +230,13 @@ pub fn Party.approve(self, stocktake: Int) -> Reply {
 
 pub fn Party.reject(self, stocktake: Int) -> Reply {
   @manager.post("/stocktakes/{stocktake}/rejection", "\{}")
+}
+
+// This approves it if it isn't.
+pub fn is_out_of_date(party: Party, stocktake: Int) -> Bool {
+  reply = party.approve(stocktake)
+  expect reply.status() == 200 or (reply.status() == 409 and reply.text_at("code") == "out_of_date")
+  reply.status() != 200
 }
 
 // These hold up every write to stock, and every decision on a stocktake.

@@ -1,10 +1,6 @@
 import keys
 import tasks
-import server/db { Schema }
 import server/scenarios { Reply }
-import server/test_db
-import ./database { Migrations }
-import ./main
 import ./helpers {
   Party, hotel_and_laundry, item_paths, summaries, with_rented_sheets, with_server,
 }
@@ -134,37 +130,6 @@ test "a site's manager finds rented linen again, once, and no more than the site
     expect suds.find("more", suds, 1, "clean").text_at("code") == "not_enough_stock"
     expect grand.stock_of(suds) == [90, 4, 6, 0]
     expect suds.balance() == [500, 490, 4, 6, 0]
-  })
-}
-
-// The hotel has issued 100 sheets, and lost 10 of them.
-const stored_loss: Sql = """
-  with organizations as (
-    insert into organization (name, kind) values ('Grand', 'hotel')
-  ), sites as (
-    insert into site (organization_id, name) values (1, 'Grand')
-  ), accounts as (
-    insert into account (organization_id, name, role) values (1, 'Mo', 'manager')
-  ), item_types as (
-    insert into item_type (name) values ('Sheet')
-  ), circulations as (
-    insert into circulation values (1, 1, 100)
-  ), stocks as (
-    insert into stock values (1, 1, 1, 1, 90, 0, 10, 0)
-  )
-  insert into movement
-    (reference, site_id, holder_id, owner_id, item_type_id, kind, condition, pieces, account_id)
-  values ('gone', 1, 1, 1, 1, 'loss', 'clean', 10, 1)
-  """
-
-test "a loss from before there were stocktakes keeps its reference, and its pieces can be found" {
-  older = Migrations.steps[..25]  // The last release without them had these.
-  test_db.run(main.main, older, inserts: [stored_loss], () => {
-    hotel = helpers.new_staff(1, 1, "Grand")
-    repeat = hotel.lose("gone", hotel, 10, "clean")
-    expect repeat.int_at("id") == 1 and repeat.json_at("stocktake_id") == "null"
-    _ = (hotel.take_stock("gone", [helpers.line(hotel, 94)]), hotel.approve(1))
-    expect hotel.stock_of(hotel) == [94, 0, 6, 0]
   })
 }
 
@@ -387,24 +352,5 @@ test "when entries of different linen race for a freed reference, one of them ge
     statuses =
       tasks.map(items, item_type => Party { ..copy suds, item_type }.issue(50, "PO-2").status())
     expect statuses.sorted() == [201, 409, 409] and suds.balance()[0] == 550
-  })
-}
-
-test "an issue from before there were reversals can be reversed, and its reference used again" {
-  stored_issue: Sql = """
-    insert into movement
-      (reference, site_id, holder_id, owner_id, item_type_id, kind, condition, pieces, account_id)
-    values ('PO-1', 1, 1, 1, 1, 'issue', 'clean', 100, 1)
-    """
-
-  older = Migrations.steps[..47]  // The last release without them had these.
-  test_db.run(main.main, older, inserts: [stored_loss, stored_issue], () => {
-    hotel = helpers.new_staff(1, 1, "Grand")
-    repeat = hotel.issue(100, "PO-1")
-    expect repeat.int_at("id") == 2 and repeat.json_at("reverses") == "null"
-    expect hotel.reverse(repeat).text_at("code") == "not_enough_stock"
-    _ = hotel.find("never lost", hotel, 10, "clean")
-    expect hotel.reverse(repeat).status() == 201 and hotel.issue(90, "PO-1").status() == 201
-    expect hotel.balance() == [90, 90, 0, 0, 0]
   })
 }

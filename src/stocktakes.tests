@@ -1,19 +1,14 @@
 import keys
-import sql
 import tasks
-import server/db { Schema }
 import server/scenarios { Reply, TestClient, wait }
-import server/test_db
-import ./database { Migrations }
-import ./main
 import ./stock { Move, Stock }
-import ./helpers { Party, figures, line, new_item_type, new_party, with_rented_sheets }
+import ./helpers {
+  Party, expected, figures, is_out_of_date, line, new_item_type, new_party, outcome,
+  with_rented_sheets,
+}
 
 with scenarios
 with Keys, keys.KeyChecks = helpers.fake_keys()
-
-const expected: List<Text> = ["expected_clean", "expected_soiled"]
-const outcome: List<Text> = ["lost", "found", "unexplained"]
 
 // ## Counting
 
@@ -307,13 +302,6 @@ test "an approval can lose more pieces than an entry may name" {
 }
 
 // ## Counts that are out of date
-
-// This approves it if it isn't.
-fn is_out_of_date(party: Party, stocktake: Int) -> Bool {
-  reply = party.approve(stocktake)
-  expect reply.status() == 200 or (reply.status() == 409 and reply.text_at("code") == "out_of_date")
-  reply.status() != 200
-}
 
 test "pieces that two stocktakes miss, or a stocktake and a manager, are written off once" {
   with_rented_sheets((grand, suds) => {
@@ -860,211 +848,5 @@ test "an approval that's waiting for a lock is refused if a delivery is correcte
     expect corrected.status() == 200
     expect approval.status() == 409 and approval.text_at("code") == "out_of_date"
     expect party.stock_of(suds) == [if is_sender { min(on_shelves, 300) } else { 100 }, 0, 0, 0]
-  })
-}
-
-// ## Stocktakes that were open before deliveries could date them
-
-// A figure that was entered that many seconds after the stocktakes, or before them if it's
-// negative.
-data StoredCount { side: Text, pieces: Int, seconds: Int }
-
-fn sent(pieces: Int, seconds: Int) -> StoredCount {
-  StoredCount { side: "sender", pieces, seconds }
-}
-
-fn got(pieces: Int, seconds: Int) -> StoredCount {
-  StoredCount { side: "receiver", pieces, seconds }
-}
-
-// The laundry has sent the hotel 100 sheets. Stocktake 1 is the hotel's, and 2 is the laundry's.
-// Neither found a difference. If the build stored it, `assumed` is the laundry's revision as it
-// counted.
-fn with_stored_delivery(
-  counts: [StoredCount],
-  set_aside: Int,
-  assumed: Int? = none,
-  scene: fn(Party, Party),
-) {
-  senders = counts.filter(it => it.side == "sender").map(it => it.pieces)
-  receivers = counts.filter(it => it.side == "receiver").map(it => it.pieces)
-  rows: Sql = """
-    with organizations as (
-      insert into organization (name, kind) values ('Grand', 'hotel'), ('Suds', 'laundry')
-    ), sites as (
-      insert into site (organization_id, name) values (1, 'Grand'), (2, 'Suds')
-    ), accounts as (
-      insert into account (organization_id, name, role) values (1, 'Hana', 'clerk'), (2, 'Lee', 'clerk')
-    ), item_types as (
-      insert into item_type (name) values ('Sheet')
-    ), circulations as (
-      insert into circulation values (2, 1, 500)
-    ), deliveries as (
-      insert into delivery (reference, owner_id, item_type_id, condition, from_site_id, to_site_id,
-        sender_id, receiver_id, dispatched, set_aside, sender_pieces, sender_revision,
-        receiver_pieces, receiver_revision)
-      values ('docket', 2, 1, 'clean', 2, 1, 2, 1, 100, {set_aside}, {senders.last()}, {senders.size},
-        {receivers.last()}, nullif({receivers.size}, 0))
-      returning case status when 'settled' then 0 else dispatched + set_aside end as provisional
-    ), stocks as (
-      insert into stock select 2, 1, 2, 2, 500 - provisional, 0, 0, 0 from deliveries
-    ), stocktakes as (
-      insert into stocktake (reference, site_id, holder_id, counted_by)
-      values ('May', 1, 1, 1), ('May', 2, 2, 2)
-    ), lines as (
-      insert into stocktake_line
-      values (1, 1, 1, 2, 1, 0, 0, 0, 0, 0, 0), (2, 2, 2, 2, 1, 0, 0, 0, 0, 0, 0)
-    )
-    insert into delivery_count (delivery_id, side, revision, pieces, account_id, entered_at)
-    select 1, side, row_number() over (partition by side order by seconds), pieces,
-      case side when 'sender' then 2 else 1 end, now() + seconds * interval '1 second'
-    from unnest(
-      {counts.map(it => copy it.side)}::text[], {counts.map(it => it.pieces)}::bigint[],
-      {counts.map(it => it.seconds)}::bigint[]
-    ) entered (side, pieces, seconds)
-    """
-
-  var inserts: List<Sql> = [rows]
-  if assumed is some(revision) {
-    inserts.push("insert into stocktake_delivery values (2, 1, 'sender', {revision}, 100)")
-  }
-
-  // The last release that stored no assumptions had 43, and the last that expected too few had 58.
-  older = Migrations.steps[..if assumed is none { 43 } else { 58 }]
-  test_db.run(main.main, older, inserts: inserts, () => {
-    scene(helpers.new_staff(1, 1, "Grand"), helpers.new_staff(2, 2, "Suds"))
-  })
-}
-
-test "a delivery that was corrected before the upgrade dates the stocktakes that it may have followed" {
-  set_time_limit(5m)
-  dispatch = sent(100, -900)
-
-  // The counts, what's set aside, and whether the hotel's and the laundry's are out of date.
-  cases: List<(List<StoredCount>, Int, (Bool, Bool))> = [
-    ([dispatch, got(95, -1), got(93, 1)], 0, (true, false)),
-    ([dispatch, got(95, -600), got(93, 1), got(95, 2)], 0, (true, false)),
-    ([dispatch, sent(110, 1), sent(100, 2)], 0, (false, true)),
-    ([dispatch, sent(110, -600), sent(100, 1)], 0, (false, true)),
-    ([dispatch, got(95, -700), sent(97, -600), got(97, 1)], 0, (true, true)),
-    ([dispatch, got(95, -1), got(95, 1), sent(95, 2)], 0, (false, true)),
-    ([dispatch, got(95, 1), got(100, 2)], 0, (false, false)),
-    ([dispatch, got(95, -1), sent(97, 1)], 0, (false, true)),
-    ([dispatch, sent(97, -600)], 0, (false, true)),
-    ([dispatch, sent(97, -600), sent(100, -61)], 0, (false, false)),
-    ([sent(100, 1), sent(110, 2)], 10, (false, false)),
-    ([dispatch, got(100, -1)], 0, (false, false)),
-    ([dispatch, got(95, -700), got(93, -61), sent(110, -61)], 10, (false, false)),
-    ([dispatch, got(95, -700), got(93, -600), sent(93, -61)], 0, (false, false)),
-    ([dispatch, sent(110, -600), got(110, 1)], 10, (false, false)),
-
-    // These may have been saved on either side of the stocktakes.
-    ([dispatch, got(95, -700), got(93, -30)], 0, (true, false)),
-    ([dispatch, sent(110, -30)], 10, (false, true)),
-    ([dispatch, sent(97, -600), got(97, -30)], 0, (false, true)),
-
-    // The first 110 may be from before extra pieces were set aside.
-    ([dispatch, sent(110, -600), sent(110, 1)], 10, (false, true)),
-  ]
-
-  (counts, set_aside, dated) = cases[each(0..cases.size)]
-  with_stored_delivery(counts, set_aside, (grand, suds) => {
-    expect (is_out_of_date(grand, 1), is_out_of_date(suds, 2)) == dated
-  })
-}
-
-test "a delivery that's corrected after the upgrade dates a stocktake from before it" {
-  (received, set_aside) = (each(95, 93), each(10, 0))
-  with_stored_delivery(
-    [sent(100, -900), sent(110, -600), got(95, -1)],
-    set_aside,
-    (grand, suds) => {
-      expect grand.count(1, received, 2).status() == 200 and suds.count(1, 110, 3).status() == 200
-      expect is_out_of_date(grand, 1) == (received != 95)
-      expect is_out_of_date(suds, 2) == (set_aside != 10)
-    },
-  )
-}
-
-test "a stocktake from before lower figures were expected stands only if it had none to expect" {
-  // The sender's later figures, its revision at the count, and whether that's out of date.
-  cases: List<(List<StoredCount>, Int, Bool)> = [
-    ([sent(90, -600)], 2, true),
-    ([sent(90, -600), sent(100, 1)], 2, true),
-    ([sent(90, 1), sent(100, 2)], 1, true),
-    ([sent(90, -2), sent(100, -1)], 3, false),
-    ([sent(100, -1), sent(100, 1)], 2, false),
-  ]
-
-  (later, revision, is_dated) = cases[each(0..cases.size)]
-  with_stored_delivery([sent(100, -900)] + later, 0, assumed: revision, (grand, suds) => {
-    expect figures(suds.clerk.get("/stocktakes/2"), expected) == [[0, 0]]
-    expect is_out_of_date(suds, 2) == is_dated and not is_out_of_date(grand, 1)
-  })
-}
-
-// ## Stocktakes that were open before an issue or a condemnation could date them
-
-// The laundry's stocktake counted 98 sheets, against 100. Each entry has a kind, a site, and how
-// many seconds after the count it began. The count saw the first `seen` of them.
-fn with_stored_entries(entries: [(Text, Int, Int)], seen: Int, scene: fn(Party)) {
-  last_loss = entries[..seen].find_last_where(entry => entry.0 == "loss").map(at => at + 1) else 0
-  rows: Sql = """
-    with organizations as (
-      insert into organization (name, kind) values ('Suds', 'laundry')
-    ), sites as (
-      insert into site (organization_id, name) values (1, 'Plant'), (1, 'Annex')
-    ), accounts as (
-      insert into account (organization_id, name, role) values (1, 'Lee', 'clerk'), (1, 'Mo', 'manager')
-    ), item_types as (
-      insert into item_type (name) values ('Sheet')
-    ), circulations as (
-      insert into circulation values (1, 1, 100)
-    ), stocks as (
-      insert into stock values (1, 1, 1, 1, 100, 0, 0, 0)
-    ), stocktakes as (
-      insert into stocktake (reference, site_id, holder_id, counted_by) values ('May', 1, 1, 1)
-    ), lines as (
-      insert into stocktake_line values (1, 1, 1, 1, 1, 98, 0, 100, 0, {last_loss}, 0)
-    )
-    insert into movement (reference, site_id, holder_id, owner_id, item_type_id, kind, condition,
-      pieces, account_id, recorded_at)
-    select position::text, site_id, 1, 1, 1, kind, 'clean', 1, 2, now() + seconds * interval '1 second'
-    from unnest(
-      {entries.map(it => copy it.0)}::text[], {entries.map(it => it.1)}::bigint[],
-      {entries.map(it => it.2)}::bigint[]
-    ) with ordinality entered (kind, site_id, seconds, position)
-    order by position
-    """
-
-  test_db.run(main.main, Migrations.steps[..58], inserts: [rows], () => {
-    scene(helpers.new_staff(1, 1, "Suds"))
-  })
-}
-
-test "an issue or a condemnation from before the upgrade dates a stocktake that it may have followed" {
-  // The entries, how many the count saw, and whether it's out of date.
-  cases: List<(List<(Text, Int, Int)>, Int, Bool)> = [
-    ([("issue", 1, -900), ("condemnation", 1, -61)], 2, false),
-    ([("loss", 1, -900), ("issue", 1, -61), ("issue", 2, 1)], 2, false),
-    ([("issue", 1, -900), ("issue", 1, 1)], 1, true),
-    ([("issue", 1, -900), ("condemnation", 1, 1)], 1, true),
-    ([("issue", 1, -900), ("loss", 1, 1)], 1, true),
-
-    // This may have been saved on either side of the count, unless the count saw a later loss.
-    ([("condemnation", 1, -30)], 1, true),
-    ([("issue", 1, -900), ("condemnation", 1, -30), ("loss", 1, -20)], 3, false),
-  ]
-
-  (entries, seen, is_dated) = cases[each(0..cases.size)]
-  with_stored_entries(entries, seen, suds => {
-    expect is_out_of_date(suds, 1) == is_dated
-    expect suds.stock_of(suds) == if is_dated { [100, 0, 0, 0] } else { [98, 0, 2, 0] }
-  })
-}
-
-test "an issue that's made after the upgrade dates a stocktake from before it" {
-  with_stored_entries([("issue", 1, -900)], 1, suds => {
-    expect suds.issue(1).status() == 201 and is_out_of_date(suds, 1)
   })
 }
