@@ -184,6 +184,11 @@ pub fn with_rented_sheets(scene: fn(Party, Party)) {
   })
 }
 
+// The laundry has sent another 100 sheets, which leaves it 300. The scene gets that delivery's id.
+pub fn with_delivery(scene: fn(Party, Party, Int)) {
+  with_rented_sheets((grand, suds) => scene(grand, suds, suds.send(grand, 100, "second")))
+}
+
 // The party's issued, clean, soiled, lost and provisional pieces, wherever they are.
 pub fn Party.balance(self) -> List<Int> {
   reply = @manager.get("/owners/{@id}/balance")
@@ -214,6 +219,10 @@ pub fn Party.take_stock(self, reference: Str, lines: [Text]) -> Reply {
   @clerk.post("/stocktakes", @count_sheet(reference, lines))
 }
 
+// How many pieces are really missing, in a generated test.
+pub type Missing = Int where 0 <= it <= 2
+
+// A line's fields that say what the books expected, and what its approval did.
 pub const expected: List<Text> = ["expected_clean", "expected_soiled"]
 pub const outcome: List<Text> = ["lost", "found", "unexplained"]
 
@@ -230,6 +239,21 @@ pub fn Party.approve(self, stocktake: Int) -> Reply {
 
 pub fn Party.reject(self, stocktake: Int) -> Reply {
   @manager.post("/stocktakes/{stocktake}/rejection", "\{}")
+}
+
+// The stocktakes that a client sees.
+pub fn stocktake_ids(client: TestClient, query: Str = "") -> List<Int> {
+  column(client.get("/stocktakes{query}"), "id")
+}
+
+// The entries that a client sees of one stocktake.
+pub fn moves_of(client: TestClient, stocktake: Int) -> List<Text> {
+  log = client.get("/movements")
+  item_paths(log)
+    .filter(entry => log.json_at("{entry}.stocktake_id") == "{stocktake}")
+    .map(entry => {
+      ["kind", "pieces", "condition"].map(name => log.text_at("{entry}.{name}")).join(" ")
+    })
 }
 
 // This approves it if it isn't.
