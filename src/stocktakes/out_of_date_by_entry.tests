@@ -11,6 +11,27 @@ import ../helpers {
 with scenarios
 with Keys, keys.KeyChecks = helpers.fake_keys()
 
+// Enters that move of `owner`'s sheets. A reversal is of the entry that `prepare` made.
+fn enter(party: Party, move: Move, reference: Str, owner: Party, pieces: Int) -> Reply {
+  match move {
+    :issue => party.issue(pieces, reference)
+    :use => party.use(reference, owner, pieces)
+    :wash => party.wash(reference, owner, pieces)
+    :loss(pile) => party.lose(reference, owner, pieces, pile.name)
+    :condemnation(pile) => party.condemn(reference, owner, pieces, pile.name)
+    :find(pile) => party.find(reference, owner, pieces, pile.name)
+    :issue_reversal => party.reverse(party.issue(pieces, reference))
+    :condemnation_reversal(pile) =>
+      party.reverse(party.condemn(reference, owner, pieces, pile.name))
+  }
+}
+
+// If the move is a reversal, this makes the entry that it will undo.
+fn prepare(party: Party, move: Move, reference: Str, owner: Party, pieces: Int) {
+  if move is :issue_reversal { _ = party.issue(pieces, reference) }
+  if move is :condemnation_reversal(pile) { _ = party.condemn(reference, owner, pieces, pile.name) }
+}
+
 // ## What dates a count
 
 test "pieces that two stocktakes miss, or a stocktake and a manager, are written off once" {
@@ -52,25 +73,21 @@ test "a find, or an approval that moved nothing, puts a count out of date, befor
   })
 }
 
-test "a condemnation puts its site's count out of date" {
+test "a condemnation or an issue puts its site's count out of date, and the next count stands" {
+  // The site has `counted` on its shelves, and `clean` and `condemned` on its books after the
+  // entry.
+  (at_hotel, move, pieces, counted, clean, condemned) =
+    each((true, Move.condemnation(:clean), 4, 96, 96, 4), (false, Move.issue, 50, 400, 450, 0))
+
   with_rented_sheets((grand, suds) => {
-    expect figures(grand.take_stock("May", [line(suds, 96)]), expected) == [[100, 0]]
-    _ = grand.condemn("C-1", suds, 4, "clean")
-    expect is_out_of_date(grand, 1) and grand.stock_of(suds) == [96, 0, 0, 4]
+    (party, before) = if at_hotel { (grand, 100) } else { (suds, 400) }
+    expect figures(party.take_stock("May", [line(suds, counted)]), expected) == [[before, 0]]
+    _ = enter(party, move, "late", suds, pieces)
+    expect is_out_of_date(party, 1) and party.stock_of(suds) == [clean, 0, 0, condemned]
 
-    expect figures(grand.take_stock("June", [line(suds, 96)]), expected) == [[96, 0]]
-    expect figures(grand.approve(2), outcome) == [[0, 0, 0]]
-  })
-}
-
-test "an issue puts its site's count out of date" {
-  with_rented_sheets((_, suds) => {
-    expect figures(suds.take_stock("May", [line(suds, 400)]), expected) == [[400, 0]]
-    _ = suds.issue(50, "PO-2")
-    expect is_out_of_date(suds, 1) and suds.stock_of(suds) == [450, 0, 0, 0]
-
-    expect figures(suds.take_stock("June", [line(suds, 400)]), expected) == [[450, 0]]
-    expect suds.approve(2).status() == 200 and suds.stock_of(suds) == [400, 0, 50, 0]
+    expect figures(party.take_stock("June", [line(suds, counted)]), expected) == [[clean, 0]]
+    expect figures(party.approve(2), outcome) == [[clean - counted, 0, 0]]
+    expect party.stock_of(suds) == [counted, 0, clean - counted, condemned]
   })
 }
 
@@ -154,30 +171,24 @@ test "when two stocktakes of the same linen are approved at once, one is out of 
 }
 
 test "a manager's entry that began before a count, and was saved after it, puts it out of date" {
-  move = each(Move.loss(:clean), Move.condemnation(:clean), Move.issue)
-  with_rented_sheets((_, suds) => {
+  (at_hotel, move, pieces, on_shelves, on_books) = each(
+    (false, Move.loss(:clean), 4, 390, 400),
+    (false, Move.condemnation(:clean), 4, 390, 400),
+    (false, Move.issue, 4, 390, 400),
+    (true, Move.condemnation_reversal(:clean), 40, 100, 60),
+  )
+
+  with_rented_sheets((grand, suds) => {
+    party = if at_hotel { grand } else { suds }
+    prepare(party, move, "by hand", suds, pieces)
     (entered, counted) = helpers.while_locked(
       helpers.stock_lock,
-      held_up: () => enter(suds, move, "by hand"),
-      meanwhile: () => suds.take_stock("May", [line(suds, 390)]),
+      held_up: () => enter(party, move, "by hand", suds, pieces),
+      meanwhile: () => party.take_stock("May", [line(suds, on_shelves)]),
     )
 
-    expect entered.status() == 201 and figures(counted, expected) == [[400, 0]]
-    expect suds.approve(counted.int_at("id")).text_at("code") == "out_of_date"
-  })
-}
-
-test "a reversal that began before a count, and was saved after it, puts it out of date" {
-  with_rented_sheets((grand, suds) => {
-    mistaken = grand.condemn("C-1", suds, 40, "clean")
-    (reversal, counted) = helpers.while_locked(
-      helpers.stock_lock,
-      held_up: () => grand.reverse(mistaken),
-      meanwhile: () => grand.take_stock("May", [line(suds, 100)]),
-    )
-
-    expect reversal.status() == 201 and figures(counted, expected) == [[60, 0]]
-    expect grand.approve(counted.int_at("id")).text_at("code") == "out_of_date"
+    expect entered.status() == 201 and figures(counted, expected) == [[on_books, 0]]
+    expect party.approve(counted.int_at("id")).text_at("code") == "out_of_date"
   })
 }
 
@@ -200,21 +211,6 @@ test "an approval that's waiting for a lock doesn't write off an issue that's re
 
 type LateMoves = List<Move> where it.size <= 3
 
-// Enters that move of 4 of the party's own sheets. A reversal is of the entry that has its
-// reference.
-fn enter(party: Party, move: Move, reference: Str) -> Reply {
-  match move {
-    :issue => party.issue(4, reference)
-    :use => party.use(reference, party, 4)
-    :wash => party.wash(reference, party, 4)
-    :loss(pile) => party.lose(reference, party, 4, pile.name)
-    :condemnation(pile) => party.condemn(reference, party, 4, pile.name)
-    :find(pile) => party.find(reference, party, 4, pile.name)
-    :issue_reversal => party.reverse(enter(party, :issue, reference))
-    :condemnation_reversal(pile) => party.reverse(enter(party, :condemnation(pile), reference))
-  }
-}
-
 fn books_of(party: Party) -> Stock {
   piles = party.stock_of(party)
   Stock { clean: piles[0], soiled: piles[1], lost: piles[2], condemned: piles[3] }
@@ -230,15 +226,12 @@ test "whatever is entered late, an approval loses only what's missing, and finds
   with_rented_sheets((_, suds) => {
     _ = suds.use("used", suds, 100)
     _ = suds.lose("gone", suds, 20, "clean")
-    for at, move in late {
-      if move is :issue_reversal { _ = enter(suds, :issue, "{at}") }
-      if move is :condemnation_reversal(pile) { _ = enter(suds, :condemnation(pile), "{at}") }
-    }
+    for at, move in late { prepare(suds, move, "{at}", suds, 4) }
 
     var real = books_of(suds)
     for move in late { real = real.after(move, 4) }
     _ = suds.take_stock("May", [line(suds, real.clean - missing, real.soiled)])
-    for at, move in late { expect enter(suds, move, "{at}").status() == 201 }
+    for at, move in late { expect enter(suds, move, "{at}", suds, 4).status() == 201 }
 
     if is_out_of_date(suds, 1) {
       expect not late.is_empty() and books_of(suds) == real
