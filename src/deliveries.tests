@@ -1,7 +1,9 @@
 import keys
 import tasks
 import server/scenarios { day, kill, start, wait }
-import ./helpers { hotel_and_laundry, new_party, summaries, with_server }
+import ./helpers {
+  column, hotel_and_laundry, new_party, pages_of, summaries, with_rented_sheets, with_server,
+}
 
 with scenarios
 with Keys, keys.KeyChecks = helpers.fake_keys()
@@ -205,5 +207,14 @@ test "when a higher figure and a use race for the last pieces, only one gets the
     expect accepted == 200 and (raised, used) is (200, 409) | (409, 201)
     expect hotel.stock_of(hotel) == [0, if used == 201 { 5 } else { 0 }, 0, 0]
     expect laundry.stock_of(hotel) == [if raised == 200 { 105 } else { 0 }, 0, 0, 0]
+  })
+}
+
+test "a delivery's counts are listed in order, a page at a time" {
+  with_rented_sheets((grand, suds) => {
+    id = suds.send(grand, 50)
+    _ = (grand.count(id, 48), suds.count(id, 49, 2))
+    pages = pages_of(suds.clerk, "/deliveries/{id}/counts", limit: 2)
+    expect pages.map(page => column(page, "pieces")) == [[50, 48], [49]]
   })
 }

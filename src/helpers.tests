@@ -27,6 +27,16 @@ pub fn with_token(name: Str, token: Str) -> TestClient {
 
 pub fn admin() -> TestClient { with_token("admin", admin_token) }
 
+// Follows a list's `next` to its end.
+pub fn pages_of(client: TestClient, path: Str, limit: Int) -> List<Reply> {
+  var pages = List<Reply>(), after = ""
+  loop {
+    page = client.get("{path}?limit={limit}&after={after}")
+    pages.push(page)
+    after = json.parse(page.body).at("next").opt_text() else return pages
+  }
+}
+
 // Where each of a list's items is in its reply, such as "items.0".
 pub fn item_paths(list: Reply) -> List<Text> {
   List.filled_by(list.int_at("items.size"), at => "items.{at}")

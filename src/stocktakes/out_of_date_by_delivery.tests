@@ -4,7 +4,7 @@ import tasks
 import server/scenarios
 import ../helpers {
   Missing, Party, expected, figures, is_out_of_date, line, moves_of, new_item_type, outcome,
-  with_delivery,
+  with_delivery, with_rented_sheets,
 }
 
 with scenarios
@@ -81,7 +81,48 @@ test "a higher figure takes nothing off what a lower one adds, and settling that
   })
 }
 
+test "a refusal names a corrected delivery, unless there has been a manager's entry too" {
+  with_delivery((_, suds, delivery) => {
+    _ = (suds.take_stock("May", [line(suds, 300)]), suds.count(delivery, 90, 2))
+    expect is_out_of_date(suds, 1)
+    expect suds.approve(1).text_at("error")
+      == "Since the count, a delivery of some of that linen has been corrected."
+
+    _ = suds.lose("gone", suds, 1, "clean")
+    expect is_out_of_date(suds, 1)
+    expect suds.approve(1).text_at("error")
+      == "Since the count, some of that linen has had a manager's entry or another approval."
+    expect suds.stock_of(suds) == [299, 0, 1, 0]
+  })
+}
+
+test "unsent pieces that are missing can't be written off until their delivery settles" {
+  with_rented_sheets((grand, suds) => {
+    delivery = suds.send(grand, 400)
+    _ = suds.count(delivery, 390, 2)
+    expect figures(suds.take_stock("May", [line(suds, 7)]), expected) == [[10, 0]]
+    expect suds.approve(1).text_at("code") == "not_enough_stock"
+
+    _ = grand.count(delivery, 390)
+    expect suds.stock_of(suds) == [10, 0, 0, 0] and is_out_of_date(suds, 1)
+    expect figures(suds.take_stock("June", [line(suds, 7)]), expected) == [[10, 0]]
+    expect suds.approve(2).status() == 200 and suds.stock_of(suds) == [7, 0, 3, 0]
+  })
+}
+
 // ## What doesn't
+
+test "a forgotten docket is taken twice, until the next stocktake finds its pieces" {
+  with_rented_sheets((grand, suds) => {
+    expect figures(suds.take_stock("May", [line(suds, 300)]), expected) == [[400, 0]]
+    _ = grand.count(suds.send(grand, 100), 100)
+    expect suds.approve(1).status() == 200 and suds.stock_of(suds) == [200, 0, 100, 0]
+
+    expect figures(suds.take_stock("June", [line(suds, 300)]), expected) == [[200, 0]]
+    expect figures(suds.approve(2), outcome) == [[0, 100, 0]]
+    expect suds.stock_of(suds) == [300, 0, 0, 0]
+  })
+}
 
 test "a figure that's entered again, and then accepted, isn't a corrected one" {
   with_delivery((grand, suds, delivery) => {
