@@ -3,6 +3,52 @@ import server/db
 import server/db_rules
 import server/idempotency_sql
 
+// The rules and the named unique indexes that are in force once every migration has run. The steps
+// below also have some that were later dropped, so database.tests compares this list with a real
+// database. Each table's own checks and keys aren't listed, and are in the steps that made it or
+// altered it.
+pub type Rule =
+  // An owner's stock and provisional pieces of each item type add up to what it issued.
+  | all_linen_adds_up
+  // Each side's figure on a delivery is one of that side's counts.
+  | figures_were_entered
+  // A count names a clerk of its side.
+  | counted_by_own_clerk
+  // No count is edited or deleted.
+  | count_is_final
+  | count_is_kept
+  // A side's revision never goes back.
+  | corrections_stand
+  // What a delivery says was sent is never edited, and nor is any of it once it's settled.
+  | docket_is_final
+  | settled_is_final
+  // An entry names one of its site's staff in the role that may make it, or the manager who
+  // approved its stocktake.
+  | entered_by_own_staff_or_approver
+  // No entry is edited or deleted.
+  | entry_is_final
+  | entry_is_kept
+  // A reversal has the figures of the issue or condemnation that it names, and no entry has two.
+  | reversal_matches_entry
+  | reversed_once
+  // A site's reference takes one entry, and one more after each reversal under it.
+  | entry_reference_chain
+  | reference_was_freed
+  // A stocktake is counted by one of its site's clerks, and decided once by one of its managers.
+  | stock_taken_by_own_clerk
+  | decided_once_by_own_manager
+  // It's approved only if every line has its outcome, and none of its moves is listed twice.
+  | approval_is_whole
+  | stocktake_moves_once
+  // No line is deleted, or edited but to add its outcome once.
+  | line_is_kept
+  | each_line_is_applied_once
+  // Of the lines that counted a site's linen after the same approval, only one is approved.
+  | one_approval_per_version
+  // What a stocktake stored of its deliveries is never edited or deleted.
+  | each_assumption_is_final
+  | assumption_is_kept
+
 pub type Migrations {}
 
 // At startup the server runs any of these that it hasn't run before. To change a table, add a step
