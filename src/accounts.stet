@@ -7,7 +7,8 @@ import server/http { Created }
 import server/row
 import server/verbs { Verbs }
 import ./access { Account, Admin, Member, Role }
-import ./directory { Name }
+import ./api { Name }
+import ./directory
 
 pub fn add_routes(edit router: http.Router<access.Bearer>) {
   router.change("POST /accounts", add_account)

@@ -8,9 +8,9 @@ import server/row
 import server/row_ids { Id }
 import server/verbs { Verbs }
 import ./access { Clerk, Deliveries, Member, Site }
+import ./api { Name, Paging }
 import ./books { Books, Shelf }
-import ./directory { Name, Paging }
-import ./inventory
+import ./directory
 import ./stock { Condition, Pieces }
 import ./tally { Count, Figure, Revision, Side, Status, Tally }
 
@@ -117,7 +117,7 @@ fn dispatch(clerk: Clerk, edit tx: Tx, new: NewDelivery) -> Created<Delivery> {
   from = directory.find_own_site(clerk.member, edit tx, new.from_site_id)
   earlier = find_docket(clerk.member, edit tx, new.from_site_id, new.reference)
   if earlier is some(delivery) {
-    if not delivery.is_for(new) { fail inventory.reference_reused() }
+    if not delivery.is_for(new) { fail api.reference_reused() }
     return Created(delivery)
   }
 

@@ -3,9 +3,9 @@ import error
 import json { Json }
 import server/db { Page, Tx }
 import server/http { Created }
-import server/owned
 import server/verbs { Verbs }
 import ./access { Admin, ItemType, Member, Organization, Site, Trade, User }
+import ./api { Name, Paging }
 
 pub fn add_routes(edit router: http.Router<access.Bearer>) {
   router.change("POST /organizations", add_organization)
@@ -15,12 +15,6 @@ pub fn add_routes(edit router: http.Router<access.Bearer>) {
   router.change("POST /item-types", add_item_type)
   router.read("GET /item-types", list_item_types)
 }
-
-// A list's `after` and `limit`, from the query string.
-pub type Paging = owned.Wanted<100>
-
-pub type Name = Text
-  where it.char_count() <= 100 and not it.is_blank(), "must have 1 to 100 characters"
 
 fn name_taken() -> error.Error { error.conflict("That name is taken.", code: "name_taken") }
 

@@ -1,23 +1,15 @@
 // The stored stock of each site.
-import error
 import json { Json }
 import sql { Row }
 import server/db { Page, Tx }
 import server/http
 import server/verbs { Verbs }
 import ./access { Member }
-import ./directory { Paging }
+import ./api { Paging }
 
 pub fn add_routes(edit router: http.Router<access.Bearer>) {
   router.query("GET /stock", list_stock)
 }
-
-pub fn reference_reused() -> error.Error {
-  error.conflict("The site has used that reference for something else.", code: "reference_reused")
-}
-
-// The body of a request whose path says it all.
-pub data NoFields is Json {}
 
 data StockLine is Json, Row {
   owner_id: Int,

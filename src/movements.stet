@@ -10,9 +10,10 @@ import server/row
 import server/row_ids { Id }
 import server/verbs { Verbs }
 import ./access { Clerk, Manager, Member, Movements }
+import ./api { Name, NoFields, Paging }
 import ./books { Books, Corrected, Shelf }
-import ./directory { Name, Paging }
-import ./inventory { Filter, NoFields }
+import ./directory
+import ./inventory { Filter }
 import ./stock { Condition, Move, Pieces }
 
 pub fn add_routes(edit router: http.Router<access.Bearer>) {
@@ -166,9 +167,7 @@ fn record(member: Member, edit tx: Tx, entry: Entry, move: Move) -> Created<Move
   }
 
   latest = earlier.last()
-  if latest is some(movement) and movement.kind is not :reversal {
-    fail inventory.reference_reused()
-  }
+  if latest is some(movement) and movement.kind is not :reversal { fail api.reference_reused() }
 
   directory.check_item_type(edit tx, entry.item_type_id)
   shelf = Shelf { site_id: entry.site_id, holder_id: site.organization_id }

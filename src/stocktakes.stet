@@ -9,10 +9,10 @@ import server/row
 import server/row_ids { Id }
 import server/verbs { Verbs }
 import ./access { Clerk, Manager, Member, Stocktakes }
+import ./api { Name, NoFields, Paging }
 import ./books { Corrected, Discrepancy, Shelf }
 import ./correction { Difference }
-import ./directory { Name, Paging }
-import ./inventory { NoFields }
+import ./directory
 import ./movements { Source }
 import ./stock { Held }
 import ./tally { Figure, Revision, Side }
@@ -184,7 +184,7 @@ fn count(clerk: Clerk, edit tx: Tx, new: NewStocktake) -> Created<WithLines> {
   _ = directory.find_own_site(member, edit tx, new.site_id)
   if find_by_reference(member, edit tx, new.site_id, new.reference) is some(earlier) {
     shown = with_lines(member, edit tx, earlier)
-    if shown.lines.map(line => line.counted()) != counted { fail inventory.reference_reused() }
+    if shown.lines.map(line => line.counted()) != counted { fail api.reference_reused() }
     return Created(shown)
   }
 
