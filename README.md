@@ -130,7 +130,7 @@ laundry's books, where its manager may record them as lost:
 ## How it's checked
 The numbers are those of the rules in NOTES.md.
 
-**Proved of the arithmetic** (src/stock.stet, src/tally.stet and src/correction.stet):
+**Proved of the arithmetic** (src/stock.stet, src/tally.stet and src/reconciliation.stet):
 - An entry moves just the pieces that it names, from one pile to the next. An issue adds them to the
   clean, and its reversal takes them off. An entry is short of stock exactly when they aren't there.
 - A side's count of a delivery never changes the other side's figure, and hands nothing over until

@@ -2,14 +2,14 @@
 //
 // A route changes one owner's pieces of one item type inside `update`. Each write here says how
 // many pieces it picks up or puts down, and the route has to prove that it ends with none in hand.
-// An approval changes many at once, in `correct_all`, which proves that each keeps its total.
+// An approval changes many at once, in `reconcile_all`, which proves that each keeps its total.
 // The proof can't see what SQL does, so keep each statement beside the line that accounts for it.
 import error
 import sql { Row }
 import server/db { Tx }
 import server/row
 import ./access { Clerk, Manager, Member, Stocks }
-import ./correction { Correction, Difference }
+import ./reconciliation { Reconciliation, Difference }
 import ./deliveries { Delivery, NewDelivery }
 import ./stock { Condition, Move, Pieces, Stock }
 import ./tally { Tally }
@@ -164,47 +164,50 @@ fn Books.save_stock(
 // Each step here is one statement for all of the lines. Any other move of the same linen that's
 // saved meanwhile starts an approval again, and a slow one would never finish.
 
-// What a stocktake's line is over or short by.
-pub data Discrepancy { owner_id: Int, item_type_id: Int, difference: Difference }
+// A difference, and the linen that it's a difference in.
+pub data LinenDifference { owner_id: Int, item_type_id: Int, difference: Difference }
 
 // The moves that put it right, and the shelf's stock of that linen on either side of them.
-pub data Corrected {
+pub data Reconciled {
   owner_id: Int,
   item_type_id: Int,
-  made: Correction,
+  made: Reconciliation,
   before: Stock,
   after: Stock,
 }
 
 // Applies each difference to the stock as it now is, or else none of them.
-pub fn correct_all(
+pub fn reconcile_all(
   edit tx: Tx,
   manager: Manager,
   shelf: Shelf,
-  lines: [Discrepancy],
-) -> List<Corrected> {
+  lines: [LinenDifference],
+) -> List<Reconciled> {
   proved require shelf.holder_id == manager.member.organization_id
 
   // Each line's own difference is applied, once, to the row that was just read for its linen.
-  claim before save_shelf(_, _, saved, corrected) {
+  claim before save_shelf(_, _, saved, reconciled) {
     not save_shelf called
       and last load_shelf(_, _, read_from, asked) returned stocks
       and read_from == shelf
       and saved == shelf
       and asked == lines
-      and corrected.size == lines.size
-      and every at in 0..lines.size { is_outcome(corrected[at], lines[at], stocks.get(at)) }
+      and reconciled.size == lines.size
+      and every at in 0..lines.size { is_outcome(reconciled[at], lines[at], stocks.get(at)) }
   }
 
   claim if succeeds { save_shelf(_, _, _, result) returned _ }
 
   rows = access.held_stock(manager.member)
   stocks = load_shelf(edit tx, rows, shelf, lines)
-  var corrected = List<Corrected>()
+  var reconciled = List<Reconciled>()
   for at, line in lines {
     before = stocks[at]
-    (made, after) = correction.correct(before, line.difference) catch _ { fail not_enough_stock() }
-    corrected.push(Corrected {
+    (made, after) = reconciliation.reconcile(before, line.difference) catch _ {
+      fail not_enough_stock()
+    }
+
+    reconciled.push(Reconciled {
       owner_id: line.owner_id,
       item_type_id: line.item_type_id,
       made,
@@ -213,12 +216,12 @@ pub fn correct_all(
     })
   }
 
-  save_shelf(edit tx, rows, shelf, corrected)
-  corrected
+  save_shelf(edit tx, rows, shelf, reconciled)
+  reconciled
 }
 
 // What's in use changes by the line's difference, apart from what's unexplained.
-spec fn is_outcome(outcome: Corrected, line: Discrepancy, stored: Stock?) -> Bool {
+spec fn is_outcome(outcome: Reconciled, line: LinenDifference, stored: Stock?) -> Bool {
   (before, after) = (outcome.before, outcome.after)
   outcome.owner_id == line.owner_id
     and outcome.item_type_id == line.item_type_id
@@ -228,7 +231,7 @@ spec fn is_outcome(outcome: Corrected, line: Discrepancy, stored: Stock?) -> Boo
 }
 
 // Returns one for each line, in the lines' order. Linen that has no row yet is empty.
-fn load_shelf(edit tx: Tx, rows: StockRows, shelf: Shelf, lines: [Discrepancy]) -> List<Stock> {
+fn load_shelf(edit tx: Tx, rows: StockRows, shelf: Shelf, lines: [LinenDifference]) -> List<Stock> {
   tx.all<Stock>("""
     select coalesce(clean, 0) as clean, coalesce(soiled, 0) as soiled, coalesce(lost, 0) as lost,
       coalesce(condemned, 0) as condemned
@@ -249,7 +252,7 @@ data StockRow is Row {
   stock: Stock,
 }
 
-fn save_shelf(edit tx: Tx, rows: StockRows, shelf: Shelf, lines: [Corrected]) {
+fn save_shelf(edit tx: Tx, rows: StockRows, shelf: Shelf, lines: [Reconciled]) {
   // No piece has appeared or vanished.
   proved require every line in lines { line.after.total() == line.before.total() }
 

@@ -35,7 +35,7 @@ claim never uses Db.write except [
   books.save_shelf,
   movements.log_entry,
   movements.log_reversal,
-  movements.log_corrections,
+  movements.log_reconciliations,
   deliveries.log_count,
   stocktakes.add_stocktake,
   stocktakes.save_decision,
@@ -71,8 +71,8 @@ claim never uses books.update except [
   deliveries.enter_count,
 ]
 
-claim never uses books.correct_all except [stocktakes.decide]
-claim never uses books.save_shelf except [books.correct_all]
+claim never uses books.reconcile_all except [stocktakes.decide]
+claim never uses books.save_shelf except [books.reconcile_all]
 
 // A count is only recorded for the clerk's own side.
 claim before deliveries.log_count(clerk, _, id, side, _) inside deliveries.dispatch,
@@ -92,7 +92,7 @@ claim before deliveries.log_count(clerk, _, id, side, _) inside deliveries.dispa
 // shelf.
 claim never uses access.stock_of_both_sides except [deliveries.enter_count]
 claim never uses Books.load_stock except [Books.move, Books.adjust]
-claim never uses books.load_shelf except [books.correct_all]
+claim never uses books.load_shelf except [books.reconcile_all]
 
 // ## The server
 

@@ -78,7 +78,7 @@ data Stocktake {
 }
 
 // An entry that an approval made, such as "loss clean".
-data Correction { stocktake: Int, site: Site, linen: Linen, name: Text, pieces: Int }
+data ApprovalEntry { stocktake: Int, site: Site, linen: Linen, name: Text, pieces: Int }
 
 data Request { client: TestClient, path: Text, body: Text, entry: Entry? = none }
 
@@ -90,7 +90,7 @@ data World {
   trips: List<Trip> = [],
   entries: List<Entry> = [],
   stocktakes: List<Stocktake> = [],
-  corrections: List<Correction> = [],
+  approval_entries: List<ApprovalEntry> = [],
   taken: List<Request> = [],
 }
 
@@ -357,7 +357,13 @@ fn World.apply(edit self, stocktake: Stocktake, counted: Line) -> List<Int>? {
   }
 
   for name, same in names.group_by(it => copy it) {
-    @corrections.push(Correction { stocktake: stocktake.id, site, linen, name, pieces: same.size })
+    @approval_entries.push(ApprovalEntry {
+      stocktake: stocktake.id,
+      site,
+      linen,
+      name,
+      pieces: same.size,
+    })
   }
 
   [
@@ -483,7 +489,7 @@ fn World.check_lists(self, who: Who) {
     name = "{log.text_at("{entry}.kind")} {log.text_at("{entry}.condition")}"
     (name, fields.map(field => log.int_at("{entry}.{field}")))
   })
-    == @corrections.filter(it => who == it.linen.owner or who == it.site.holder).map(it => {
+    == @approval_entries.filter(it => who == it.linen.owner or who == it.site.holder).map(it => {
       (copy it.name, [it.stocktake, @site_ids[Int(it.site)]] + @ids_of(it.linen) + [it.pieces])
     })
 

@@ -11,7 +11,7 @@ import server/row_ids { Id }
 import server/verbs { Verbs }
 import ./access { Clerk, Manager, Member, Movements }
 import ./api { Name, NoFields, Paging }
-import ./books { Books, Corrected, Shelf }
+import ./books { Books, Reconciled, Shelf }
 import ./directory
 import ./inventory { Filter }
 import ./stock { Condition, Move, Pieces }
@@ -93,17 +93,17 @@ fn wash(clerk: Clerk, edit tx: Tx, entry: Entry) -> Created<Movement> {
 
 // The condition says whether the pieces come out of the clean stock or the soiled, or for a find,
 // which they go back to.
-data WriteOff is Json { entry: Flat<Entry>, condition: Condition }
+data EntryWithCondition is Json { entry: Flat<Entry>, condition: Condition }
 
-fn lose(manager: Manager, edit tx: Tx, given: WriteOff) -> Created<Movement> {
+fn lose(manager: Manager, edit tx: Tx, given: EntryWithCondition) -> Created<Movement> {
   record(manager.member, edit tx, given.entry.value, :loss(given.condition))
 }
 
-fn condemn(manager: Manager, edit tx: Tx, given: WriteOff) -> Created<Movement> {
+fn condemn(manager: Manager, edit tx: Tx, given: EntryWithCondition) -> Created<Movement> {
   record(manager.member, edit tx, given.entry.value, :condemnation(given.condition))
 }
 
-fn find(manager: Manager, edit tx: Tx, given: WriteOff) -> Created<Movement> {
+fn find(manager: Manager, edit tx: Tx, given: EntryWithCondition) -> Created<Movement> {
   record(manager.member, edit tx, given.entry.value, :find(given.condition))
 }
 
@@ -292,7 +292,7 @@ fn log_reversal(member: Member, edit tx: Tx, mistaken: Movement) -> Movement {
     """))
 }
 
-// The stocktake that a correction is for.
+// The stocktake that a reconciliation is for.
 pub data Source is Row { stocktake_id: Int, reference: Text, site_id: Int }
 
 data StocktakeEntry is Row {
@@ -306,7 +306,7 @@ data StocktakeEntry is Row {
   account_id: Int,
 }
 
-pub fn log_corrections(manager: Manager, edit tx: Tx, source: Source, lines: [Corrected]) {
+pub fn log_reconciliations(manager: Manager, edit tx: Tx, source: Source, lines: [Reconciled]) {
   member = manager.member
   var entries = List<StocktakeEntry>()
   for line in lines {

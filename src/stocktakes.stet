@@ -10,8 +10,8 @@ import server/row_ids { Id }
 import server/verbs { Verbs }
 import ./access { Clerk, Manager, Member, Stocktakes }
 import ./api { Name, NoFields, Paging }
-import ./books { Corrected, Discrepancy, Shelf }
-import ./correction { Difference }
+import ./books { Reconciled, LinenDifference, Shelf }
+import ./reconciliation { Difference }
 import ./directory
 import ./movements { Source }
 import ./stock { Held }
@@ -19,7 +19,10 @@ import ./tally { Figure, Revision, Side }
 
 pub fn add_routes(edit router: http.Router<access.Bearer>) {
   // 500 lines can be over the usual limit if they're indented.
-  router.with(http.Options { max_body: 262_144 }, group => group.change("POST /stocktakes", count))
+  router.with(
+    http.Options { max_body: 262_144 },
+    group => group.change("POST /stocktakes", take_stock),
+  )
   router.query("GET /stocktakes", list_stocktakes)
   router.query("GET /stocktakes/:id", show_stocktake)
   router.change("POST /stocktakes/:id/approval", approve)
@@ -39,7 +42,7 @@ data Stocktake is Json, Row {
 }
 
 // What a clerk saw of one owner's item.
-data Counted is Json { owner_id: Int, item_type_id: Int, clean: Figure, soiled: Figure }
+data CountedLine is Json { owner_id: Int, item_type_id: Int, clean: Figure, soiled: Figure }
 
 data Line is Row {
   owner_id: Int,
@@ -55,13 +58,13 @@ data Line is Row {
 
 Line is Json { writes_null = true }
 
-fn Line.counted(self) -> Counted {
-  Counted { owner_id: @owner_id, item_type_id: @item_type_id, clean: @clean, soiled: @soiled }
+fn Line.counted(self) -> CountedLine {
+  CountedLine { owner_id: @owner_id, item_type_id: @item_type_id, clean: @clean, soiled: @soiled }
 }
 
-fn Line.discrepancy(self) -> Discrepancy {
+fn Line.difference(self) -> LinenDifference {
   difference = Difference { clean: @clean - @expected_clean, soiled: @soiled - @expected_soiled }
-  Discrepancy { owner_id: @owner_id, item_type_id: @item_type_id, difference }
+  LinenDifference { owner_id: @owner_id, item_type_id: @item_type_id, difference }
 }
 
 data WithLines is Json { stocktake: Flat<Stocktake>, lines: List<Line> }
@@ -159,11 +162,11 @@ fn lock_deliveries(member: Member, edit tx: Tx, id: Int) {
 
 // ## Counting
 
-type CountedLines = List<Counted> where 1 <= it.size <= 500, "must have 1 to 500 lines"
+type CountedLines = List<CountedLine> where 1 <= it.size <= 500, "must have 1 to 500 lines"
 
 data NewStocktake is Json { reference: Name, site_id: Int, lines: CountedLines }
 
-fn count(clerk: Clerk, edit tx: Tx, new: NewStocktake) -> Created<WithLines> {
+fn take_stock(clerk: Clerk, edit tx: Tx, new: NewStocktake) -> Created<WithLines> {
   // A count moves nothing, and is stored only under a reference that the site hasn't used.
   claim never uses Db.write except [add_stocktake]
   claim before add_stocktake {
@@ -203,7 +206,7 @@ fn find_by_reference(member: Member, edit tx: Tx, site_id: Int, reference: Str) 
 
 // An unsettled delivery is in nobody's stock. But by the site's own latest figure, its shelves have
 // what it counted of one that's coming, and what it never sent of one that's going.
-fn with_expected(member: Member, edit tx: Tx, site_id: Int, counted: [Counted]) -> List<Line> {
+fn with_expected(member: Member, edit tx: Tx, site_id: Int, counted: [CountedLine]) -> List<Line> {
   tx.all<Line>("""
     select counted.*,
       coalesce(stock.clean, 0) + coalesce(unsettled.clean, 0) as expected_clean,
@@ -279,7 +282,7 @@ fn decide(manager: Manager, edit tx: Tx, id: Int, decision: Decision) -> WithLin
   claim never uses Db.write except [
     save_decision,
     books.save_shelf,
-    movements.log_corrections,
+    movements.log_reconciliations,
     save_outcomes,
   ]
 
@@ -295,15 +298,15 @@ fn decide(manager: Manager, edit tx: Tx, id: Int, decision: Decision) -> WithLin
   }
 
   // Linen moves only once this request has saved it as approved, so a repeat moves nothing.
-  claim before books.correct_all { save_decision(_, _, id, :approved) returned _ }
+  claim before books.reconcile_all { save_decision(_, _, id, :approved) returned _ }
 
   // Nor does any move unless every line's version is what it was at the count.
-  claim before books.correct_all {
+  claim before books.reconcile_all {
     last current_versions returned now and counted_versions(_, _, id) returned now
   }
 
   // Nor if a delivery that the count rested on has been corrected since.
-  claim before books.correct_all { has_corrected_delivery(_, _, id) returned false }
+  claim before books.reconcile_all { has_corrected_delivery(_, _, id) returned false }
 
   // An approval applies each line once, and doesn't succeed without all of them.
   claim before apply_lines(_, _, applied_to, applied) {
@@ -359,8 +362,8 @@ fn decide(manager: Manager, edit tx: Tx, id: Int, decision: Decision) -> WithLin
 fn apply_lines(manager: Manager, edit tx: Tx, stocktake: Stocktake, lines: [Line]) {
   // What's applied at the stocktake's site, for each line, is what was counted less what was
   // expected.
-  claim before books.correct_all(_, _, shelf, applied) {
-    not books.correct_all called
+  claim before books.reconcile_all(_, _, shelf, applied) {
+    not books.reconcile_all called
       and shelf.site_id == stocktake.site_id
       and applied.size == lines.size
       and every at, line in lines {
@@ -371,18 +374,18 @@ fn apply_lines(manager: Manager, edit tx: Tx, stocktake: Stocktake, lines: [Line
       }
   }
 
-  claim if succeeds { books.correct_all returned _ }
+  claim if succeeds { books.reconcile_all returned _ }
 
   (id, site_id) = (stocktake.id.value, stocktake.site_id)
   shelf = Shelf { site_id, holder_id: manager.member.organization_id }
-  corrected = books.correct_all(edit tx, manager, shelf, lines.map(line => line.discrepancy()))
+  reconciled = books.reconcile_all(edit tx, manager, shelf, lines.map(line => line.difference()))
   source = Source { stocktake_id: id, reference: stocktake.reference, site_id }
-  movements.log_corrections(manager, edit tx, source, corrected)
-  save_outcomes(manager, edit tx, id, corrected)
+  movements.log_reconciliations(manager, edit tx, source, reconciled)
+  save_outcomes(manager, edit tx, id, reconciled)
 }
 
 // The database refuses an approval that leaves any line without its outcome.
-fn save_outcomes(manager: Manager, edit tx: Tx, id: Int, lines: [Corrected]) {
+fn save_outcomes(manager: Manager, edit tx: Tx, id: Int, lines: [Reconciled]) {
   tx.must_change("""
     update {access.own_lines(manager.member)}
     set (lost, found, unexplained) = (

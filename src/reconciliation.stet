@@ -1,11 +1,11 @@
-// What approving one line of a stocktake does to a site's stock.
+// Reconciling is what approving one line of a stocktake does to a site's stock.
 import ./stock { Held, Move, Stock }
 
 // What was counted less what was expected. A pile that's short is negative.
 pub data Difference { clean: Int, soiled: Int }
 
 // The pieces that each kind of move takes, and those that are over but that no move can supply.
-pub data Correction {
+pub data Reconciliation {
   used: Held = 0,
   washed: Held = 0,
   lost_clean: Held = 0,
@@ -15,11 +15,11 @@ pub data Correction {
   unexplained: Held = 0,
 }
 
-pub fn Correction.lost(self) -> Int { @lost_clean + @lost_soiled }
-pub fn Correction.found(self) -> Int { @found_clean + @found_soiled }
+pub fn Reconciliation.lost(self) -> Int { @lost_clean + @lost_soiled }
+pub fn Reconciliation.found(self) -> Int { @found_clean + @found_soiled }
 
 // In the order that they're recorded. A line needs at most two, so the others are of no pieces.
-pub fn Correction.moves(self) -> [(Move, Held); 6] {
+pub fn Reconciliation.moves(self) -> [(Move, Held); 6] {
   [
     (:use, @used),
     (:wash, @washed),
@@ -31,14 +31,14 @@ pub fn Correction.moves(self) -> [(Move, Held); 6] {
 }
 
 // `lost` is how many pieces of this linen the site has lost, and so can find.
-fn explain(difference: Difference, lost: Held) -> Correction {
+fn explain(difference: Difference, lost: Held) -> Reconciliation {
   (short_clean, over_clean) = (max(-difference.clean, 0), max(difference.clean, 0))
   (short_soiled, over_soiled) = (max(-difference.soiled, 0), max(difference.soiled, 0))
   (used, washed) = (min(short_clean, over_soiled), min(short_soiled, over_clean))
   (spare_clean, spare_soiled) = (over_clean - washed, over_soiled - used)
   found_clean = min(spare_clean, lost)
   found_soiled = min(spare_soiled, lost - found_clean)
-  Correction {
+  Reconciliation {
     used,
     washed,
     lost_clean: short_clean - used,
@@ -49,8 +49,8 @@ fn explain(difference: Difference, lost: Held) -> Correction {
   }
 }
 
-// Returns the correction, and the stock once its moves are made.
-pub fn correct(before: Stock, difference: Difference) -> (Correction, Stock) {
+// Returns the reconciliation, and the stock once its moves are made.
+pub fn reconcile(before: Stock, difference: Difference) -> (Reconciliation, Stock) {
   // No piece appears or vanishes, and none is condemned or brought back from that.
   claim if succeeds {
     result.1.total() == before.total() and result.1.condemned == before.condemned
@@ -82,8 +82,8 @@ pub fn correct(before: Stock, difference: Difference) -> (Correction, Stock) {
   // It's refused just when a pile would go below zero.
   claim fails == (before.clean + difference.clean < 0 or before.soiled + difference.soiled < 0)
 
-  correction = explain(difference, before.lost)
+  reconciliation = explain(difference, before.lost)
   var after = before
-  for (move, pieces) in correction.moves() { after = after.after(move, pieces) }
-  (correction, after)
+  for (move, pieces) in reconciliation.moves() { after = after.after(move, pieces) }
+  (reconciliation, after)
 }
