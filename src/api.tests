@@ -38,6 +38,14 @@ test "a list's limit is from 1 to 100" {
   })
 }
 
+test "a body that lacks several fields is refused for the first of them" {
+  with_rented_sheets((_, suds) => {
+    for (client, path) in [(suds.manager, "/issues"), (suds.clerk, "/deliveries")] {
+      expect client.post(path, "\{}").text_at("field") == "reference"
+    }
+  })
+}
+
 fn is_missing(reply: Reply, what: Str) -> Bool {
   reply.status() == 404 and reply.text_at("error") == "There's no such {what}."
 }

@@ -9,6 +9,7 @@ import sql { Row }
 import server/db { Tx }
 import server/row
 import ./access { Clerk, Manager, Member, Stocks }
+import ./linen { Linen }
 import ./reconciliation { Reconciliation, Difference }
 import ./deliveries { Delivery, NewDelivery }
 import ./stock { Condition, Move, Pieces, Stock }
@@ -17,16 +18,15 @@ import ./tally { Tally }
 spec data InHand { pieces: Int }
 
 // `in_hand` is what has been issued or taken from somewhere, and hasn't been put anywhere yet.
-pub unique type Books { owner_id: Int, item_type_id: Int, in_hand: ProofOnly<InHand> }
+pub unique type Books { linen: Linen, in_hand: ProofOnly<InHand> }
 
 // This is inline so that it's proved at each call, including any that's added later.
 pub inline fn update<T: Owned>(
   edit tx: Tx,
-  owner_id: Int,
-  item_type_id: Int,
+  linen: Linen,
   change: fn(edit Tx, edit Books) -> T fails error.Error,
 ) -> T {
-  var books = Books { owner_id, item_type_id, in_hand: proof_only(InHand { pieces: 0 }) }
+  var books = Books { linen, in_hand: proof_only(InHand { pieces: 0 }) }
 
   // Half of a change mustn't be saved, even if the route catches its failure.
   answer = change(edit tx, edit books) catch e { fail tx.doom(e) }
@@ -43,11 +43,11 @@ fn Books.close(self) {
 
 pub fn Books.add_issued(edit self, edit tx: Tx, member: Member, pieces: Pieces) {
   // Only its owner's manager puts linen into circulation.
-  proved require member.role == :manager and member.organization_id == @owner_id
+  proved require member.role == :manager and member.organization_id == @linen.owner_id
 
   tx.must_change("""
     insert into {access.own_circulation(member)} (owner_id, item_type_id, issued)
-    values ({@owner_id}, {@item_type_id}, {pieces})
+    values ({@linen.owner_id}, {@linen.item_type_id}, {pieces})
     on conflict (owner_id, item_type_id) do update set issued = circulation.issued + excluded.issued
     """)
 
@@ -56,11 +56,11 @@ pub fn Books.add_issued(edit self, edit tx: Tx, member: Member, pieces: Pieces) 
 
 pub fn Books.remove_issued(edit self, edit tx: Tx, manager: Manager, pieces: Pieces) {
   // Only its owner's manager takes it out again.
-  proved require manager.member.organization_id == @owner_id
+  proved require manager.member.organization_id == @linen.owner_id
 
   tx.must_change("""
     update {access.own_circulation(manager.member)} set issued = issued - {pieces}
-    where owner_id = {@owner_id} and item_type_id = {@item_type_id}
+    where owner_id = {@linen.owner_id} and item_type_id = {@linen.item_type_id}
     """)
 
   @in_hand = proof_only(InHand { pieces: @in_hand.pieces - pieces })
@@ -135,7 +135,8 @@ fn not_enough_stock() -> error.Error {
 fn Books.load_stock(self, edit tx: Tx, rows: StockRows, shelf: Shelf) -> Stock {
   tx.one<Stock>("""
     select * from {rows}
-    where owner_id = {@owner_id} and item_type_id = {@item_type_id} and site_id = {shelf.site_id}
+    where owner_id = {@linen.owner_id} and item_type_id = {@linen.item_type_id}
+      and site_id = {shelf.site_id}
     """)
     else Stock {}
 }
@@ -150,7 +151,7 @@ fn Books.save_stock(
 ) {
   tx.must_change("""
     insert into {rows} (owner_id, item_type_id, site_id, holder_id, clean, soiled, lost, condemned)
-    values ({@owner_id}, {@item_type_id}, {shelf.site_id}, {shelf.holder_id},
+    values ({@linen.owner_id}, {@linen.item_type_id}, {shelf.site_id}, {shelf.holder_id},
       {after.clean}, {after.soiled}, {after.lost}, {after.condemned})
     on conflict (owner_id, item_type_id, site_id) do update
     set clean = excluded.clean, soiled = excluded.soiled, lost = excluded.lost,
@@ -165,16 +166,10 @@ fn Books.save_stock(
 // saved meanwhile starts an approval again, and a slow one would never finish.
 
 // A difference, and the linen that it's a difference in.
-pub data LinenDifference { owner_id: Int, item_type_id: Int, difference: Difference }
+pub data LinenDifference { linen: Linen, difference: Difference }
 
 // The moves that put it right, and the shelf's stock of that linen on either side of them.
-pub data Reconciled {
-  owner_id: Int,
-  item_type_id: Int,
-  made: Reconciliation,
-  before: Stock,
-  after: Stock,
-}
+pub data Reconciled { linen: Linen, made: Reconciliation, before: Stock, after: Stock }
 
 // Applies each difference to the stock as it now is, or else none of them.
 pub fn reconcile_all(
@@ -207,13 +202,7 @@ pub fn reconcile_all(
       fail not_enough_stock()
     }
 
-    reconciled.push(Reconciled {
-      owner_id: line.owner_id,
-      item_type_id: line.item_type_id,
-      made,
-      before,
-      after,
-    })
+    reconciled.push(Reconciled { linen: line.linen, made, before, after })
   }
 
   save_shelf(edit tx, rows, shelf, reconciled)
@@ -223,8 +212,7 @@ pub fn reconcile_all(
 // What's in use changes by the line's difference, apart from what's unexplained.
 spec fn is_outcome(outcome: Reconciled, line: LinenDifference, stored: Stock?) -> Bool {
   (before, after) = (outcome.before, outcome.after)
-  outcome.owner_id == line.owner_id
-    and outcome.item_type_id == line.item_type_id
+  outcome.linen == line.linen
     and stored == before
     and after.clean + after.soiled + outcome.made.unexplained
       == before.clean + before.soiled + line.difference.clean + line.difference.soiled
@@ -235,22 +223,14 @@ fn load_shelf(edit tx: Tx, rows: StockRows, shelf: Shelf, lines: [LinenDifferenc
   tx.all<Stock>("""
     select coalesce(clean, 0) as clean, coalesce(soiled, 0) as soiled, coalesce(lost, 0) as lost,
       coalesce(condemned, 0) as condemned
-    from unnest(
-      {lines.map(line => line.owner_id)}::bigint[], {lines.map(line => line.item_type_id)}::bigint[]
-    ) with ordinality linen (owner_id, item_type_id, position)
+    from {Linen.numbered(lines.map(line => line.linen))}
     left join {rows} on stock.site_id = {shelf.site_id}
       and stock.owner_id = linen.owner_id and stock.item_type_id = linen.item_type_id
     order by position
     """)
 }
 
-data StockRow is Row {
-  owner_id: Int,
-  item_type_id: Int,
-  site_id: Int,
-  holder_id: Int,
-  stock: Stock,
-}
+data StockRow is Row { linen: Linen, site_id: Int, holder_id: Int, stock: Stock }
 
 fn save_shelf(edit tx: Tx, rows: StockRows, shelf: Shelf, lines: [Reconciled]) {
   // No piece has appeared or vanished.
@@ -258,8 +238,7 @@ fn save_shelf(edit tx: Tx, rows: StockRows, shelf: Shelf, lines: [Reconciled]) {
 
   // Linen that was never issued can't have a row.
   changed = lines.filter(line => line.after != line.before).map(line => StockRow {
-    owner_id: line.owner_id,
-    item_type_id: line.item_type_id,
+    linen: line.linen,
     site_id: shelf.site_id,
     holder_id: shelf.holder_id,
     stock: line.after,
@@ -286,8 +265,9 @@ pub fn Books.add_delivery(
   delivery = row.required(tx.execute_one<Delivery>("""
     insert into {access.own_deliveries(clerk.member)} (reference, owner_id, item_type_id, condition,
       from_site_id, to_site_id, sender_id, receiver_id, dispatched, sender_pieces, sender_revision)
-    values ({new.reference}, {@owner_id}, {@item_type_id}, {new.condition}, {new.from_site_id},
-      {new.to_site_id}, {clerk.member.organization_id}, {receiver_id}, {new.pieces}, {new.pieces}, 1)
+    values ({new.reference}, {@linen.owner_id}, {@linen.item_type_id}, {new.condition},
+      {new.from_site_id}, {new.to_site_id}, {clerk.member.organization_id}, {receiver_id},
+      {new.pieces}, {new.pieces}, 1)
     returning *
     """))
 
@@ -302,7 +282,7 @@ pub fn Books.save_tally(
   delivery: Delivery,
   tally: Tally,
 ) -> Delivery {
-  proved require delivery.owner_id == @owner_id and delivery.item_type_id == @item_type_id
+  proved require delivery.linen.value == @linen
   proved require tally.dispatched == delivery.dispatched
 
   // A settled delivery is final.

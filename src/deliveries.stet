@@ -1,5 +1,6 @@
 // A delivery takes one owner's pieces of one item type from a hotel to a laundry, or back.
 import error
+import format { Flat }
 import json { Json }
 import sql { Row }
 import server/db { Page, Tx }
@@ -11,6 +12,7 @@ import ./access { Clerk, Deliveries, Member, Site }
 import ./api { Name, Paging }
 import ./books { Books, Shelf }
 import ./directory
+import ./linen { Linen }
 import ./stock { Condition, Pieces }
 import ./tally { Count, Figure, Revision, Side, Status, Tally }
 
@@ -25,8 +27,7 @@ pub fn add_routes(edit router: http.Router<access.Bearer>) {
 pub data Delivery is Row {
   id: Id<Deliveries>,
   reference: Text,
-  owner_id: Int,
-  item_type_id: Int,
+  linen: Flat<Linen>,
   condition: Condition,
   from_site_id: Int,
   to_site_id: Int,
@@ -85,9 +86,10 @@ pub data NewDelivery is Json {
   pieces: Pieces,
 }
 
+fn NewDelivery.linen(self) -> Linen { Linen { owner_id: @owner_id, item_type_id: @item_type_id } }
+
 fn Delivery.is_for(self, new: NewDelivery) -> Bool {
-  @owner_id == new.owner_id
-    and @item_type_id == new.item_type_id
+  @linen.value == new.linen()
     and @condition == new.condition
     and @to_site_id == new.to_site_id
     and @dispatched == new.pieces
@@ -127,9 +129,9 @@ fn dispatch(clerk: Clerk, edit tx: Tx, new: NewDelivery) -> Created<Delivery> {
 
   shelf = Shelf { site_id: new.from_site_id, holder_id: from.organization_id }
   rows = access.held_stock(clerk.member)
-  delivery = books.update(edit tx, new.owner_id, new.item_type_id, (same, linen) => {
-    linen.adjust(edit same, clerk.member, rows, shelf, new.condition, -new.pieces)
-    linen.add_delivery(edit same, clerk, new, to.organization_id)
+  delivery = books.update(edit tx, new.linen(), (same, ledger) => {
+    ledger.adjust(edit same, clerk.member, rows, shelf, new.condition, -new.pieces)
+    ledger.add_delivery(edit same, clerk, new, to.organization_id)
   })
 
   log_count(clerk, edit tx, delivery.id.value, :sender, delivery.tally().sender)
@@ -228,10 +230,11 @@ fn enter_count(clerk: Clerk, edit tx: Tx, id: Int, count: Count) -> Delivery {
   log_count(clerk, edit tx, id, side, count)
   rows = access.stock_of_both_sides(clerk, delivery.sender_id, delivery.receiver_id)
   (member, condition) = (clerk.member, delivery.condition)
-  books.update(edit tx, delivery.owner_id, delivery.item_type_id, (same, linen) => {
-    linen.adjust(edit same, member, rows, delivery.shelf(:sender), condition, outcome.to_sender)
-    linen.adjust(edit same, member, rows, delivery.shelf(:receiver), condition, outcome.to_receiver)
-    linen.save_tally(edit same, clerk, delivery, outcome.tally)
+  (from, to) = (delivery.shelf(:sender), delivery.shelf(:receiver))
+  books.update(edit tx, delivery.linen.value, (same, ledger) => {
+    ledger.adjust(edit same, member, rows, from, condition, outcome.to_sender)
+    ledger.adjust(edit same, member, rows, to, condition, outcome.to_receiver)
+    ledger.save_tally(edit same, clerk, delivery, outcome.tally)
   })
 }
 

@@ -1,4 +1,5 @@
 // The stored stock of each site.
+import format { Flat }
 import json { Json }
 import sql { Row }
 import server/db { Page, Tx }
@@ -6,14 +7,14 @@ import server/http
 import server/verbs { Verbs }
 import ./access { Member }
 import ./api { Paging }
+import ./linen { Linen }
 
 pub fn add_routes(edit router: http.Router<access.Bearer>) {
   router.query("GET /stock", list_stock)
 }
 
 data StockLine is Json, Row {
-  owner_id: Int,
-  item_type_id: Int,
+  linen: Flat<Linen>,
   site_id: Int,
   clean: Int,
   soiled: Int,

@@ -14,6 +14,7 @@ import ./api { Name, NoFields, Paging }
 import ./books { Books, Reconciled, Shelf }
 import ./directory
 import ./inventory { Filter }
+import ./linen { Linen }
 import ./stock { Condition, Move, Pieces }
 
 pub fn add_routes(edit router: http.Router<access.Bearer>) {
@@ -47,8 +48,7 @@ data Movement is Row {
   id: Id<Movements>,
   reference: Text,
   site_id: Int,
-  owner_id: Int,
-  item_type_id: Int,
+  linen: Flat<Linen>,
   kind: Kind,
   condition: Condition,
   pieces: Int,
@@ -68,9 +68,10 @@ data Entry is Json {
   pieces: Pieces,
 }
 
+fn Entry.linen(self) -> Linen { Linen { owner_id: @owner_id, item_type_id: @item_type_id } }
+
 fn Movement.is_for(self, entry: Entry, move: Move) -> Bool {
-  @owner_id == entry.owner_id
-    and @item_type_id == entry.item_type_id
+  @linen.value == entry.linen()
     and @pieces == entry.pieces
     and (@kind, @condition) == columns_of(move)
 }
@@ -171,9 +172,9 @@ fn record(member: Member, edit tx: Tx, entry: Entry, move: Move) -> Created<Move
 
   directory.check_item_type(edit tx, entry.item_type_id)
   shelf = Shelf { site_id: entry.site_id, holder_id: site.organization_id }
-  books.update(edit tx, entry.owner_id, entry.item_type_id, (same, linen) => {
-    if move is :issue { linen.add_issued(edit same, member, entry.pieces) }
-    linen.move(edit same, member, shelf, move, entry.pieces)
+  books.update(edit tx, entry.linen(), (same, ledger) => {
+    if move is :issue { ledger.add_issued(edit same, member, entry.pieces) }
+    ledger.move(edit same, member, shelf, move, entry.pieces)
   })
 
   Created(log_entry(member, edit tx, entry, move, freed_by: latest?.id.value))
@@ -261,13 +262,16 @@ fn reverse_entry(manager: Manager, edit tx: Tx, id: Int, _: NoFields) -> Created
 
   shelf = Shelf { site_id: mistaken.site_id, holder_id: site.organization_id }
   pieces = Pieces(mistaken.pieces)
-  books.update(edit tx, mistaken.owner_id, mistaken.item_type_id, (same, linen) => {
+  books.update(edit tx, mistaken.linen.value, (same, ledger) => {
     if move is :issue_reversal {
-      if mistaken.owner_id != shelf.holder_id { panic("linen is only issued at its owner's site") }
-      linen.remove_issued(edit same, manager, pieces)
+      if mistaken.linen.value.owner_id != shelf.holder_id {
+        panic("linen is only issued at its owner's site")
+      }
+
+      ledger.remove_issued(edit same, manager, pieces)
     }
 
-    linen.move(edit same, member, shelf, move, pieces)
+    ledger.move(edit same, member, shelf, move, pieces)
   })
 
   Created(log_reversal(member, edit tx, mistaken))
@@ -286,7 +290,7 @@ fn log_reversal(member: Member, edit tx: Tx, mistaken: Movement) -> Movement {
     insert into {access.own_movements(member)} (reverses, reference, site_id, holder_id, owner_id,
       item_type_id, kind, condition, pieces, account_id)
     values ({mistaken.id}, {mistaken.reference}, {mistaken.site_id}, {member.organization_id},
-      {mistaken.owner_id}, {mistaken.item_type_id}, 'reversal', {mistaken.condition},
+      {mistaken.linen.value.owner_id}, {mistaken.linen.value.item_type_id}, 'reversal', {mistaken.condition},
       {mistaken.pieces}, {member.account_id})
     returning *
     """))
@@ -298,8 +302,7 @@ pub data Source is Row { stocktake_id: Int, reference: Text, site_id: Int }
 data StocktakeEntry is Row {
   source: Source,
   holder_id: Int,
-  owner_id: Int,
-  item_type_id: Int,
+  linen: Linen,
   kind: Kind,
   condition: Condition,
   pieces: Int,
@@ -316,8 +319,7 @@ pub fn log_reconciliations(manager: Manager, edit tx: Tx, source: Source, lines:
       entries.push(StocktakeEntry {
         source,
         holder_id: member.organization_id,
-        owner_id: line.owner_id,
-        item_type_id: line.item_type_id,
+        linen: line.linen,
         kind,
         condition,
         pieces,

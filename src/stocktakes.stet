@@ -13,6 +13,7 @@ import ./api { Name, NoFields, Paging }
 import ./books { Reconciled, LinenDifference, Shelf }
 import ./reconciliation { Difference }
 import ./directory
+import ./linen { Linen }
 import ./movements { Source }
 import ./stock { Held }
 import ./tally { Figure, Revision, Side }
@@ -44,9 +45,10 @@ data Stocktake is Json, Row {
 // What a clerk saw of one owner's item.
 data CountedLine is Json { owner_id: Int, item_type_id: Int, clean: Figure, soiled: Figure }
 
+fn CountedLine.linen(self) -> Linen { Linen { owner_id: @owner_id, item_type_id: @item_type_id } }
+
 data Line is Row {
-  owner_id: Int,
-  item_type_id: Int,
+  linen: Flat<Linen>,
   clean: Figure,
   soiled: Figure,
   expected_clean: Held,
@@ -59,12 +61,13 @@ data Line is Row {
 Line is Json { writes_null = true }
 
 fn Line.counted(self) -> CountedLine {
-  CountedLine { owner_id: @owner_id, item_type_id: @item_type_id, clean: @clean, soiled: @soiled }
+  Linen { owner_id, item_type_id } = @linen.value
+  CountedLine { owner_id, item_type_id, clean: @clean, soiled: @soiled }
 }
 
 fn Line.difference(self) -> LinenDifference {
   difference = Difference { clean: @clean - @expected_clean, soiled: @soiled - @expected_soiled }
-  LinenDifference { owner_id: @owner_id, item_type_id: @item_type_id, difference }
+  LinenDifference { linen: @linen.value, difference }
 }
 
 data WithLines is Json { stocktake: Flat<Stocktake>, lines: List<Line> }
@@ -88,9 +91,7 @@ fn current_versions(member: Member, edit tx: Tx, site_id: Int, lines: [Line]) ->
       where site_id = {site_id} and lost is not null
         and owner_id = linen.owner_id and item_type_id = linen.item_type_id
     ) as approvals
-    from unnest(
-      {lines.map(line => line.owner_id)}::bigint[], {lines.map(line => line.item_type_id)}::bigint[]
-    ) with ordinality linen (owner_id, item_type_id, position)
+    from {Linen.numbered(lines.map(line => line.linen.value))}
     order by position
     """)
 }
@@ -178,8 +179,8 @@ fn take_stock(clerk: Clerk, edit tx: Tx, new: NewStocktake) -> Created<WithLines
   // However many lines there are, it sends only a few statements.
   claim Db.read.calls.size <= 20 and Db.write.calls.size <= 10
 
-  counted = new.lines.sorted_by(line => (line.owner_id, line.item_type_id))
-  if Set.of(counted.map(line => (line.owner_id, line.item_type_id))).size != counted.size {
+  counted = new.lines.sorted_by(line => line.linen())
+  if Set.of(counted.map(line => line.linen())).size != counted.size {
     fail error.bad_request("Two lines name the same owner's item.")
   }
 
@@ -208,16 +209,15 @@ fn find_by_reference(member: Member, edit tx: Tx, site_id: Int, reference: Str) 
 // what it counted of one that's coming, and what it never sent of one that's going.
 fn with_expected(member: Member, edit tx: Tx, site_id: Int, counted: [CountedLine]) -> List<Line> {
   tx.all<Line>("""
-    select counted.*,
+    select linen.owner_id, linen.item_type_id,
+      ({counted.map(line => line.clean)}::bigint[])[position] as clean,
+      ({counted.map(line => line.soiled)}::bigint[])[position] as soiled,
       coalesce(stock.clean, 0) + coalesce(unsettled.clean, 0) as expected_clean,
       coalesce(stock.soiled, 0) + coalesce(unsettled.soiled, 0) as expected_soiled,
       null::bigint as lost, null::bigint as found, null::bigint as unexplained
-    from unnest(
-      {counted.map(line => line.owner_id)}::bigint[], {counted.map(line => line.item_type_id)}::bigint[],
-      {counted.map(line => line.clean)}::bigint[], {counted.map(line => line.soiled)}::bigint[]
-    ) counted (owner_id, item_type_id, clean, soiled)
+    from {Linen.numbered(counted.map(line => line.linen()))}
     left join {access.held_stock(member)} on stock.site_id = {site_id}
-      and stock.owner_id = counted.owner_id and stock.item_type_id = counted.item_type_id
+      and stock.owner_id = linen.owner_id and stock.item_type_id = linen.item_type_id
     cross join lateral (
       select sum(pieces) filter (where condition = 'clean')::bigint as clean,
         sum(pieces) filter (where condition = 'soiled')::bigint as soiled
@@ -226,10 +226,10 @@ fn with_expected(member: Member, edit tx: Tx, site_id: Int, counted: [CountedLin
           else greatest(dispatched - sender_pieces, 0) end as pieces
         from {access.own_deliveries(member)}
         where {site_id} in (from_site_id, to_site_id) and status <> 'settled'
-          and delivery.owner_id = counted.owner_id and delivery.item_type_id = counted.item_type_id
+          and delivery.owner_id = linen.owner_id and delivery.item_type_id = linen.item_type_id
       ) on_shelves
     ) unsettled
-    order by counted.owner_id, counted.item_type_id
+    order by position
     """)
 }
 
@@ -367,8 +367,7 @@ fn apply_lines(manager: Manager, edit tx: Tx, stocktake: Stocktake, lines: [Line
       and shelf.site_id == stocktake.site_id
       and applied.size == lines.size
       and every at, line in lines {
-        applied[at].owner_id == line.owner_id
-          and applied[at].item_type_id == line.item_type_id
+        applied[at].linen == line.linen.value
           and applied[at].difference.clean == line.clean - line.expected_clean
           and applied[at].difference.soiled == line.soiled - line.expected_soiled
       }
@@ -389,13 +388,12 @@ fn save_outcomes(manager: Manager, edit tx: Tx, id: Int, lines: [Reconciled]) {
   tx.must_change("""
     update {access.own_lines(manager.member)}
     set (lost, found, unexplained) = (
-      select made.lost, made.found, made.unexplained
-      from unnest(
-        {lines.map(line => line.owner_id)}::bigint[], {lines.map(line => line.item_type_id)}::bigint[],
-        {lines.map(line => line.made.lost())}::bigint[], {lines.map(line => line.made.found())}::bigint[],
-        {lines.map(line => line.made.unexplained)}::bigint[]
-      ) made (owner_id, item_type_id, lost, found, unexplained)
-      where made.owner_id = stocktake_line.owner_id and made.item_type_id = stocktake_line.item_type_id
+      select ({lines.map(line => line.made.lost())}::bigint[])[position],
+        ({lines.map(line => line.made.found())}::bigint[])[position],
+        ({lines.map(line => line.made.unexplained)}::bigint[])[position]
+      from {Linen.numbered(lines.map(line => line.linen))}
+      where linen.owner_id = stocktake_line.owner_id
+        and linen.item_type_id = stocktake_line.item_type_id
     )
     where stocktake_id = {id}
     """)
