@@ -69,7 +69,7 @@ pub fn Books.remove_issued(edit self, edit tx: Tx, manager: Manager, pieces: Pie
 // ## Stock
 
 // Where stock is kept. The holder is the site's organization.
-pub data Shelf { site_id: Int, holder_id: Int }
+pub data Shelf is Row { site_id: Int, holder_id: Int }
 
 type StockRows = sql.Writable<Stocks, sql.Everyone>
 
@@ -131,36 +131,6 @@ fn not_enough_stock() -> error.Error {
   error.conflict("The site hasn't that many of those pieces.", code: "not_enough_stock")
 }
 
-// A shelf that has no row yet is empty.
-fn Books.load_stock(self, edit tx: Tx, rows: StockRows, shelf: Shelf) -> Stock {
-  tx.one<Stock>("""
-    select * from {rows}
-    where owner_id = {@linen.owner_id} and item_type_id = {@linen.item_type_id}
-      and site_id = {shelf.site_id}
-    """)
-    else Stock {}
-}
-
-fn Books.save_stock(
-  edit self,
-  edit tx: Tx,
-  rows: StockRows,
-  shelf: Shelf,
-  before: Stock,
-  after: Stock,
-) {
-  tx.must_change("""
-    insert into {rows} (owner_id, item_type_id, site_id, holder_id, clean, soiled, lost, condemned)
-    values ({@linen.owner_id}, {@linen.item_type_id}, {shelf.site_id}, {shelf.holder_id},
-      {after.clean}, {after.soiled}, {after.lost}, {after.condemned})
-    on conflict (owner_id, item_type_id, site_id) do update
-    set clean = excluded.clean, soiled = excluded.soiled, lost = excluded.lost,
-      condemned = excluded.condemned
-    """)
-
-  @in_hand = proof_only(InHand { pieces: @in_hand.pieces + before.total() - after.total() })
-}
-
 // ## Stocktakes
 // Each step here is one statement for all of the lines. Any other move of the same linen that's
 // saved meanwhile starts an approval again, and a slow one would never finish.
@@ -181,20 +151,20 @@ pub fn reconcile_all(
   proved require shelf.holder_id == manager.member.organization_id
 
   // Each line's own difference is applied, once, to the row that was just read for its linen.
-  claim before save_shelf(_, _, saved, reconciled) {
-    not save_shelf called
-      and last load_shelf(_, _, read_from, asked) returned stocks
+  claim before save_stock_in_bulk(_, _, saved, reconciled) {
+    not save_stock_in_bulk called
+      and last load_stock_in_bulk(_, _, read_from, asked) returned stocks
       and read_from == shelf
       and saved == shelf
-      and asked == lines
+      and asked == lines.map(line => line.linen)
       and reconciled.size == lines.size
       and every at in 0..lines.size { is_outcome(reconciled[at], lines[at], stocks.get(at)) }
   }
 
-  claim if succeeds { save_shelf(_, _, _, result) returned _ }
+  claim if succeeds { save_stock_in_bulk(_, _, _, result) returned _ }
 
   rows = access.held_stock(manager.member)
-  stocks = load_shelf(edit tx, rows, shelf, lines)
+  stocks = load_stock_in_bulk(edit tx, rows, shelf, lines.map(line => line.linen))
   var reconciled = List<Reconciled>()
   for at, line in lines {
     before = stocks[at]
@@ -205,7 +175,7 @@ pub fn reconcile_all(
     reconciled.push(Reconciled { linen: line.linen, made, before, after })
   }
 
-  save_shelf(edit tx, rows, shelf, reconciled)
+  save_stock_in_bulk(edit tx, rows, shelf, reconciled)
   reconciled
 }
 
@@ -218,38 +188,67 @@ spec fn is_outcome(outcome: Reconciled, line: LinenDifference, stored: Stock?) -
       == before.clean + before.soiled + line.difference.clean + line.difference.soiled
 }
 
-// Returns one for each line, in the lines' order. Linen that has no row yet is empty.
-fn load_shelf(edit tx: Tx, rows: StockRows, shelf: Shelf, lines: [LinenDifference]) -> List<Stock> {
+// ## Rows of stock
+// An entry or a delivery reads and writes one row, and an approval all of its lines' at once. The
+// bulk statements could do both, but would make every entry slower. A missing row is an empty one.
+
+fn Books.load_stock(self, edit tx: Tx, rows: StockRows, shelf: Shelf) -> Stock {
+  tx.one<Stock>("""
+    select * from {rows}
+    where owner_id = {@linen.owner_id} and item_type_id = {@linen.item_type_id}
+      and site_id = {shelf.site_id}
+    """)
+    else Stock {}
+}
+
+// Returns one for each linen, in the same order.
+fn load_stock_in_bulk(edit tx: Tx, rows: StockRows, shelf: Shelf, linens: [Linen]) -> List<Stock> {
   tx.all<Stock>("""
     select coalesce(clean, 0) as clean, coalesce(soiled, 0) as soiled, coalesce(lost, 0) as lost,
       coalesce(condemned, 0) as condemned
-    from {Linen.numbered(lines.map(line => line.linen))}
+    from {Linen.numbered(linens)}
     left join {rows} on stock.site_id = {shelf.site_id}
       and stock.owner_id = linen.owner_id and stock.item_type_id = linen.item_type_id
     order by position
     """)
 }
 
-data StockRow is Row { linen: Linen, site_id: Int, holder_id: Int, stock: Stock }
+const replace_stock: Sql = """
+  (owner_id, item_type_id, site_id) do update
+  set clean = excluded.clean, soiled = excluded.soiled, lost = excluded.lost,
+    condemned = excluded.condemned
+  """
 
-fn save_shelf(edit tx: Tx, rows: StockRows, shelf: Shelf, lines: [Reconciled]) {
+fn Books.save_stock(
+  edit self,
+  edit tx: Tx,
+  rows: StockRows,
+  shelf: Shelf,
+  before: Stock,
+  after: Stock,
+) {
+  tx.must_change("""
+    insert into {rows} (owner_id, item_type_id, site_id, holder_id, clean, soiled, lost, condemned)
+    values ({@linen.owner_id}, {@linen.item_type_id}, {shelf.site_id}, {shelf.holder_id},
+      {after.clean}, {after.soiled}, {after.lost}, {after.condemned})
+    on conflict {replace_stock}
+    """)
+
+  @in_hand = proof_only(InHand { pieces: @in_hand.pieces + before.total() - after.total() })
+}
+
+data StockRow is Row { linen: Linen, shelf: Shelf, stock: Stock }
+
+fn save_stock_in_bulk(edit tx: Tx, rows: StockRows, shelf: Shelf, lines: [Reconciled]) {
   // No piece has appeared or vanished.
   proved require every line in lines { line.after.total() == line.before.total() }
 
   // Linen that was never issued can't have a row.
-  changed = lines.filter(line => line.after != line.before).map(line => StockRow {
-    linen: line.linen,
-    site_id: shelf.site_id,
-    holder_id: shelf.holder_id,
-    stock: line.after,
-  })
+  changed = lines
+    .filter(line => line.after != line.before)
+    .map(line => StockRow { linen: line.linen, shelf, stock: line.after })
 
-  saved = tx.insert_all(rows, changed, on_conflict: """
-    (owner_id, item_type_id, site_id) do update
-    set clean = excluded.clean, soiled = excluded.soiled, lost = excluded.lost,
-      condemned = excluded.condemned
-    """)
-
+  saved = tx.insert_all(rows, changed, on_conflict: "{replace_stock}")
   if saved != changed.size { panic("a site's stock is all held by its own organization") }
 }
 

@@ -25,14 +25,14 @@ import ./directory
 
 // Only these write to the database. Those that change how many pieces are anywhere need the Books,
 // and so can only be called in `books.update`, which proves that linen adds up. The exception is
-// `save_shelf`, which proves that itself.
+// `save_stock_in_bulk`, which proves that itself.
 claim never uses Db.write except [
   Books.add_issued,
   Books.remove_issued,
   Books.save_stock,
   Books.add_delivery,
   Books.save_tally,
-  books.save_shelf,
+  books.save_stock_in_bulk,
   movements.log_entry,
   movements.log_reversal,
   movements.log_reconciliations,
@@ -72,7 +72,7 @@ claim never uses books.update except [
 ]
 
 claim never uses books.reconcile_all except [stocktakes.decide]
-claim never uses books.save_shelf except [books.reconcile_all]
+claim never uses books.save_stock_in_bulk except [books.reconcile_all]
 
 // A count is only recorded for the clerk's own side.
 claim before deliveries.log_count(clerk, _, id, side, _) inside deliveries.dispatch,
@@ -92,7 +92,7 @@ claim before deliveries.log_count(clerk, _, id, side, _) inside deliveries.dispa
 // shelf.
 claim never uses access.stock_of_both_sides except [deliveries.enter_count]
 claim never uses Books.load_stock except [Books.move, Books.adjust]
-claim never uses books.load_shelf except [books.reconcile_all]
+claim never uses books.load_stock_in_bulk except [books.reconcile_all]
 
 // ## The server
 

@@ -281,7 +281,7 @@ fn decide(manager: Manager, edit tx: Tx, id: Int, decision: Decision) -> WithLin
   // It changes neither what's issued nor what's provisional.
   claim never uses Db.write except [
     save_decision,
-    books.save_shelf,
+    books.save_stock_in_bulk,
     movements.log_reconciliations,
     save_outcomes,
   ]
