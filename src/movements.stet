@@ -60,6 +60,8 @@ data Movement is Row {
 
 Movement is Json { writes_null = true }
 
+// ## Recording
+
 data Entry is Json {
   reference: Name,
   site_id: Int,
@@ -191,17 +193,7 @@ fn find_entries(member: Member, edit tx: Tx, site_id: Int, reference: Str) -> Li
   entries.sorted_by(movement => movement.id.value)
 }
 
-// `freed_by` is the reversal that freed the reference, if the site has used it before.
-fn log_entry(member: Member, edit tx: Tx, entry: Entry, move: Move, freed_by: Int?) -> Movement {
-  (kind, condition) = columns_of(move)
-  row.required(tx.execute_one<Movement>("""
-    insert into {access.own_movements(member)} (reference, site_id, holder_id, owner_id,
-      item_type_id, kind, condition, pieces, account_id, freed_by)
-    values ({entry.reference}, {entry.site_id}, {member.organization_id}, {entry.owner_id},
-      {entry.item_type_id}, {kind}, {condition}, {entry.pieces}, {member.account_id}, {freed_by})
-    returning *
-    """))
-}
+// ## Reversing
 
 // The move that undoes this entry, if one can.
 fn Movement.undoing(self) -> Move? {
@@ -223,7 +215,7 @@ fn reverse_entry(manager: Manager, edit tx: Tx, id: Int, _: NoFields) -> Created
 
   claim if succeeds {
     not books.update called
-      or (last find_movement returned found and log_reversal(_, _, found) returned _)
+      or (last find_movement returned found and log_reversal(_, _, found, _) returned _)
   }
 
   // A repeat writes nothing, and is answered with the first reversal.
@@ -274,7 +266,7 @@ fn reverse_entry(manager: Manager, edit tx: Tx, id: Int, _: NoFields) -> Created
     ledger.move(edit same, member, shelf, move, pieces)
   })
 
-  Created(log_reversal(member, edit tx, mistaken))
+  Created(log_reversal(member, edit tx, mistaken, move))
 }
 
 fn find_movement(member: Member, edit tx: Tx, id: Int) -> Movement {
@@ -285,51 +277,75 @@ fn find_reversal(member: Member, edit tx: Tx, id: Int) -> Movement? {
   tx.one<Movement>("select * from {access.own_movements(member)} where reverses = {id}")
 }
 
-fn log_reversal(member: Member, edit tx: Tx, mistaken: Movement) -> Movement {
-  row.required(tx.execute_one<Movement>("""
-    insert into {access.own_movements(member)} (reverses, reference, site_id, holder_id, owner_id,
-      item_type_id, kind, condition, pieces, account_id)
-    values ({mistaken.id}, {mistaken.reference}, {mistaken.site_id}, {member.organization_id},
-      {mistaken.linen.value.owner_id}, {mistaken.linen.value.item_type_id}, 'reversal', {mistaken.condition},
-      {mistaken.pieces}, {member.account_id})
-    returning *
-    """))
-}
+// ## Logging
 
-// The stocktake that a reconciliation is for.
-pub data Source is Row { stocktake_id: Int, reference: Text, site_id: Int }
-
-data StocktakeEntry is Row {
-  source: Source,
-  holder_id: Int,
+data NewMovement is Row {
+  reference: Text,
+  shelf: Shelf,
   linen: Linen,
   kind: Kind,
   condition: Condition,
   pieces: Int,
   account_id: Int,
+  stocktake_id: Int? = none,
+  reverses: Int? = none,
+  freed_by: Int? = none,  // The reversal that freed the reference, if the site has used it before.
 }
 
+fn NewMovement.new(
+  member: Member,
+  reference: Str,
+  site_id: Int,
+  linen: Linen,
+  move: Move,
+  pieces: Int,
+) -> NewMovement {
+  (kind, condition) = columns_of(move)
+  shelf = Shelf { site_id, holder_id: member.organization_id }
+  NewMovement { reference, shelf, linen, kind, condition, pieces, account_id: member.account_id }
+}
+
+fn add_movement(member: Member, edit tx: Tx, new: NewMovement) -> Movement {
+  row.required(tx.execute_one<Movement>("""
+    insert into {access.own_movements(member)} (reference, site_id, holder_id, owner_id,
+      item_type_id, kind, condition, pieces, account_id, stocktake_id, reverses, freed_by)
+    values ({new.reference}, {new.shelf.site_id}, {new.shelf.holder_id}, {new.linen.owner_id},
+      {new.linen.item_type_id}, {new.kind}, {new.condition}, {new.pieces}, {new.account_id},
+      {new.stocktake_id}, {new.reverses}, {new.freed_by})
+    returning *
+    """))
+}
+
+fn log_entry(member: Member, edit tx: Tx, entry: Entry, move: Move, freed_by: Int?) -> Movement {
+  new = NewMovement(member, entry.reference, entry.site_id, entry.linen(), move, entry.pieces)
+  add_movement(member, edit tx, NewMovement { ..new, freed_by })
+}
+
+fn log_reversal(member: Member, edit tx: Tx, mistaken: Movement, move: Move) -> Movement {
+  linen = mistaken.linen.value
+  new = NewMovement(member, mistaken.reference, mistaken.site_id, linen, move, mistaken.pieces)
+  add_movement(member, edit tx, NewMovement { ..new, reverses: mistaken.id.value })
+}
+
+// The stocktake that some entries come of.
+pub data Source { stocktake_id: Int, reference: Text, site_id: Int }
+
+// Logs each move that an approval made, all in one statement.
 pub fn log_reconciliations(manager: Manager, edit tx: Tx, source: Source, lines: [Reconciled]) {
   member = manager.member
-  var entries = List<StocktakeEntry>()
+  var entries = List<NewMovement>()
   for line in lines {
     for (move, pieces) in line.made.moves() {
       if pieces == 0 { continue }
-      (kind, condition) = columns_of(move)
-      entries.push(StocktakeEntry {
-        source,
-        holder_id: member.organization_id,
-        linen: line.linen,
-        kind,
-        condition,
-        pieces,
-        account_id: member.account_id,
-      })
+      new = NewMovement(member, source.reference, source.site_id, line.linen, move, pieces)
+      entries.push(NewMovement { ..new, stocktake_id: source.stocktake_id })
     }
   }
 
   _ = tx.insert_all(access.own_movements(member), entries)
 }
+
+// ## Looking
 
 fn list_movements(member: Member, edit tx: Tx, filter: Filter, paging: Paging) -> Page<Movement> {
   var rows = access.visible_movements(member)
