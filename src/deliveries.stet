@@ -125,7 +125,7 @@ fn dispatch(clerk: Clerk, edit tx: Tx, new: NewDelivery) -> Created<Delivery> {
 
   to = directory.find_site(edit tx, new.to_site_id)
   check_sides(edit tx, from, to, new.owner_id)
-  directory.check_item_type(edit tx, new.item_type_id)
+  directory.check_item_types(edit tx, [new.item_type_id])
 
   shelf = Shelf { site_id: new.from_site_id, holder_id: from.organization_id }
   rows = access.held_stock(clerk.member)

@@ -91,12 +91,6 @@ fn list_item_types(_: User, paging: Paging) -> Page<ItemType> {
   db.page<ItemType>(access.item_types(), "id", paging.page())
 }
 
-pub fn check_item_type(edit tx: Tx, id: Int) {
-  if tx.find<ItemType>(access.item_types(), id) is none {
-    fail error.not_found("There's no such item type.")
-  }
-}
-
 pub fn check_item_types(edit tx: Tx, ids: [Int]) {
   known = tx.all<Int>("select id from {access.item_types()} where id = any({ids})")
   if known.size != Set.of(ids).size { fail error.not_found("There's no such item type.") }

@@ -172,7 +172,7 @@ fn record(member: Member, edit tx: Tx, entry: Entry, move: Move) -> Created<Move
   latest = earlier.last()
   if latest is some(movement) and movement.kind is not :reversal { fail api.reference_reused() }
 
-  directory.check_item_type(edit tx, entry.item_type_id)
+  directory.check_item_types(edit tx, [entry.item_type_id])
   shelf = Shelf { site_id: entry.site_id, holder_id: site.organization_id }
   books.update(edit tx, entry.linen(), (same, ledger) => {
     if move is :issue { ledger.add_issued(edit same, member, entry.pieces) }
