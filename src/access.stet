@@ -343,15 +343,15 @@ pub fn visible_lines(member: Member) -> sql.Rows<Lines> {
   Lines.rows().where_any(["holder_id = {id}", "owner_id = {id}"]).read_only()
 }
 
-// What a stocktake assumed of each delivery that could still be corrected.
-pub type Assumptions {}
+// Where each delivery that could still be corrected stood, as a stocktake was counted.
+pub type DeliveryBaselines {}
 
-Assumptions is tables.OfParent {
+DeliveryBaselines is tables.OfParent {
   Parent = Stocktakes
   name = "stocktake_delivery"
   parent_column = "stocktake_id"
 }
 
-pub fn own_assumptions(member: Member) -> sql.Writable<Assumptions, sql.Children> {
-  Assumptions.under(own_stocktakes(member).as_parents()).writable()
+pub fn own_delivery_baselines(member: Member) -> sql.Writable<DeliveryBaselines, sql.Children> {
+  DeliveryBaselines.under(own_stocktakes(member).as_parents()).writable()
 }

@@ -45,14 +45,15 @@ pub type Rule =
   | each_line_is_applied_once
   // Of the lines that counted a site's linen after the same approval, only one is approved.
   | one_approval_per_version
-  // What a stocktake stored of its deliveries is never edited or deleted.
+  // A stocktake's baseline for a delivery is never edited or deleted.
   | each_assumption_is_final
   | assumption_is_kept
 
 pub type Migrations {}
 
 // At startup the server runs any of these that it hasn't run before. To change a table, add a step
-// at the end, and never edit one that has run.
+// at the end, and never edit one that has run. What they call a line's version, and an assumption,
+// are now a LinenBaseline and a DeliveryBaseline (stocktakes/baseline.stet).
 pub Migrations is db.Schema {
   steps = [
     // Another app has another id, so neither starts on the other's database.

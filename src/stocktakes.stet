@@ -16,7 +16,8 @@ import ./directory
 import ./linen { Linen }
 import ./movements { Source }
 import ./stock { Held }
-import ./tally { Figure, Revision, Side }
+import ./stocktakes/baseline { LinenBaseline }
+import ./tally { Figure }
 
 pub fn add_routes(edit router: http.Router<access.Bearer>) {
   // 500 lines can be over the usual limit if they're indented.
@@ -71,95 +72,6 @@ fn Line.difference(self) -> LinenDifference {
 }
 
 data WithLines is Json { stocktake: Flat<Stocktake>, lines: List<Line> }
-
-// ## Versions
-
-// This changes whenever a site records any entry of some linen but a use or a wash, or approves a
-// stocktake of it. A time wouldn't do, since a loss can begin before a count and be saved after it.
-// The ids are in order, because each of these entries first locks the same row of stock.
-data Version is Row { last_entry_id: Int, approvals: Int }
-
-// Returns one for each line, in the lines' order.
-fn current_versions(member: Member, edit tx: Tx, site_id: Int, lines: [Line]) -> List<Version> {
-  tx.all<Version>("""
-    select (
-      select coalesce(max(id), 0) from {access.own_movements(member)}
-      where site_id = {site_id} and kind not in ('use', 'wash')
-        and owner_id = linen.owner_id and item_type_id = linen.item_type_id
-    ) as last_entry_id, (
-      select coalesce(max(approvals) + 1, 0) from {access.own_lines(member)}
-      where site_id = {site_id} and lost is not null
-        and owner_id = linen.owner_id and item_type_id = linen.item_type_id
-    ) as approvals
-    from {Linen.numbered(lines.map(line => line.linen.value))}
-    order by position
-    """)
-}
-
-fn counted_versions(member: Member, edit tx: Tx, id: Int) -> List<Version> {
-  tx.all<Version>("""
-    select * from {access.own_lines(member)} where stocktake_id = {id}
-    order by owner_id, item_type_id
-    """)
-}
-
-// ## Deliveries that may be corrected
-
-// What a line expects rests on each unsettled delivery of its linen that the site has sent or
-// counted. `pieces` is how many of them had left the site's stock, or how many it said had come.
-// `revision` is the site's latest, so any higher one came after the count, whatever its time or id.
-data Assumption is Row { delivery_id: Int, side: Side, revision: Revision, pieces: Figure }
-
-fn current_assumptions(member: Member, edit tx: Tx, id: Int) -> List<Assumption> {
-  (lines, deliveries) = (access.own_lines(member), access.own_deliveries(member))
-  tx.all<Assumption>("""
-    select delivery.id as delivery_id, 'sender' as side, sender_revision as revision,
-      dispatched + set_aside as pieces
-    from {lines} join {deliveries} using (owner_id, item_type_id)
-    where stocktake_id = {id} and from_site_id = site_id and status <> 'settled'
-    union all
-    select delivery.id, 'receiver', receiver_revision, receiver_pieces
-    from {lines} join {deliveries} using (owner_id, item_type_id)
-    where stocktake_id = {id} and to_site_id = site_id and status <> 'settled'
-      and receiver_revision is not null and receiver_pieces is not null
-    """)
-}
-
-// This looks at every later figure, since one may have been changed back. Even the same figure
-// takes more from a sender's stock, if it was stored before extra pieces were set aside.
-fn has_corrected_delivery(member: Member, edit tx: Tx, id: Int) -> Bool {
-  tx.one<Int>("""
-    select delivery.id
-    from {access.own_assumptions(member)} assumed
-    join {access.own_deliveries(member)} on delivery.id = assumed.delivery_id
-    where assumed.stocktake_id = {id} and (
-      (delivery.status = 'settled' and delivery.sender_pieces <> assumed.pieces)
-      or (
-        assumed.revision < case assumed.side
-          when 'sender' then delivery.sender_revision else delivery.receiver_revision end
-        and exists (
-          select 1 from {access.own_counts(member)} earlier
-          join {access.own_counts(member)} later using (delivery_id, side)
-          where earlier.delivery_id = assumed.delivery_id and earlier.side = assumed.side
-            and earlier.revision = assumed.revision and later.revision > assumed.revision
-            and (later.pieces <> earlier.pieces or later.pieces > assumed.pieces)
-        )
-      )
-    )
-    limit 1
-    """)
-    is not none
-}
-
-// A transaction doesn't see a figure that's saved after it began. If there is one, this makes it
-// start again. An approval does it last, so that a new figure waits only for the commit.
-fn lock_deliveries(member: Member, edit tx: Tx, id: Int) {
-  _ = tx.all<Int>("""
-    select id from {access.own_deliveries(member)}
-    where id in (select delivery_id from {access.own_assumptions(member)} where stocktake_id = {id})
-    for share
-    """)
-}
 
 // ## Counting
 
@@ -238,7 +150,7 @@ data StoredLine is Row {
   site_id: Int,
   holder_id: Int,
   line: Line,
-  version: Version,
+  baseline: LinenBaseline,
 }
 
 fn add_stocktake(clerk: Clerk, edit tx: Tx, new: NewStocktake, lines: [Line]) -> Stocktake {
@@ -250,18 +162,20 @@ fn add_stocktake(clerk: Clerk, edit tx: Tx, new: NewStocktake, lines: [Line]) ->
     returning *
     """))
 
-  versions = current_versions(member, edit tx, site_id, lines)
+  id = stocktake.id.value
+  linens = lines.map(line => line.linen.value)
+  baselines = baseline.current_for_linen(member, edit tx, site_id, linens)
   stored = List.filled_by(lines.size, at => StoredLine {
-    stocktake_id: stocktake.id.value,
+    stocktake_id: id,
     site_id,
     holder_id,
     line: lines[at],
-    version: versions[at],
+    baseline: baselines[at],
   })
 
   _ = tx.insert_all(access.own_lines(member), stored)
-  assumptions = current_assumptions(member, edit tx, stocktake.id.value)
-  _ = tx.insert_all(access.own_assumptions(member).under_parent(stocktake.id.value), assumptions)
+  deliveries = baseline.current_for_deliveries(member, edit tx, id)
+  _ = tx.insert_all(access.own_delivery_baselines(member).under_parent(id), deliveries)
   stocktake
 }
 
@@ -300,13 +214,14 @@ fn decide(manager: Manager, edit tx: Tx, id: Int, decision: Decision) -> WithLin
   // Linen moves only once this request has saved it as approved, so a repeat moves nothing.
   claim before books.reconcile_all { save_decision(_, _, id, :approved) returned _ }
 
-  // Nor does any move unless every line's version is what it was at the count.
+  // Nor does any move unless every line's linen is still at its baseline.
   claim before books.reconcile_all {
-    last current_versions returned now and counted_versions(_, _, id) returned now
+    last baseline.current_for_linen returned now
+      and baseline.stored_for_linen(_, _, id) returned now
   }
 
   // Nor if a delivery that the count rested on has been corrected since.
-  claim before books.reconcile_all { has_corrected_delivery(_, _, id) returned false }
+  claim before books.reconcile_all { baseline.has_corrected_delivery(_, _, id) returned false }
 
   // An approval applies each line once, and doesn't succeed without all of them.
   claim before apply_lines(_, _, applied_to, applied) {
@@ -337,23 +252,10 @@ fn decide(manager: Manager, edit tx: Tx, id: Int, decision: Decision) -> WithLin
   decided = save_decision(manager, edit tx, id, decision)
   if decision is :approved {
     lines = lines_of(member, edit tx, id)
-    versions = current_versions(member, edit tx, stocktake.site_id, lines)
-    if versions != counted_versions(member, edit tx, id) {
-      fail error.conflict(
-        "Since the count, some of that linen has had a manager's entry or another approval.",
-        code: "out_of_date",
-      )
-    }
-
-    if has_corrected_delivery(member, edit tx, id) {
-      fail error.conflict(
-        "Since the count, a delivery of some of that linen has been corrected.",
-        code: "out_of_date",
-      )
-    }
-
+    linens = lines.map(line => line.linen.value)
+    baseline.check_up_to_date(member, edit tx, id, stocktake.site_id, linens)
     apply_lines(manager, edit tx, stocktake, lines)
-    lock_deliveries(member, edit tx, id)
+    baseline.lock_deliveries(member, edit tx, id)
   }
 
   with_lines(member, edit tx, decided)
