@@ -16,6 +16,8 @@ import ./books { Books }
 import ./deliveries
 import ./movements
 import ./stocktakes
+import ./stocktakes/counting
+import ./stocktakes/deciding
 import ./inventory
 import ./accounts
 import ./directory
@@ -37,9 +39,9 @@ claim never uses Db.write except [
   movements.log_reversal,
   movements.log_reconciliations,
   deliveries.log_count,
-  stocktakes.add_stocktake,
-  stocktakes.save_decision,
-  stocktakes.save_outcomes,
+  counting.add_stocktake,
+  deciding.save_decision,
+  deciding.save_outcomes,
   directory.add_organization,
   directory.add_site,
   directory.add_item_type,
@@ -71,7 +73,7 @@ claim never uses books.update except [
   deliveries.enter_count,
 ]
 
-claim never uses books.reconcile_all except [stocktakes.decide]
+claim never uses books.reconcile_all except [deciding.approve]
 claim never uses books.save_stock_in_bulk except [books.reconcile_all]
 
 // A count is only recorded for the clerk's own side.
