@@ -9,9 +9,9 @@ import sql { Row }
 import server/db { Tx }
 import server/row
 import ./access { Clerk, Manager, Member, Stocks }
-import ./linen { Linen }
-import ./reconciliation { Reconciliation, Difference }
 import ./deliveries { Delivery, NewDelivery }
+import ./linen { Linen }
+import ./reconciliation { Difference, Reconciliation }
 import ./stock { Condition, Move, Pieces, Stock }
 import ./tally { Tally }
 

@@ -2,8 +2,8 @@
 import json { Json }
 import sql { Row }
 
-// A row holds one as its two columns, and a reply as a `Flat<Linen>`. A request's body names the two
-// ids itself, since a Flat would change which of several bad fields a 400 reports.
+// A row holds one as its two columns, and a reply as a `Flat<Linen>`. A request's body names the
+// two ids itself, since a Flat would change which of several bad fields a 400 reports.
 pub data Linen is Json, Row { owner_id: Int, item_type_id: Int }
 
 // By owner, and then by item type.

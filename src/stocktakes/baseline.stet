@@ -68,7 +68,12 @@ fn stored_for_linen(member: Member, edit tx: Tx, id: Int) -> List<LinenBaseline>
 // What a line expects rests on each unsettled delivery of its linen that the site has sent or
 // counted. `pieces` is how many of them had left the site's stock, or how many it said had come.
 // `revision` is the site's latest, so any higher one came after the count, whatever its time or id.
-pub data DeliveryBaseline is Row { delivery_id: Int, side: Side, revision: Revision, pieces: Figure }
+pub data DeliveryBaseline is Row {
+  delivery_id: Int,
+  side: Side,
+  revision: Revision,
+  pieces: Figure,
+}
 
 // The stocktake's lines have to be stored first.
 pub fn current_for_deliveries(member: Member, edit tx: Tx, id: Int) -> List<DeliveryBaseline> {
