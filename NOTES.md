@@ -71,9 +71,9 @@
 - A sender's higher figure that was stored before extra pieces were set aside can't be accepted
   until the sender enters it again, as its next revision. The receiver gets `not_set_aside`.
 - An open stocktake from an older build is also out of date if what that build stored can't show
-  that it meets rule 8. Where the build didn't track corrected deliveries, or issues and
-  condemnations, one counts as later if it began after the count or in the minute before it. The
-  exception is an issue or a condemnation that came before a loss, a find or a reversal that the
-  count saw. Where it didn't track deliveries, so does a figure above what the site sent, if the
-  site entered that again before the upgrade. Where it didn't expect a sender's unsent pieces, the
-  stocktake is out of date if there were any at its count.
+  that it meets rule 8. That's so in these cases, each for a build that didn't yet track it:
+  - A correction to a delivery, an issue or a condemnation began after the count, or in the minute
+    before it. An issue or a condemnation is let off if it came before a loss, a find or a reversal
+    that the count saw.
+  - The site had a figure above what it sent, and entered that again before the upgrade.
+  - The site had unsent pieces at the count, which its lines didn't expect.
