@@ -17,9 +17,10 @@ it and wait until it's up:
     kit/bin/with-database tmp/main &
     curl -s --retry 30 --retry-delay 1 --retry-connrefused 127.0.0.1:8080/healthz
 
-It serves http://127.0.0.1:8080 from a development database in data/, or from the one that
-`DATABASE_URL` names. Any number of copies can share a database. `ADMIN_TOKEN` has to have at least
-16 bytes. `HOST` and `PORT` change the address, and `HOSTS` lists the names that it answers to.
+It serves http://127.0.0.1:8080 from the database that `DATABASE_URL` names, or else from a
+development database, which keeps its rows between runs. For an empty one, set `DATA` to a new
+folder. Any number of copies can share a database. `ADMIN_TOKEN` has to have at least 16 bytes.
+`HOST` and `PORT` change the address, and `HOSTS` lists the names that it answers to.
 
 To upgrade, stop the older build first. One that's still serving may store or approve a stocktake by
 its older rules, and so take pieces twice. Some older builds can't read a reversal.
